@@ -1,0 +1,24 @@
+import random
+
+// Every day begins with A and B at Highfell, and C and D at Saltby. They join at Alder at 15.
+fn steps_from(from: Spot, now: Minute) -> List<Spot> {
+  var rng = random.new(1)
+  timetable = Timetable.new(edit rng)
+  all_spots.filter(to => to != from and can_step(timetable, now, from, to))
+}
+
+test "doors are open only while a train stands" {
+  expect steps_from(:platform(:highfell), 4) == [:carriage(:a), :carriage(:b)]
+  expect steps_from(:platform(:highfell), 5).is_empty()
+  expect steps_from(:carriage(:a), 4) == [:carriage(:b), :platform(:highfell)]
+  expect steps_from(:carriage(:a), 5) == [:carriage(:b)]
+}
+
+test "a gangway opens when two trains join" {
+  expect steps_from(:carriage(:b), 14) == [:carriage(:a)]
+  expect steps_from(:carriage(:b), 15) == [:carriage(:a), :carriage(:c), :platform(:alder)]
+}
+
+test "both trains can be boarded at Midford" {
+  expect steps_from(:platform(:midford), 30).size == 8
+}
