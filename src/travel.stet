@@ -1,0 +1,122 @@
+// One passenger's journeys, and the rule that keeps them on time.
+import ./routes { Planner, has_way }
+import ./timetable { Minute, Station, Timetable, closing }
+import ./walking { Spot, can_step }
+
+pub data Journey { to: Station, due: Minute }
+
+// A journey that hasn't begun. It will be due `slack` minutes after the soonest possible arrival,
+// and the passenger will then spend `visit` minutes in town.
+pub data Errand { to: Station, slack: Minute, visit: Minute }
+
+pub type Whereabouts = traveling(Spot, Journey) | in_town(Station)
+
+pub data Travel {
+  whereabouts: Whereabouts,
+  // The errands that are left, with the next one last.
+  errands: List<Errand> = [],
+  // How much longer the current visit lasts, or how long the one after this journey will.
+  visit: Minute = 0,
+}
+
+pub fn Travel.spot(self) -> Spot? {
+  if @whereabouts is :traveling(spot, _) { spot } else { none }
+}
+
+pub spec fn Travel.is_on_course(self, timetable: Timetable, now: Minute) -> Bool {
+  if @whereabouts is :traveling(spot, journey) {
+    has_way(timetable, spot, now, journey.to, journey.due)
+  }
+}
+
+// Says whether the passenger could be at `next` in a minute, and still arrive on time.
+pub fn Travel.can_afford(self, planner: Planner, now: Minute, next: Spot) -> Bool {
+  claim result
+    == (@whereabouts is :traveling(spot, journey)
+      and now < closing
+      and can_step(planner.timetable, now, spot, next)
+      and has_way(planner.timetable, next, now + 1, journey.to, journey.due))
+
+  :traveling(spot, journey) = @whereabouts else return false
+  now < closing
+    and can_step(planner.timetable, now, spot, next)
+    and planner.soonest(next, now + 1, journey.to) <= journey.due
+}
+
+// Returns how many minutes the passenger could stay where they are.
+pub fn Travel.minutes_to_spare(self, planner: Planner, now: Minute) -> Int {
+  spot = @spot() else return 0
+  for minute in now..closing {
+    if not @can_afford(planner, minute, spot) { return minute - now }
+  }
+
+  closing - now
+}
+
+// What may happen to a passenger in one minute, whatever they're asked to do.
+pub spec fn is_fair_minute(
+  before: Travel,
+  after: Travel,
+  timetable: Timetable,
+  now: Minute,
+) -> Bool {
+  match (before.whereabouts, after.whereabouts) {
+    // They keep their destination and their deadline, and only walk where there's a way through.
+    (:traveling(from, journey), :traveling(to, same)) =>
+      same == journey and can_step(timetable, now, from, to)
+
+    // A journey only ends at its destination, on time.
+    (:traveling(from, journey), :in_town(town)) =>
+      town == journey.to and from == :platform(town) and now <= journey.due
+
+    (:in_town(town), :traveling(spot, _)) => spot == :platform(town)
+    (:in_town(town), :in_town(same)) => same == town
+  }
+}
+
+// Returns the state a minute later. The passenger goes to `asked` if they can afford to, and
+// otherwise goes their own way.
+pub fn Travel.after_minute(self, planner: Planner, now: Minute, asked: Spot?) -> Travel {
+  proved require now < closing and @is_on_course(planner.timetable, now)
+  claim result.is_on_course(planner.timetable, now + 1)
+  claim is_fair_minute(self, result, planner.timetable, now)
+  claim if asked is some(next) and @spot() is not none {
+    (result.spot() == next) == @can_afford(planner, now, next)
+  }
+
+  match @whereabouts {
+    :in_town(town) => @after_minute_in(town, planner, now)
+    :traveling(spot, journey) => {
+      whereabouts: Whereabouts = if asked is some(next) and @can_afford(planner, now, next) {
+        :traveling(next, journey)
+      } else if spot == :platform(journey.to) {
+        :in_town(journey.to)
+      } else {
+        :traveling(planner.best_step(spot, now, journey.to), journey)
+      }
+
+      Travel { ..self, whereabouts }
+    }
+  }
+}
+
+fn Travel.after_minute_in(self, town: Station, planner: Planner, now: Minute) -> Travel {
+  require now < closing
+
+  if @visit > 0 { return Travel { ..self, visit: @visit - 1 } }
+  set_out(town, @errands, planner, now + 1)
+}
+
+// Begins the next errand. If that can't be done today, the passenger stays in town for good.
+pub fn set_out(town: Station, take errands: List<Errand>, planner: Planner, now: Minute) -> Travel {
+  claim result.is_on_course(planner.timetable, now)
+  claim result.spot() == Spot.platform(town) or result.whereabouts == :in_town(town)
+
+  at_home = Travel { whereabouts: :in_town(town) }
+  errand = errands.pop() else return at_home
+  soonest = Minute.of(planner.soonest(:platform(town), now, errand.to)) else return at_home
+
+  // Nothing runs after closing, so no slack is left by then.
+  journey = Journey { to: errand.to, due: min(soonest + errand.slack, closing) }
+  Travel { whereabouts: :traveling(:platform(town), journey), errands, visit: errand.visit }
+}
