@@ -1,0 +1,26 @@
+// The instruments that passengers carry, and the tunes in the fiddler's book.
+
+pub type Instrument = whistle | guitar | cello | drum
+
+pub table Tune | title: Str            | short_title: Str | minutes: Int {
+  polka        | "The Platform Polka"  | "Polka"          | 4
+  air          | "The Heron's Air"     | "Air"            | 5
+  jig          | "The Signalman's Jig" | "Jig"            | 6
+  waltz        | "The Sleeper Waltz"   | "Waltz"          | 7
+  reel         | "The Coupling Reel"   | "Reel"           | 8
+  march        | "The Viaduct March"   | "March"          | 9
+  medley       | "The Day Pass Medley" | "Medley"         | 12
+}
+
+// Returns the parts that a tune needs besides the fiddle.
+pub fn Tune.parts(self) -> List<Instrument> {
+  match self {
+    :polka => [:guitar]
+    :air => [:cello]
+    :jig => [:whistle, :drum]
+    :waltz => [:guitar, :cello]
+    :reel => [:whistle, :guitar, :drum]
+    :march => [:whistle, :cello, :drum]
+    :medley => [:whistle, :guitar, :cello, :drum]
+  }
+}
