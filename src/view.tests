@@ -8,9 +8,9 @@ fn screen_after(keys: Str) -> Text {
   frame.text()
 }
 
-test "the screen shows the time and the keys" {
+test "the screen shows the time and the place" {
   expect screen_after("").contains("08:55")
-  expect screen_after("").contains("quit")
+  expect screen_after("").contains("On the platform at Saltby")
 }
 
 test "Space waits a minute" { expect screen_after("  ").contains("08:57") }

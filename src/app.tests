@@ -1,0 +1,45 @@
+fn App.walk_to_next_carriage(edit self, direction: Direction) {
+  start = @game.now
+  for _ in 0..20 {
+    if @game.now == start { @walk(direction) }
+  }
+}
+
+test "the aisle is free, and a door or a gangway takes a minute" {
+  var app = App.new(1)
+  app.use_door(:upper)
+  expect app.game.fiddler == :carriage(:c) and app.game.now == 1
+  app.walk_to_next_carriage(:east)
+  expect app.game.fiddler == :carriage(:d) and app.game.now == 2
+  app.walk_to_next_carriage(:east)
+  expect app.game.now == 2 and app.messages == ["This is the end of the train."]
+  app.use_door(:lower)
+  expect app.game.fiddler == :platform(:saltby) and app.game.now == 3
+}
+
+test "there's no way onto an empty track, or off a moving train" {
+  var app = App.new(1)
+  app.use_door(:lower)
+  expect app.messages == ["There's no train on that side."]
+  app.use_door(:upper)
+  app.wait_for_train()
+  app.use_door(:lower)
+  expect app.game.fiddler == :carriage(:c) and app.messages == ["The train is moving."]
+}
+
+test "a long wait aboard ends at each departure and arrival, with the guard's call" {
+  var app = App.new(1)
+  app.use_door(:upper)
+  app.wait_for_train()
+  expect app.game.now == 5
+    and app.messages == ["Next stop Alder Jn, where we join up with A and B."]
+  app.wait_for_train()
+  expect app.game.now == 15 and app.messages == ["This is Alder Jn, where we join up with A and B."]
+}
+
+test "a long wait on a platform ends when the next train comes in" {
+  var app = App.new(1)
+  app.wait_for_train()
+  expect app.game.now == 60
+  expect news.position(app.game) == "On the platform at Saltby, next train leaves 10:00"
+}

@@ -1,0 +1,74 @@
+// Puts what happens into words.
+import ./game { Game }
+import ./timetable {
+  Carriage, Station, clock, closing, is_standing, leg_minutes, leg_start, standing_minutes,
+}
+import ./walking { Spot }
+
+// Joins the words as in "A, B and C".
+pub fn listed(words: [Text]) -> Text {
+  last = words.last() else return ""
+  if words.size == 1 { last } else { "{words[..words.size - 1].join(", ")} and {last}" }
+}
+
+// Returns what the guard calls out, if the fiddler's train has just left or arrived.
+pub fn announcement(game: Game) -> Text? {
+  :carriage(carriage) = game.fiddler else return none
+  if game.is_over() { return none }
+
+  timetable = game.timetable()
+  working = timetable.working(carriage, game.now)
+  train = timetable.train(carriage, game.now)
+  match game.now % leg_minutes {
+    0 => {
+      changes = shunting(timetable.train(carriage, game.now - 1), train)
+      "This is {working.from.title}{changes}."
+    }
+    minute if minute == standing_minutes => {
+      changes = shunting(train, timetable.train(carriage, leg_start(game.now) + leg_minutes))
+      "Next stop {working.to.title}{changes}."
+    }
+    else => none
+  }
+}
+
+fn shunting(before: [Carriage], after: [Carriage]) -> Text {
+  lost = listed(before.filter(each => not after.has(each)).map(each => each.letter()))
+  gained = listed(after.filter(each => not before.has(each)).map(each => each.letter()))
+  match (lost.is_empty(), gained.is_empty()) {
+    (true, true) => ""
+    (true, false) => ", where we join up with {gained}"
+    (false, true) => ", where the train splits and we part from {lost}"
+    (false, false) => ", where we exchange {lost} for {gained}"
+  }
+}
+
+// Says where the fiddler is, and what happens next.
+pub fn position(game: Game) -> Text {
+  match game.fiddler {
+    :platform(station) => "On the platform at {station.title}, {next_train(game, station)}"
+    :carriage(carriage) => {
+      working = game.timetable().working(carriage, game.now)
+      start = leg_start(game.now)
+      if start == leg_start(closing) {
+        "At {working.from.title}, where the day ends"
+      } else if is_standing(game.now) {
+        "At {working.from.title}, leaving {clock(start + standing_minutes)} for {working.to.title}"
+      } else {
+        "On the way to {working.to.title}, arriving {clock(start + leg_minutes)}"
+      }
+    }
+  }
+}
+
+fn next_train(game: Game, station: Station) -> Text {
+  for minute in game.now..leg_start(closing) {
+    if Carriage.all.any(each => Spot.carriage(each).station(game.timetable(), minute) == station) {
+      return "next train leaves {clock(leg_start(minute) + standing_minutes)}"
+    }
+  }
+
+  "no more trains today"
+}
+
+expect listed(["A"]) == "A" and listed(["A", "B", "C"]) == "A, B and C"
