@@ -1,12 +1,21 @@
 // What the screen shows, and what each key does.
 import extra/term_ui as ui
+import extra/tui { Frame, Run, Style }
 import ./app { App }
 import ./news
+import ./palette { bold, faint, plain }
+import ./scene
 import ./timetable { clock }
 
+const min_rows = 24
+const beat_time = 120ms
+
+// This runs again after every key or timer, so it changes the state only inside a handler.
 pub fn show(edit app: App) {
-  ui.label("{clock(app.game.now)}  {news.position(app.game)}")
-  ui.text(app.messages.join(" "))
+  // The timer's only job is to move the scenery.
+  _ = ui.every("beat", beat_time)
+  beat = ui.elapsed().ms() / beat_time.ms()
+  ui.canvas((edit frame) => draw(edit frame, app, beat))
   play_keys(edit app)
   if ui.is_pressed(:char('q')) { ui.quit() }
 }
@@ -18,4 +27,28 @@ fn play_keys(edit app: App) {
   if ui.is_pressed(:down) { app.use_door(:lower) }
   if ui.is_pressed(:char(' ')) { app.wait() }
   if ui.is_pressed(:char('w')) { app.wait_for_train() }
+}
+
+fn draw(edit frame: Frame, app: App, beat: Int) {
+  if frame.columns < scene.width or frame.rows < min_rows {
+    return frame.put(0, 0, "Please enlarge to {scene.width}x{min_rows}.", plain)
+  }
+
+  var page = Frame.new((scene.width, frame.rows))
+  draw_header(edit page, app)
+  page.put_frame(0, 1, scene.draw(app, beat))
+  draw_messages(edit page, app)
+  page.put(0, page.rows - 1, "←→ walk  ↑↓ door  Space wait  w wait longer  q quit", faint)
+  frame.put_frame((frame.columns - scene.width) / 2, 0, page)
+}
+
+fn draw_header(edit page: Frame, app: App) {
+  page.put(0, 0, " {clock(app.game.now)} ", Style { bold: true, reverse: true })
+  page.put(8, 0, news.position(app.game), bold)
+}
+
+// The messages end just above the keys, and grow upward.
+fn draw_messages(edit page: Frame, app: App) {
+  rows = tui.wrap([Run { text: app.messages.join(" ") }], scene.width)
+  for index, row in rows { page.put_row(0, page.rows - 1 - rows.size + index, row) }
 }

@@ -1,16 +1,40 @@
 // A Session runs the view with no terminal.
 
-// Returns the text on the screen after these keys are typed.
+const up = "\x1b[A"
+
+fn render(edit session: ui.Session, edit app: App) -> Text {
+  session.render((edit provider) => with ui.View = edit provider { show(edit app) }).text()
+}
+
+// Returns the text on the screen after these keys are typed on day 1.
 fn screen_after(keys: Str) -> Text {
   var app = App.new(1), session = ui.Session.new((80, 24))
   session.send_keys(keys)
-  frame = session.render((edit provider) => with ui.View = edit provider { show(edit app) })
-  frame.text()
+  render(edit session, edit app)
 }
 
-test "the screen shows the time and the place" {
-  expect screen_after("").contains("08:55")
-  expect screen_after("").contains("On the platform at Saltby")
+test "the day opens on the platform, beside a train" {
+  screen = screen_after("")
+  expect screen.contains("08:55  On the platform at Saltby")
+  expect screen.contains(" C to ") and screen.contains(" D to ") and not screen.contains(" A to ")
 }
 
 test "Space waits a minute" { expect screen_after("  ").contains("08:57") }
+
+test "a joined train is drawn whole, and both trains are drawn at Midford" {
+  expect screen_after("{up}ww").count("╰─╯") == 3
+  expect screen_after("{up}wwww").count("╰─╯") == 6
+}
+
+test "the scenery moves while the train does, and the clock waits for the player" {
+  var app = App.new(1), session = ui.Session.new((80, 24))
+  session.send_keys("{up}w")
+  before = render(edit session, edit app)
+  session.advance(1s)
+  expect render(edit session, edit app) != before and app.game.now == 5
+}
+
+test "a screen of any size can be drawn" (columns: u8, rows: u8) {
+  var app = App.new(1), session = ui.Session.new((Int(columns), Int(rows)))
+  expect render(edit session, edit app).contains("08:55") == (columns >= 80 and rows >= 24)
+}

@@ -1,0 +1,15 @@
+// The colors that the pictures and the lists share.
+import extra/tui { Color, Style }
+import ./music { Instrument }
+
+pub const plain = Style {}
+pub const bold = Style { bold: true }
+pub const faint = Style { dim: true }
+pub const gold = Color.numbered(220)
+
+pub table instrument_color(instrument: Instrument) -> Color {
+  :whistle => :numbered(45)
+  :guitar  => :numbered(208)
+  :cello   => :numbered(177)
+  :drum    => :numbered(77)
+}
