@@ -3,7 +3,7 @@ import random { Rng }
 import ./music { Instrument, Tune }
 import ./passenger { Passenger }
 import ./routes { Planner }
-import ./timetable { Minute, Station }
+import ./timetable { Minute, Station, slot_count }
 import ./travel { Errand, set_out }
 
 // Each name has three letters, so that it fits on a seat.
@@ -60,7 +60,8 @@ fn errands(home: Station, edit rng: Rng) -> List<Errand> {
     choices = Station.all.filter(to => (to.column - from.column).abs() >= 2)
     to = choices[rng.below(choices.size)]
     slack = slacks[rng.below(slacks.size)]
-    in_order.push(Errand { to, slack, visit: visits[rng.below(visits.size)] })
+    visit = visits[rng.below(visits.size)]
+    in_order.push(Errand { to, slack, visit, favorite_slot: rng.below(slot_count) })
     from = to
   }
 

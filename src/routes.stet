@@ -112,8 +112,14 @@ pub fn Planner.soonest(self, from: Spot, now: Minute, to: Station) -> Int {
   @rows_by_station[Int(to)][closing - now][from.number()]
 }
 
-// Returns the first step of a quickest way. It only gets up from a seat if staying would be slower.
-pub fn Planner.best_step(self, from: Spot, now: Minute, to: Station) -> Spot {
+// Returns the first step of a quickest way. Of those, it chooses the spot that's least disliked.
+pub fn Planner.best_step(
+  self,
+  from: Spot,
+  now: Minute,
+  to: Station,
+  dislike: fn(Spot) -> Int,
+) -> Spot {
   require now < closing
   claim can_step(@timetable, now, from, result)
   claim every due: Minute {
@@ -131,8 +137,9 @@ pub fn Planner.best_step(self, from: Spot, now: Minute, to: Station) -> Spot {
       }
     }
 
-    is_sooner = @soonest(next, now + 1, to) < @soonest(best, now + 1, to)
-    if is_sooner and can_step(@timetable, now, from, next) { best = next }
+    if not can_step(@timetable, now, from, next) { continue }
+    delay = @soonest(next, now + 1, to) - @soonest(best, now + 1, to)
+    if delay < 0 or (delay == 0 and dislike(next) < dislike(best)) { best = next }
   }
 
   best

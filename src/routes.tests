@@ -25,7 +25,7 @@ test "following the best steps arrives just when the planner said" (
   var spot = start
   for now in at..soonest {
     expect spot != :platform(to)
-    spot = planner.best_step(spot, now, to)
+    spot = planner.best_step(spot, now, to, next => next.number())
   }
 
   expect spot == :platform(to)

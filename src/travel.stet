@@ -1,13 +1,13 @@
 // One passenger's journeys, and the rule that keeps them on time.
 import ./routes { Planner, has_way }
-import ./timetable { Minute, Station, Timetable, closing }
+import ./timetable { Minute, Slot, Station, Timetable, closing }
 import ./walking { Spot, can_step }
 
-pub data Journey { to: Station, due: Minute }
+pub data Journey { to: Station, due: Minute, favorite_slot: Slot = 0 }
 
 // A journey that hasn't begun. It will be due `slack` minutes after the soonest possible arrival,
 // and the passenger will then spend `visit` minutes in town.
-pub data Errand { to: Station, slack: Minute, visit: Minute }
+pub data Errand { to: Station, slack: Minute, visit: Minute, favorite_slot: Slot = 0 }
 
 pub type Whereabouts = traveling(Spot, Journey) | in_town(Station)
 
@@ -92,12 +92,32 @@ pub fn Travel.after_minute(self, planner: Planner, now: Minute, asked: Spot?) ->
       } else if spot == :platform(journey.to) {
         :in_town(journey.to)
       } else {
-        :traveling(planner.best_step(spot, now, journey.to), journey)
+        :traveling(journey.own_step(planner, now, spot), journey)
       }
 
       Travel { ..self, whereabouts }
     }
   }
+}
+
+fn Journey.own_step(self, planner: Planner, now: Minute, from: Spot) -> Spot {
+  require now < closing
+
+  planner.best_step(from, now, @to, next => @dislike(planner.timetable, now, from, next))
+}
+
+// Ranks spots that are equally quick, so that people board early, settle in a carriage that's going
+// their way, and spread out along the train.
+fn Journey.dislike(self, timetable: Timetable, now: Minute, from: Spot, next: Spot) -> Int {
+  :carriage(carriage) = next else return 20
+  working = timetable.working(carriage, now)
+  bother = if next == from { 0 } else { 1 + (working.slot - @favorite_slot).abs() }
+  is_nearing = (working.to.column - @to.column).abs() < (working.from.column - @to.column).abs()
+  if not is_nearing {
+    return if next == from { 10 } else { 30 }
+  }
+
+  if @to.is_terminus and timetable.bound_for(carriage, now) != @to { 10 + bother } else { bother }
 }
 
 fn Travel.after_minute_in(self, town: Station, planner: Planner, now: Minute) -> Travel {
@@ -117,6 +137,7 @@ pub fn set_out(town: Station, take errands: List<Errand>, planner: Planner, now:
   soonest = Minute.of(planner.soonest(:platform(town), now, errand.to)) else return at_home
 
   // Nothing runs after closing, so no slack is left by then.
-  journey = Journey { to: errand.to, due: min(soonest + errand.slack, closing) }
+  due = min(soonest + errand.slack, closing)
+  journey = Journey { to: errand.to, due, favorite_slot: errand.favorite_slot }
   Travel { whereabouts: :traveling(:platform(town), journey), errands, visit: errand.visit }
 }

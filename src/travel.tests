@@ -1,4 +1,5 @@
 import random
+import ./timetable { Carriage }
 
 fn planner_for(seed: u8) -> Planner {
   var rng = random.new(seed)
@@ -55,4 +56,13 @@ test "however a passenger is led about, they arrive on time" (
   }
 
   expect travel.spot() == Spot.platform(errand.to) or travel.whereabouts == :in_town(errand.to)
+}
+
+test "a passenger boards at once, in their favorite part of the train" {
+  planner = planner_for(1)
+  for (favorite_slot, carriage) in [(2, Carriage.c), (3, Carriage.d)] {
+    travel =
+      set_out(:saltby, [Errand { to: :midford, slack: 0, visit: 0, favorite_slot }], planner, 0)
+    expect travel.after_minute(planner, 0, none).spot() == Spot.carriage(carriage)
+  }
 }
