@@ -37,9 +37,20 @@ fn App.open_carriages(self) -> List<Carriage> {
   Carriage.all.filter(carriage => @game.can_go_to(:carriage(carriage)))
 }
 
+// Returns the passenger whom the fiddler is standing beside.
+pub fn App.beside(self) -> Size? { @seating.sitter(@game.fiddler, @seat) }
+
 fn App.pass_minute(edit self, to: Spot) {
+  companion = @beside()
+  is_staying = to == @game.fiddler
   @game.pass_minute(to)
   @seating.update(@game)
+
+  // Someone who was standing may have found a seat, and the fiddler keeps them company.
+  if is_staying and companion is some(id) and @game.is_here(id) {
+    @seat = @seating.seat_of(id) else panic("everyone here has a seat")
+  }
+
   if news.announcement(@game) is some(message) { @say(message) }
 }
 
@@ -93,6 +104,19 @@ pub fn App.use_door(edit self, track: Track) {
       @pass_minute(:carriage(carriage))
       @seat = @stops(:east).min_by(seat => (seat - door_seat).abs()) else door_seat
     }
+  }
+}
+
+// Meeting someone takes a minute.
+pub fn App.talk(edit self) {
+  @messages.clear()
+  id = @beside() else return @say("Walk up to someone first.")
+  if @game.is_over() { return }
+
+  @say(news.introduction(@game.passengers[id]))
+  if not @game.passengers[id].is_met {
+    @game.meet(id)
+    @pass_minute(@game.fiddler)
   }
 }
 

@@ -43,3 +43,22 @@ test "a long wait on a platform ends when the next train comes in" {
   expect app.game.now == 60
   expect news.position(app.game) == "On the platform at Saltby, next train leaves 10:00"
 }
+
+fn App.walk_to(edit self, id: Size) {
+  seat = @seating.seat_of(id) else panic("they aren't here")
+  while @seat != seat {
+    @walk(if seat < @seat { :west } else { :east })
+  }
+}
+
+test "meeting someone takes a minute, the first time" {
+  var app = App.new(1)
+  app.use_door(:upper)
+  id = app.game.people_at(app.game.fiddler)[0]
+  app.walk_to(id)
+  app.talk()
+  expect app.game.passengers[id].is_met and app.game.now == 2
+  expect app.messages[0].starts_with("“I'm {app.game.passengers[id].name}.")
+  app.talk()
+  expect app.game.now == 2
+}

@@ -48,6 +48,17 @@ pub fn Game.can_go_to(self, spot: Spot) -> Bool {
   not @is_over() and can_step(@timetable(), @now, @fiddler, spot)
 }
 
+pub fn Game.is_here(self, id: Size) -> Bool {
+  id < @passengers.size and @passengers[id].is_at(@fiddler)
+}
+
+// The fiddler learns a passenger's name, tunes and destination.
+pub fn Game.meet(edit self, id: Size) {
+  require @is_here(id)
+
+  @passengers[id].is_met = true
+}
+
 // Lets a minute pass, in which the fiddler walks to `to`, or stays there. Nothing else moves the
 // clock or a person.
 pub fn Game.pass_minute(edit self, to: Spot) {

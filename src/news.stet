@@ -1,5 +1,6 @@
 // Puts what happens into words.
 import ./game { Game }
+import ./passenger { Passenger }
 import ./timetable {
   Carriage, Station, clock, closing, is_standing, leg_minutes, leg_start, standing_minutes,
 }
@@ -9,6 +10,27 @@ import ./walking { Spot }
 pub fn listed(words: [Text]) -> Text {
   last = words.last() else return ""
   if words.size == 1 { last } else { "{words[..words.size - 1].join(", ")} and {last}" }
+}
+
+const purposes = [
+  "a wedding", "the dentist", "a sheepdog trial", "my aunt's tea", "a job interview",
+  "the cheese fair", "a swimming lesson", "an auction", "a christening", "the chess club",
+  "a parcel", "a first date", "a hat fitting",
+]
+
+pub fn introduction(passenger: Passenger) -> Text {
+  var words = "“I'm {passenger.name}."
+  if passenger.instrument is some(instrument) {
+    tunes = listed(passenger.tunes.map(tune => "the {tune.short_title}"))
+    words.add(" I play {tunes} on the {instrument.name}.")
+  }
+
+  if passenger.travel.whereabouts is :traveling(_, journey) {
+    purpose = purposes[(journey.due + passenger.name.bytes.sum(byte => Int(byte))) % purposes.size]
+    words.add(" I have to be in {journey.to.title} by {clock(journey.due)}, for {purpose}.")
+  }
+
+  words + "”"
 }
 
 // Returns what the guard calls out, if the fiddler's train has just left or arrived.

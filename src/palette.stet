@@ -5,6 +5,7 @@ import ./music { Instrument }
 pub const plain = Style {}
 pub const bold = Style { bold: true }
 pub const faint = Style { dim: true }
+pub const warning = Style { color: :red, bold: true }
 pub const gold = Color.numbered(220)
 
 pub table instrument_color(instrument: Instrument) -> Color {

@@ -8,6 +8,7 @@ pub data Passenger {
   instrument: Instrument? = none,
   tunes: List<Tune> = [],
   travel: Travel,
+  is_met: Bool = false,
 }
 
 pub fn Passenger.is_at(self, spot: Spot) -> Bool { @travel.spot() == spot }

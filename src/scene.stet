@@ -123,6 +123,8 @@ fn draw_carriage(edit frame: Frame, app: App, carriage: Carriage) {
   }
 
   draw_people(edit frame, app, :carriage(carriage), left, aisle, floor)
+  standing = app.seating.taken(:carriage(carriage)).count(((seat, _)) => seat >= carriage_seats)
+  if standing > 0 { frame.put(left + 13, aisle + door_side, "+{standing}", wall) }
 }
 
 fn draw_body(edit frame: Frame, left: Int, aisle: Int, wall: Style) {
@@ -146,18 +148,12 @@ fn seat_row(seat: Int, aisle: Int) -> Int {
 
 fn draw_people(edit frame: Frame, app: App, spot: Spot, left: Int, aisle: Int, background: Color) {
   seats = seat_count(spot)
-  taken = app.seating.taken(spot)
-  for (seat, id) in taken.filter(((seat, _)) => seat < seats) {
+  for (seat, id) in app.seating.taken(spot).filter(((seat, _)) => seat < seats) {
     (figure, style) = figure_of(app.game.passengers[id])
     frame.put(left + seat_column(seat), seat_row(seat, aisle), figure, Style {
       ..style,
       background,
     })
-  }
-
-  standing = taken.count(((seat, _)) => seat >= seats)
-  if standing > 0 {
-    frame.put(left + 11, aisle, "+{standing}", Style { color: :numbered(250), background })
   }
 
   if app.game.fiddler == spot {
@@ -167,6 +163,10 @@ fn draw_people(edit frame: Frame, app: App, spot: Spot, left: Int, aisle: Int, b
 }
 
 fn figure_of(passenger: Passenger) -> (Text, Style) {
-  instrument = passenger.instrument else return ("(o)", Style { color: :numbered(250) })
-  ("(♪)", Style { color: palette.instrument_color(instrument), bold: true })
+  (stranger, style) = match passenger.instrument {
+    some(instrument) => ("(♪)", Style { color: palette.instrument_color(instrument), bold: true })
+    none => ("(o)", Style { color: :numbered(250) })
+  }
+
+  (if passenger.is_met { passenger.name } else { stranger }, style)
 }

@@ -20,9 +20,9 @@ pub fn Seating.new(game: Game) -> Seating {
   seating
 }
 
-// Finds seats for those who have moved, and leaves the others where they are.
+// Finds seats for those who have moved or are standing, and leaves the others where they are.
 pub fn Seating.update(edit self, game: Game) {
-  @seats.retain((id, (spot, _)) => game.passengers[id].is_at(spot))
+  @seats.retain((id, (spot, seat)) => game.passengers[id].is_at(spot) and seat < seat_count(spot))
   for id, passenger in game.passengers {
     if passenger.travel.spot() is some(spot) and not @seats.has(id) {
       @seats[id] = (spot, @free_seat(spot, id))
@@ -40,6 +40,8 @@ fn Seating.free_seat(self, spot: Spot, id: Size) -> Int {
     tries += 1
   }
 }
+
+pub fn Seating.seat_of(self, id: Size) -> Int? { (try @seats.get(id)).1 }
 
 pub fn Seating.sitter(self, spot: Spot, seat: Int) -> Size? {
   for id, place in @seats {
@@ -64,7 +66,9 @@ test "everyone has a seat of their own, and keeps it until they move" (day: u32)
       spot = passenger.travel.spot() else continue
       (_, seat) = seating.seats[id]
       expect seating.sitter(spot, seat) == id
-      if before.seats.get(id) is some((was_at, had)) and was_at == spot { expect had == seat }
+      if before.seats.get(id) is some((was_at, had)) and was_at == spot and had < seat_count(spot) {
+        expect had == seat
+      }
     }
   }
 }

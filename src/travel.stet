@@ -111,7 +111,9 @@ fn Journey.own_step(self, planner: Planner, now: Minute, from: Spot) -> Spot {
 fn Journey.dislike(self, timetable: Timetable, now: Minute, from: Spot, next: Spot) -> Int {
   :carriage(carriage) = next else return 20
   working = timetable.working(carriage, now)
-  bother = if next == from { 0 } else { 1 + (working.slot - @favorite_slot).abs() }
+
+  // Unlike a distance, this shares people evenly between the carriages of a short train.
+  bother = if next == from { 0 } else { 1 + (working.slot ^ @favorite_slot) }
   is_nearing = (working.to.column - @to.column).abs() < (working.from.column - @to.column).abs()
   if not is_nearing {
     return if next == from { 10 } else { 30 }

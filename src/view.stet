@@ -4,6 +4,7 @@ import extra/tui { Frame, Run, Style }
 import ./app { App }
 import ./news
 import ./palette { bold, faint, plain }
+import ./roster
 import ./scene
 import ./timetable { clock }
 
@@ -25,6 +26,7 @@ fn play_keys(edit app: App) {
   if ui.is_pressed(:right) { app.walk(:east) }
   if ui.is_pressed(:up) { app.use_door(:upper) }
   if ui.is_pressed(:down) { app.use_door(:lower) }
+  if ui.is_pressed(:enter) { app.talk() }
   if ui.is_pressed(:char(' ')) { app.wait() }
   if ui.is_pressed(:char('w')) { app.wait_for_train() }
 }
@@ -37,8 +39,13 @@ fn draw(edit frame: Frame, app: App, beat: Int) {
   var page = Frame.new((scene.width, frame.rows))
   draw_header(edit page, app)
   page.put_frame(0, 1, scene.draw(app, beat))
-  draw_messages(edit page, app)
-  page.put(0, page.rows - 1, "←→ walk  ↑↓ door  Space wait  w wait longer  q quit", faint)
+  draw_below_scene(edit page, app)
+  page.put(
+    0,
+    page.rows - 1,
+    "←→ walk  ↑↓ door  Enter talk  Space wait  w wait longer  q quit",
+    faint,
+  )
   frame.put_frame((frame.columns - scene.width) / 2, 0, page)
 }
 
@@ -47,8 +54,12 @@ fn draw_header(edit page: Frame, app: App) {
   page.put(8, 0, news.position(app.game), bold)
 }
 
-// The messages end just above the keys, and grow upward.
-fn draw_messages(edit page: Frame, app: App) {
-  rows = tui.wrap([Run { text: app.messages.join(" ") }], scene.width)
-  for index, row in rows { page.put_row(0, page.rows - 1 - rows.size + index, row) }
+// The messages end just above the keys. If they need more than two rows, the roster gives way.
+fn draw_below_scene(edit page: Frame, app: App) {
+  top = 1 + scene.height
+  room = page.rows - 1 - top
+  wrapped = tui.wrap([Run { text: app.messages.join(" ") }], scene.width)
+  messages = wrapped.first_items(room - 2)
+  page.put_frame(0, top, roster.draw(app, room - max(messages.size, 2)))
+  for index, row in messages { page.put_row(0, page.rows - 1 - messages.size + index, row) }
 }

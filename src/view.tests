@@ -38,3 +38,18 @@ test "a screen of any size can be drawn" (columns: u8, rows: u8) {
   var app = App.new(1), session = ui.Session.new((Int(columns), Int(rows)))
   expect render(edit session, edit app).contains("08:55") == (columns >= 80 and rows >= 24)
 }
+
+test "the list only gives a name, tunes and a destination after a meeting" {
+  var app = App.new(1), session = ui.Session.new((80, 24))
+  session.send_keys("{up}w")
+  before = render(edit session, edit app)
+  passenger = app.game.passengers[app.beside() else panic("nobody's aboard")]
+  :traveling(_, journey) = passenger.travel.whereabouts else panic("they're aboard")
+  expect not before.contains(passenger.name)
+
+  session.send_keys("\r")
+  row = render(edit session, edit app).lines().first_where(line => line.starts_with("▸")) else ""
+  expect row.contains(passenger.name)
+    and passenger.tunes.all(tune => row.contains(tune.short_title))
+  expect row.contains(journey.to.title) and row.contains(clock(journey.due))
+}

@@ -1,0 +1,77 @@
+// The list of the people around the fiddler, and what's known about them.
+import extra/tui { Frame, Style }
+import ./app { App }
+import ./game { Game }
+import ./music { Tune }
+import ./palette { bold, faint, plain }
+import ./passenger { Passenger }
+import ./scene
+import ./timetable { clock }
+
+const tunes_column = 14
+pub const journey_column = 52
+const spare_column = 68
+
+// Draws a heading and as many people as fit, scrolled so that the nearest one shows.
+pub fn draw(app: App, rows: Size) -> Frame {
+  var frame = Frame.new((scene.width, rows))
+  people = app.seating.taken(app.game.fiddler)
+  if people.is_empty() {
+    frame.put(2, 0, "There's nobody here.", faint)
+    return frame
+  }
+
+  frame.put(2, 0, "{people.size} here", faint)
+  frame.put(tunes_column, 0, "Knows", faint)
+  frame.put(journey_column, 0, "Going to  by", faint)
+  frame.put(spare_column, 0, "Can stay", faint)
+
+  room = rows - 1
+  nearest = people.count(((seat, _)) => seat < app.seat)
+  first = max(0, min(nearest - room / 2, people.size - room))
+  for index, (seat, id) in people[first..].first_items(room) {
+    if seat == app.seat { frame.put(0, index + 1, "▸", Style { color: palette.gold }) }
+    draw_row(edit frame, index + 1, app.game, app.game.passengers[id])
+  }
+
+  frame
+}
+
+fn draw_row(edit frame: Frame, row: Int, game: Game, passenger: Passenger) {
+  if not passenger.is_met {
+    if passenger.instrument is some(instrument) {
+      style = Style { color: palette.instrument_color(instrument) }
+      return frame.put(2, row, "Someone with a {instrument.name}", style)
+    }
+
+    return frame.put(2, row, "A passenger", plain)
+  }
+
+  draw_known(edit frame, row, passenger)
+  spare = passenger.travel.minutes_to_spare(game.planner, game.now)
+  frame.put(spare_column, row, duration(spare), if spare < 5 { palette.warning } else { plain })
+}
+
+// Draws what a passenger has told the fiddler. Each tune has a column, so shared ones line up.
+pub fn draw_known(edit frame: Frame, row: Int, passenger: Passenger) {
+  frame.put(2, row, passenger.name, bold)
+  var style = faint
+  if passenger.instrument is some(instrument) {
+    style = Style { color: palette.instrument_color(instrument) }
+    frame.put(6, row, instrument.name, style)
+  }
+
+  var column = tunes_column
+  for tune in Tune.all {
+    if passenger.tunes.has(tune) { frame.put(column, row, tune.short_title, style) }
+    column += tune.short_title.size + 1
+  }
+
+  if passenger.travel.whereabouts is :traveling(_, journey) {
+    frame.put(journey_column, row, "{journey.to.title.pad_end(9)} {clock(journey.due)}", plain)
+  }
+}
+
+fn duration(minutes: Int) -> Text {
+  if minutes < 100 { "{minutes}m" } else { "{minutes / 60}h+" }
+}
