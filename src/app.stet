@@ -2,7 +2,7 @@
 import ./game { Game }
 import ./news
 import ./seating { Seating, carriage_seats, door_seat, seat_count }
-import ./timetable { Carriage, Track, Working, leg_minutes, standing_minutes }
+import ./timetable { Carriage, Track, Working, leg_minutes }
 import ./walking { Spot }
 
 pub table Direction | step: Int {
@@ -18,10 +18,13 @@ pub type App {
   pub readonly seat: Int,
   // What has happened since the last key.
   pub readonly messages: List<Text>,
+  // A move that would lose a follower, which the player was warned about at the last key.
+  warned: Spot? = none,
 }
 
-pub fn App.new(day: u32) -> App {
-  game = Game.new(day)
+pub fn App.new(day: u32) -> App { App.of(day, Game.new(day)) }
+
+pub fn App.of(day: u32, take game: Game) -> App {
   messages: List<Text> = ["Your day pass is good until 17:00. Press ↑ to board."]
   App { day, seating: Seating.new(game), game, seat: 2 * carriage_seats + door_seat, messages }
 }
@@ -41,6 +44,7 @@ fn App.open_carriages(self) -> List<Carriage> {
 pub fn App.beside(self) -> Size? { @seating.sitter(@game.fiddler, @seat) }
 
 fn App.pass_minute(edit self, to: Spot) {
+  before = copy @game
   companion = @beside()
   is_staying = to == @game.fiddler
   @game.pass_minute(to)
@@ -51,7 +55,27 @@ fn App.pass_minute(edit self, to: Spot) {
     @seat = @seating.seat_of(id) else panic("everyone here has a seat")
   }
 
+  @messages.append(news.farewells(before, @game))
   if news.announcement(@game) is some(message) { @say(message) }
+}
+
+// Forgets what the last key did, and returns the move that it warned about.
+fn App.begin_turn(edit self) -> Spot? {
+  @messages.clear()
+  @warned.take()
+}
+
+// Walks to another spot, unless that would lose a follower and the player hasn't yet been told.
+fn App.try_move(edit self, to: Spot, warned: Spot?) -> Bool {
+  left_behind = @game.followers().filter(id => not @game.can_come(id, to))
+  if not left_behind.is_empty() and warned != to {
+    @warned = to
+    @say(news.warning(left_behind.map(id => @game.passengers[id].name)))
+    return false
+  }
+
+  @pass_minute(to)
+  true
 }
 
 // Returns the seats that are worth stopping at, in the order that a walk passes them.
@@ -66,14 +90,14 @@ fn App.stops(self, direction: Direction) -> List<Int> {
 
 // Walks to the next person or door, or else through the gangway.
 pub fn App.walk(edit self, direction: Direction) {
-  @messages.clear()
+  warned = @begin_turn()
   if @stops(direction).first_where(seat => (seat - @seat) * direction.step > 0) is some(seat) {
     @seat = seat
     return
   }
 
   if @neighbor(direction) is some(next) {
-    @pass_minute(:carriage(next))
+    if not @try_move(:carriage(next), warned) { return }
     @seat = @stops(direction).first() else door_seat
   } else if @game.fiddler is :carriage(_) {
     @say("This is the end of the train.")
@@ -88,12 +112,12 @@ fn App.neighbor(self, direction: Direction) -> Carriage? {
 
 // Steps off the train, or onto the nearest carriage on that track.
 pub fn App.use_door(edit self, track: Track) {
-  @messages.clear()
+  warned = @begin_turn()
   match @game.fiddler {
     :carriage(own) => {
       working = @working(own)
       if not @game.can_go_to(:platform(working.from)) { return @say("The train is moving.") }
-      @pass_minute(:platform(working.from))
+      if not @try_move(:platform(working.from), warned) { return }
       @seat = working.slot * carriage_seats + door_seat
     }
     :platform(_) => {
@@ -101,36 +125,46 @@ pub fn App.use_door(edit self, track: Track) {
         .filter(each => @working(each).track == track)
         .min_by(each => (@working(each).slot - @seat / carriage_seats).abs())
       carriage = nearest else return @say("There's no train on that side.")
-      @pass_minute(:carriage(carriage))
+      if not @try_move(:carriage(carriage), warned) { return }
       @seat = @stops(:east).min_by(seat => (seat - door_seat).abs()) else door_seat
     }
   }
 }
 
-// Meeting someone takes a minute.
+// Meets a stranger, which takes a minute, or else invites or dismisses a musician.
 pub fn App.talk(edit self) {
-  @messages.clear()
+  _ = @begin_turn()
   id = @beside() else return @say("Walk up to someone first.")
   if @game.is_over() { return }
 
-  @say(news.introduction(@game.passengers[id]))
-  if not @game.passengers[id].is_met {
+  passenger = @game.passengers[id]
+  if not passenger.is_met {
+    @say(news.introduction(passenger))
     @game.meet(id)
     @pass_minute(@game.fiddler)
+  } else if passenger.is_following {
+    @say("{passenger.name}: “See you down the line.”")
+    @game.dismiss(id)
+  } else {
+    @game.invite(id) catch refusal { return @say(news.refusal(passenger, refusal)) }
+    @say(news.agreement(passenger))
   }
 }
 
 pub fn App.wait(edit self) {
-  @messages.clear()
+  _ = @begin_turn()
   if not @game.is_over() { @pass_minute(@game.fiddler) }
 }
 
-// Waits until the fiddler's train stops or starts, or until one comes in to the platform.
+// Waits until the fiddler's train stops or starts, or until one comes in to the platform. It also
+// stops a minute before a follower would have to go.
 pub fn App.wait_for_train(edit self) {
   @wait()
   while not @game.is_over() and not @is_worth_waking() { @pass_minute(@game.fiddler) }
 }
 
 fn App.is_worth_waking(self) -> Bool {
-  not @messages.is_empty() or (@game.now % leg_minutes == 0 and not @open_carriages().is_empty())
+  not @messages.is_empty()
+    or (@game.now % leg_minutes == 0 and not @open_carriages().is_empty())
+    or @game.followers().any(id => not @game.can_come(id, @game.fiddler))
 }

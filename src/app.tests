@@ -1,3 +1,5 @@
+import ./game { musician, staged }
+
 fn App.walk_to_next_carriage(edit self, direction: Direction) {
   start = @game.now
   for _ in 0..20 {
@@ -61,4 +63,33 @@ test "meeting someone takes a minute, the first time" {
   expect app.messages[0].starts_with("“I'm {app.game.passengers[id].name}.")
   app.talk()
   expect app.game.now == 2
+}
+
+test "Enter invites a musician, and then lets them go" {
+  var app = App.of(1, staged(20, :c, [musician(:c, :eastwick, 61)]))
+  app.walk_to(0)
+  app.talk()
+  expect app.messages == ["Ada: “Lead on, as long as I can make Eastwick by 09:56.”"]
+  expect app.game.followers() == [0]
+  app.talk()
+  expect app.game.followers().is_empty() and app.game.now == 20
+}
+
+test "a move that would lose a follower takes a second press" {
+  var app = App.of(1, staged(34, :c, [musician(:c, :eastwick, 61)]))
+  app.walk_to(0)
+  app.talk()
+  app.use_door(:lower)
+  expect app.game.now == 34 and app.messages[0].starts_with("Ada would be late from there.")
+  app.use_door(:lower)
+  expect app.game.fiddler == :platform(:midford) and app.game.passengers[0].is_at(:carriage(:c))
+  expect app.messages == ["Ada: “I must go, to make Eastwick by 09:56.”"]
+}
+
+test "a long wait stops while a follower who has to go is still here" {
+  var app = App.of(1, staged(30, :c, [musician(:c, :midford, 33)]))
+  app.walk_to(0)
+  app.talk()
+  app.wait_for_train()
+  expect app.game.now == 32 and app.game.followers() == [0]
 }

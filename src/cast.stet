@@ -23,15 +23,19 @@ const visits: [Minute; 6] = [0, 0, 0, 10, 25, 50]
 
 pub const first_station = Station.saltby
 
+pub spec fn is_ready(passenger: Passenger, planner: Planner) -> Bool {
+  passenger.travel.is_on_course(planner.timetable, 0) and not passenger.is_following
+}
+
 pub fn passengers(planner: Planner, edit rng: Rng) -> List<Passenger> {
-  claim every passenger in result { passenger.travel.is_on_course(planner.timetable, 0) }
+  claim every passenger in result { is_ready(passenger, planner) }
 
   var shuffled = names.words().list()
   rng.shuffle(edit shuffled)
 
   var cast = List<Passenger>()
   for number, name in shuffled {
-    invariant every passenger in cast { passenger.travel.is_on_course(planner.timetable, 0) }
+    invariant every passenger in cast { is_ready(passenger, planner) }
 
     instrument = if number < musician_count { some(Instrument.all[number % 4]) } else { none }
     tunes = if instrument is some(played) { repertoire(played, number / 4, edit rng) } else { [] }

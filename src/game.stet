@@ -2,7 +2,7 @@
 import random
 import ./cast
 import ./passenger { Passenger }
-import ./routes { Planner }
+import ./routes { Planner, has_way }
 import ./timetable { Minute, Timetable, closing }
 import ./travel { is_fair_minute }
 import ./walking { Spot, can_step }
@@ -15,6 +15,15 @@ pub type Game {
 }
   // Everyone who is traveling still has a way to arrive on time.
   claim every passenger in @passengers { passenger.travel.is_on_course(@planner.timetable, @now) }
+
+  // Only musicians follow, and they're with the fiddler for as long as they do.
+  claim every passenger in @passengers {
+    if passenger.is_following {
+      passenger.instrument is not none and passenger.is_at(@fiddler)
+    }
+  }
+
+pub type Refusal = not_a_musician | no_time
 
 pub fn Game.new(day: u32) -> Game {
   var rng = random.new(day)
@@ -44,6 +53,10 @@ pub fn Game.people_at(self, spot: Spot) -> List<Size> {
   found
 }
 
+pub fn Game.followers(self) -> List<Size> {
+  @people_at(@fiddler).filter(id => @passengers[id].is_following)
+}
+
 pub fn Game.can_go_to(self, spot: Spot) -> Bool {
   not @is_over() and can_step(@timetable(), @now, @fiddler, spot)
 }
@@ -59,6 +72,29 @@ pub fn Game.meet(edit self, id: Size) {
   @passengers[id].is_met = true
 }
 
+// Asks a passenger to come along. They refuse if they can't spare even a minute.
+pub fn Game.invite(edit self, id: Size) {
+  require @is_here(id)
+  claim @passengers.size == old @passengers.size
+  claim if succeeds { @passengers[id].is_following }
+  claim succeeds
+    == ((old @passengers)[id].instrument is not none and (old self).can_come(id, @fiddler))
+
+  if @passengers[id].instrument is none { fail Refusal.not_a_musician }
+  if not @can_come(id, @fiddler) { fail Refusal.no_time }
+  @passengers[id].is_following = true
+}
+
+pub fn Game.dismiss(edit self, id: Size) {
+  require @is_here(id)
+
+  @passengers[id].is_following = false
+}
+
+pub fn Game.can_come(self, id: Size, to: Spot) -> Bool {
+  @passengers[id].travel.can_afford(@planner, @now, to)
+}
+
 // Lets a minute pass, in which the fiddler walks to `to`, or stays there. Nothing else moves the
 // clock or a person.
 pub fn Game.pass_minute(edit self, to: Spot) {
@@ -69,9 +105,19 @@ pub fn Game.pass_minute(edit self, to: Spot) {
     is_fair_minute(before.travel, @passengers[id].travel, old @planner.timetable, old @now)
   }
 
-  @passengers = @passengers.map(passenger => {
-    Passenger { ..passenger, travel: passenger.travel.after_minute(@planner, @now, none) }
-  })
+  // A follower comes along if the timetable still offers a way from there, and only then.
+  claim every id, before in old @passengers {
+    if before.is_following and before.travel.whereabouts is :traveling(_, journey) {
+      @passengers[id].is_at(to)
+        == has_way(old @planner.timetable, to, @now, journey.to, journey.due)
+    }
+  }
+
+  claim every id, before in old @passengers {
+    @passengers[id].is_following == (before.is_following and @passengers[id].is_at(to))
+  }
+
+  @passengers = @passengers.map(passenger => passenger.after_minute(@planner, @now, to))
 
   @fiddler = to
   @now += 1

@@ -1,4 +1,6 @@
-import ./music { Tune }
+import ./music { Instrument, Tune }
+import ./timetable { Carriage, Station }
+import ./travel { Journey, Travel }
 
 fn Game.wait_until(edit self, minute: Minute) {
   while @now < minute { @pass_minute(@fiddler) }
@@ -38,4 +40,61 @@ test "everyone has arrived by the end of the day" (day: u32) {
       expect spot == :platform(journey.to)
     }
   }
+}
+
+// On day 1, A to D run as one train from minute 15. They stand at Midford from 30, and split at
+// Crow at 45, where A and B go on to Sandmouth, and C and D to Eastwick.
+pub fn staged(now: Minute, fiddler: Carriage, take passengers: List<Passenger>) -> Game {
+  Game { planner: Game.new(1).planner, passengers, fiddler: :carriage(fiddler), now }
+}
+
+fn rider(carriage: Carriage, to: Station, due: Minute) -> Passenger {
+  travel = Travel { whereabouts: :traveling(:carriage(carriage), Journey { to, due }) }
+  Passenger { name: "Ada", travel, is_met: true }
+}
+
+pub fn musician(
+  carriage: Carriage,
+  to: Station,
+  due: Minute,
+  instrument: Instrument = :drum,
+  take tunes: List<Tune> = [],
+) -> Passenger {
+  Passenger { ..rider(carriage, to, due), instrument, tunes }
+}
+
+test "passengers stay with their own carriages when the train splits" {
+  var game = staged(40, :b, [rider(:b, :sandmouth, 61), rider(:c, :eastwick, 61)])
+  game.wait_until(60)
+  expect game.passengers[0].is_at(:carriage(:b)) and game.passengers[1].is_at(:carriage(:c))
+  expect game.passengers.map(each => each.travel.spot()?.station(game.timetable(), 60))
+    == [some(Station.sandmouth), some(Station.eastwick)]
+}
+
+test "a follower rides the wrong half of a train only if the next hour's will do" {
+  due = each(120, 121)
+  var game = staged(40, :c, [musician(:c, :eastwick, due)])
+  game.invite(0)
+  game.pass_minute(:carriage(:b))
+  expect game.passengers[0].is_at(:carriage(:b))
+
+  game.wait_until(55)
+  expect game.passengers[0].is_following == (due == 121)
+  expect game.passengers[0].is_at(:carriage(:b)) == (due == 121)
+}
+
+test "a follower changes to the other train only with time to come back" {
+  due = each(61, 200)
+  var game = staged(33, :c, [musician(:c, :eastwick, due)])
+  game.invite(0)
+  game.pass_minute(:platform(:midford))
+  game.pass_minute(:carriage(:f))
+  expect game.passengers[0].is_at(:carriage(:f)) == (due == 200)
+}
+
+test "an invitation is refused without an instrument, or a minute to spare" {
+  var game = staged(30, :c, [rider(:c, :midford, 200), musician(:c, :midford, 31)])
+  expect game.invite(0) fails :not_a_musician
+  expect game.invite(1) fails :no_time
+  expect game.followers().is_empty()
 }

@@ -1,5 +1,5 @@
 // Puts what happens into words.
-import ./game { Game }
+import ./game { Game, Refusal }
 import ./passenger { Passenger }
 import ./timetable {
   Carriage, Station, clock, closing, is_standing, leg_minutes, leg_start, standing_minutes,
@@ -31,6 +31,35 @@ pub fn introduction(passenger: Passenger) -> Text {
   }
 
   words + "”"
+}
+
+// Returns a traveling passenger's deadline, as in "Saltby by 10:15".
+fn deadline(passenger: Passenger) -> Text {
+  :traveling(_, journey) = passenger.travel.whereabouts else panic("only travelers are spoken to")
+  "{journey.to.title} by {clock(journey.due)}"
+}
+
+pub fn agreement(passenger: Passenger) -> Text {
+  "{passenger.name}: “Lead on, as long as I can make {deadline(passenger)}.”"
+}
+
+pub fn refusal(passenger: Passenger, reason: Refusal) -> Text {
+  match reason {
+    :not_a_musician => "{passenger.name}: “I can't play a note, but I'd love to listen.”"
+    :no_time => "{passenger.name}: “Sorry, I can't stop. I need {deadline(passenger)}.”"
+  }
+}
+
+pub fn warning(names: [Text]) -> Text {
+  "{listed(names)} would be late from there. Press again to go on without them."
+}
+
+// Returns the goodbyes of those who stopped following in the last minute.
+pub fn farewells(before: Game, after: Game) -> List<Text> {
+  before.followers().filter(id => not after.passengers[id].is_following).map(id => {
+    passenger = before.passengers[id]
+    "{passenger.name}: “I must go, to make {deadline(passenger)}.”"
+  })
 }
 
 // Returns what the guard calls out, if the fiddler's train has just left or arrived.

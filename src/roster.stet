@@ -49,7 +49,8 @@ fn draw_row(edit frame: Frame, row: Int, game: Game, passenger: Passenger) {
 
   draw_known(edit frame, row, passenger)
   spare = passenger.travel.minutes_to_spare(game.planner, game.now)
-  frame.put(spare_column, row, duration(spare), if spare < 5 { palette.warning } else { plain })
+  status = if passenger.is_following { "{duration(spare)} with you" } else { duration(spare) }
+  frame.put(spare_column, row, status, if spare < 5 { palette.warning } else { plain })
 }
 
 // Draws what a passenger has told the fiddler. Each tune has a column, so shared ones line up.

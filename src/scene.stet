@@ -164,7 +164,14 @@ fn draw_people(edit frame: Frame, app: App, spot: Spot, left: Int, aisle: Int, b
 
 fn figure_of(passenger: Passenger) -> (Text, Style) {
   (stranger, style) = match passenger.instrument {
-    some(instrument) => ("(♪)", Style { color: palette.instrument_color(instrument), bold: true })
+    some(instrument) => (
+      "(♪)",
+      Style {
+        color: palette.instrument_color(instrument),
+        bold: true,
+        reverse: passenger.is_following,
+      },
+    )
     none => ("(o)", Style { color: :numbered(250) })
   }
 

@@ -40,13 +40,19 @@ fn draw(edit frame: Frame, app: App, beat: Int) {
   draw_header(edit page, app)
   page.put_frame(0, 1, scene.draw(app, beat))
   draw_below_scene(edit page, app)
-  page.put(
-    0,
-    page.rows - 1,
-    "←→ walk  ↑↓ door  Enter talk  Space wait  w wait longer  q quit",
-    faint,
-  )
+  page.put(0, page.rows - 1, key_help(app), faint)
   frame.put_frame((frame.columns - scene.width) / 2, 0, page)
+}
+
+fn key_help(app: App) -> Text {
+  "←→ walk  ↑↓ door  Enter {talk_verb(app)}  Space wait  w wait longer  q quit"
+}
+
+fn talk_verb(app: App) -> Str {
+  passenger = app.game.passengers[app.beside() else return "talk"]
+  if not passenger.is_met { return "meet" }
+  if passenger.instrument is none { return "talk" }
+  if passenger.is_following { "let go" } else { "invite" }
 }
 
 fn draw_header(edit page: Frame, app: App) {
