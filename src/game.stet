@@ -1,7 +1,9 @@
 // One day on the railway: the state of the game and its rules. It knows nothing about the screen.
 import random
 import ./cast
+import ./music { Instrument, Tune }
 import ./passenger { Passenger }
+import ./performance { Performance, Played }
 import ./routes { Planner, has_way }
 import ./timetable { Minute, Timetable, closing }
 import ./travel { is_fair_minute }
@@ -12,6 +14,8 @@ pub type Game {
   pub readonly passengers: List<Passenger>,
   pub readonly fiddler: Spot,
   pub readonly now: Minute = 0,
+  pub readonly performance: Performance? = none,
+  pub readonly set_list: List<Played> = [],
 }
   // Everyone who is traveling still has a way to arrive on time.
   claim every passenger in @passengers { passenger.travel.is_on_course(@planner.timetable, @now) }
@@ -23,7 +27,23 @@ pub type Game {
     }
   }
 
+  // At every minute of a tune, all its parts are in the carriage where it began.
+  claim if @performance is some(tune) {
+    tune.is_cast(@passengers)
+      and tune.is_together(@passengers, @fiddler)
+      and tune.started <= @now < tune.ends()
+  }
+
+  // The set list only changes at the last minute of a tune.
+  claim every method {
+    @set_list == old @set_list
+      or (old @performance is some(tune)
+        and @now == tune.ends()
+        and tune.is_together(@passengers, @fiddler))
+  }
+
 pub type Refusal = not_a_musician | no_time
+pub type Obstacle = on_platform | already_playing | missing_part
 
 pub fn Game.new(day: u32) -> Game {
   var rng = random.new(day)
@@ -45,6 +65,10 @@ pub fn Game.is_over(self) -> Bool { @now == closing }
 
 // Returns the positions in `passengers` of those who are at the spot.
 pub fn Game.people_at(self, spot: Spot) -> List<Size> {
+  claim every id: Size {
+    result.has(id) == (id < @passengers.size and @passengers[id].is_at(spot))
+  }
+
   var found = List<Size>()
   for id, passenger in @passengers {
     if passenger.is_at(spot) { found.push(id) }
@@ -95,6 +119,42 @@ pub fn Game.can_come(self, id: Size, to: Spot) -> Bool {
   @passengers[id].travel.can_afford(@planner, @now, to)
 }
 
+// Returns who here would take a part. That's whoever can stay longest, of those who have been met.
+pub fn Game.player_for(self, tune: Tune, part: Instrument) -> Size? {
+  claim if result is some(id) {
+    @is_here(id) and @passengers[id].instrument == part and @passengers[id].knows(tune)
+  }
+
+  @people_at(@fiddler)
+    .filter(
+      id => @passengers[id].is_met
+        and @passengers[id].instrument == part
+        and @passengers[id].knows(tune)
+    )
+    .max_by(id => @passengers[id].travel.minutes_to_spare(@planner, @now))
+}
+
+pub fn Game.strike_up(edit self, tune: Tune) {
+  claim if fails { @performance == old @performance }
+  claim if succeeds {
+    @performance is some(begun)
+      and begun.tune == tune
+      and begun.started == @now
+      and every id: Size { begun.audience.has(id) == @is_here(id) }
+  }
+
+  :carriage(carriage) = @fiddler else fail Obstacle.on_platform
+  if @performance is not none { fail Obstacle.already_playing }
+
+  var players = List<Size>()
+  for part in tune.parts() {
+    players.push(@player_for(tune, part) else fail Obstacle.missing_part)
+  }
+
+  audience = @people_at(@fiddler)
+  @performance = Performance { tune, carriage, started: @now, players, audience }
+}
+
 // Lets a minute pass, in which the fiddler walks to `to`, or stays there. Nothing else moves the
 // clock or a person.
 pub fn Game.pass_minute(edit self, to: Spot) {
@@ -105,9 +165,11 @@ pub fn Game.pass_minute(edit self, to: Spot) {
     is_fair_minute(before.travel, @passengers[id].travel, old @planner.timetable, old @now)
   }
 
-  // A follower comes along if the timetable still offers a way from there, and only then.
+  // A follower comes along, and a player stays for the tune, if the timetable still offers a way
+  // from there, and only then.
   claim every id, before in old @passengers {
-    if before.is_following and before.travel.whereabouts is :traveling(_, journey) {
+    is_playing = to == old @fiddler and old @performance is some(tune) and tune.players.has(id)
+    if (before.is_following or is_playing) and before.travel.whereabouts is :traveling(_, journey) {
       @passengers[id].is_at(to)
         == has_way(old @planner.timetable, to, @now, journey.to, journey.due)
     }
@@ -117,8 +179,52 @@ pub fn Game.pass_minute(edit self, to: Spot) {
     @passengers[id].is_following == (before.is_following and @passengers[id].is_at(to))
   }
 
-  @passengers = @passengers.map(passenger => passenger.after_minute(@planner, @now, to))
+  // A tune goes on, or counts at its last note, exactly if all its parts are still together.
+  claim match old @performance {
+    some(tune) if tune.is_together(@passengers, to) and @now < tune.ends() => @set_list
+        == old @set_list
+      and @performance is some(going_on)
+      and going_on == Performance { ..tune, audience: going_on.audience }
+      and every id: Size {
+        going_on.audience.has(id) == (tune.audience.has(id) and @is_here(id))
+      }
+    some(tune) if tune.is_together(@passengers, to) => @performance is none
+      and @set_list.last() is some(played)
+      and played.tune == tune.tune
+      and @set_list == old @set_list + [played]
+    else => @performance is none and @set_list == old @set_list
+  }
 
+  // A tune that counts is learned by those who heard all of it. No other tune is learned or lost.
+  claim every id, before in old @passengers {
+    every tune: Tune {
+      @passengers[id].tunes.has(tune)
+        == (before.tunes.has(tune)
+          or (@set_list.size > old @set_list.size
+            and old @performance is some(heard)
+            and heard.tune == tune
+            and heard.audience.has(id)
+            and @is_here(id)))
+    }
+  }
+
+  // Walking out ends a tune at once, so its players don't come along for it.
+  var playing = if to == @fiddler { @performance } else { none }
+  var passengers = List.filled_by(@passengers.size, id => {
+    is_playing = playing is some(tune) and tune.players.has(id)
+    @passengers[id].after_minute(@planner, @now, to, is_playing)
+  })
+
+  playing = playing?.carried_on(passengers, to)
+  if playing is some(tune) and @now + 1 == tune.ends() {
+    learners = tune.audience.filter(id => not passengers[id].knows(tune.tune))
+    @set_list.push(Played { tune: tune.tune, ended: @now + 1, players: tune.players, learners })
+    passengers = tune.taught_to(passengers)
+    playing = none
+  }
+
+  @passengers = passengers
+  @performance = playing
   @fiddler = to
   @now += 1
 }

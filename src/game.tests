@@ -1,4 +1,3 @@
-import ./music { Instrument, Tune }
 import ./timetable { Carriage, Station }
 import ./travel { Journey, Travel }
 
@@ -97,4 +96,80 @@ test "an invitation is refused without an instrument, or a minute to spare" {
   expect game.invite(0) fails :not_a_musician
   expect game.invite(1) fails :no_time
   expect game.followers().is_empty()
+}
+
+fn jig_band(drummer_due: Minute) -> List<Passenger> {
+  [
+    musician(:c, :eastwick, 61, :whistle, [:jig]),
+    musician(:c, :midford, drummer_due, :drum, [:jig]),
+  ]
+}
+
+test "a tune counts if its drummer can stay for the last note, and not if they're a minute short" {
+  due = each(33, 34)
+  var game = staged(27, :c, jig_band(due))
+  game.strike_up(:jig)
+  game.wait_until(32)
+  expect game.performance is not none and game.set_list.is_empty()
+  game.wait_until(33)
+  expect game.performance is none and game.set_list.size == if due == 34 { 1 } else { 0 }
+}
+
+test "a tune doesn't count if the fiddler walks out, even with the whole band" {
+  var game = staged(16, :c, jig_band(100))
+  game.invite(0)
+  game.invite(1)
+  game.strike_up(:jig)
+  game.pass_minute(:carriage(:d))
+  game.wait_until(25)
+  expect game.followers() == [0, 1] and game.set_list.is_empty()
+}
+
+test "a tune goes on through a split" {
+  var game = staged(42, :c, [jig_band(100)[0], musician(:c, :eastwick, 61, :drum, [:jig])])
+  game.strike_up(:jig)
+  game.wait_until(48)
+  expect game.set_list == [Played { tune: :jig, ended: 48, players: [0, 1], learners: [] }]
+}
+
+test "a tune needs a carriage, and for each part someone there who's been met and knows it" {
+  whistler = jig_band(100)[0]
+  drummer = each(
+    musician(:d, :eastwick, 61, :drum, [:jig]),
+    musician(:c, :eastwick, 61, :drum, [:reel]),
+    musician(:c, :eastwick, 61, :cello, [:jig]),
+    Passenger { ..musician(:c, :eastwick, 61, :drum, [:jig]), is_met: false },
+  )
+  var game = staged(16, :c, [whistler, drummer])
+  expect game.strike_up(:jig) fails :missing_part
+
+  var on_platform = Game.new(1)
+  expect on_platform.strike_up(:polka) fails :on_platform
+}
+
+test "a part goes to whoever can stay longest, and one tune is played at a time" {
+  var game = staged(27, :c, jig_band(31) + [musician(:c, :eastwick, 61, :drum, [:jig])])
+  game.strike_up(:jig)
+  expect game.performance?.players == [0, 2]
+  expect game.strike_up(:jig) fails :already_playing
+}
+
+test "only those who hear the whole tune learn it, and they can then play it" {
+  stays = musician(:c, :eastwick, 61, :drum, [])
+  var game =
+    staged(27, :c, jig_band(34) + [stays, rider(:c, :midford, 31), rider(:d, :eastwick, 61)])
+  game.strike_up(:jig)
+  game.wait_until(36)
+  expect game.set_list[0].learners == [2]
+  expect game.passengers.map(each => each.knows(:jig)) == [true, true, true, false, false]
+  expect game.player_for(:jig, :drum) == 2
+}
+
+test "a musician's fourth tune gives them the medley" {
+  cellist = musician(:c, :eastwick, 61, :cello, [:air, :waltz, :march])
+  var game = staged(16, :c, jig_band(100) + [cellist])
+  expect not game.passengers[2].knows(:medley)
+  game.strike_up(:jig)
+  game.wait_until(22)
+  expect game.passengers[2].knows(:medley)
 }

@@ -12,6 +12,9 @@ pub table Tune | title: Str            | short_title: Str | minutes: Int {
   medley       | "The Day Pass Medley" | "Medley"         | 12
 }
 
+// A musician who has this many tunes can string them into the medley.
+pub const tunes_for_medley = 4
+
 // Returns the parts that a tune needs besides the fiddle.
 pub fn Tune.parts(self) -> List<Instrument> {
   match self {

@@ -1,5 +1,6 @@
 // Puts what happens into words.
 import ./game { Game, Refusal }
+import ./music { Tune }
 import ./passenger { Passenger }
 import ./timetable {
   Carriage, Station, clock, closing, is_standing, leg_minutes, leg_start, standing_minutes,
@@ -21,7 +22,8 @@ const purposes = [
 pub fn introduction(passenger: Passenger) -> Text {
   var words = "“I'm {passenger.name}."
   if passenger.instrument is some(instrument) {
-    tunes = listed(passenger.tunes.map(tune => "the {tune.short_title}"))
+    known = Tune.all.filter(tune => passenger.knows(tune))
+    tunes = listed(known.map(tune => "the {tune.short_title}"))
     words.add(" I play {tunes} on the {instrument.name}.")
   }
 

@@ -64,7 +64,7 @@ pub fn draw_known(edit frame: Frame, row: Int, passenger: Passenger) {
 
   var column = tunes_column
   for tune in Tune.all {
-    if passenger.tunes.has(tune) { frame.put(column, row, tune.short_title, style) }
+    if passenger.knows(tune) { frame.put(column, row, tune.short_title, style) }
     column += tune.short_title.size + 1
   }
 

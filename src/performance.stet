@@ -1,0 +1,58 @@
+// A tune that's being played. People are named by their positions in the list of passengers.
+import ./music { Tune }
+import ./passenger { Passenger }
+import ./timetable { Carriage, Minute }
+import ./walking { Spot }
+
+pub data Performance {
+  tune: Tune,
+  carriage: Carriage,
+  started: Minute,
+  // One for each of the tune's parts, in the same order.
+  players: List<Size>,
+  // Those who have been in the carriage since the first note.
+  audience: List<Size>,
+}
+
+pub fn Performance.ends(self) -> Int { @started + @tune.minutes }
+
+// Each part has a player of that instrument who knows the tune.
+pub spec fn Performance.is_cast(self, passengers: [Passenger]) -> Bool {
+  @players.size == @tune.parts().size and every part, id in @players {
+    id < passengers.size
+      and passengers[id].instrument == @tune.parts()[part]
+      and passengers[id].knows(@tune)
+  }
+}
+
+// Says whether the fiddler and all the players are in the carriage where the tune began.
+pub fn Performance.is_together(self, passengers: [Passenger], fiddler: Spot) -> Bool {
+  claim result
+    == (fiddler == :carriage(@carriage) and every id in @players {
+      id < passengers.size
+        and passengers[id].travel.whereabouts is :traveling(:carriage(carriage), _)
+        and carriage == @carriage
+    })
+
+  fiddler == :carriage(@carriage) and @players.all(id => is_at(passengers, id, fiddler))
+}
+
+// Returns the performance after people have moved, or none if it has lost a part.
+pub fn Performance.carried_on(self, passengers: [Passenger], fiddler: Spot) -> Performance? {
+  if not @is_together(passengers, fiddler) { return none }
+  Performance { ..self, audience: @audience.filter(id => is_at(passengers, id, fiddler)) }
+}
+
+// Returns the passengers once the audience has learned the tune.
+pub fn Performance.taught_to(self, passengers: [Passenger]) -> List<Passenger> {
+  List.filled_by(passengers.size, id => {
+    if @audience.has(id) { passengers[id].having_heard(@tune) } else { passengers[id] }
+  })
+}
+
+fn is_at(passengers: [Passenger], id: Size, spot: Spot) -> Bool {
+  id < passengers.size and passengers[id].is_at(spot)
+}
+
+// A tune that was played to the end. The learners are those who hadn't known it.
+pub data Played { tune: Tune, ended: Minute, players: List<Size>, learners: List<Size> }
