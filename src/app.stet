@@ -1,5 +1,6 @@
 // The state of the interface, and what the player can do to it.
 import ./game { Game }
+import ./music { Tune }
 import ./news
 import ./seating { Seating, carriage_seats, door_seat, seat_count }
 import ./timetable { Carriage, Track, Working, leg_minutes }
@@ -10,6 +11,9 @@ pub table Direction | step: Int {
   east              | 1
 }
 
+// Something costly, which takes a second press of its key.
+type Risk = move(Spot) | play(Tune)
+
 pub type App {
   pub readonly day: u32,
   pub readonly game: Game,
@@ -18,8 +22,8 @@ pub type App {
   pub readonly seat: Int,
   // What has happened since the last key.
   pub readonly messages: List<Text>,
-  // A move that would lose a follower, which the player was warned about at the last key.
-  warned: Spot? = none,
+  // What the player was warned about at the last key.
+  warned: Risk? = none,
 }
 
 pub fn App.new(day: u32) -> App { App.of(day, Game.new(day)) }
@@ -55,22 +59,30 @@ fn App.pass_minute(edit self, to: Spot) {
     @seat = @seating.seat_of(id) else panic("everyone here has a seat")
   }
 
+  if news.review(before, @game) is some(message) { @say(message) }
+  if news.medley_news(before, @game) is some(message) { @say(message) }
   @messages.append(news.farewells(before, @game))
   if news.announcement(@game) is some(message) { @say(message) }
 }
 
-// Forgets what the last key did, and returns the move that it warned about.
-fn App.begin_turn(edit self) -> Spot? {
+// Forgets what the last key did, and returns what it warned about.
+fn App.begin_turn(edit self) -> Risk? {
   @messages.clear()
   @warned.take()
 }
 
-// Walks to another spot, unless that would lose a follower and the player hasn't yet been told.
-fn App.try_move(edit self, to: Spot, warned: Spot?) -> Bool {
+// Walks to another spot, unless that would lose a tune or a follower, and the player hasn't been
+// told.
+fn App.try_move(edit self, to: Spot, warned: Risk?) -> Bool {
   left_behind = @game.followers().filter(id => not @game.can_come(id, to))
-  if not left_behind.is_empty() and warned != to {
-    @warned = to
-    @say(news.warning(left_behind.map(id => @game.passengers[id].name)))
+  if (@is_playing() or not left_behind.is_empty()) and warned != Risk.move(to) {
+    @warned = Risk.move(to)
+    if @is_playing() { @say("Walking out would end the tune.") }
+    if not left_behind.is_empty() {
+      @say("{news.names(@game, left_behind)} would be late from there.")
+    }
+
+    @say("Press again to go anyway.")
     return false
   }
 
@@ -136,6 +148,7 @@ pub fn App.talk(edit self) {
   _ = @begin_turn()
   id = @beside() else return @say("Walk up to someone first.")
   if @game.is_over() { return }
+  if @is_playing() { return @say("Not in the middle of a tune.") }
 
   passenger = @game.passengers[id]
   if not passenger.is_met {
@@ -149,6 +162,25 @@ pub fn App.talk(edit self) {
     @game.invite(id) catch refusal { return @say(news.refusal(passenger, refusal)) }
     @say(news.agreement(passenger))
   }
+}
+
+pub fn App.play(edit self, tune: Tune) {
+  warned = @begin_turn()
+  can_start =
+    @game.fiddler is :carriage(_) and not @is_playing() and @game.missing_parts(tune).is_empty()
+  if can_start and @game.early_leaver(tune) is some(id) and warned != Risk.play(tune) {
+    @warned = Risk.play(tune)
+    return @say(news.short_of_time(@game, tune, id))
+  }
+
+  @game.strike_up(tune) catch reason { @say(news.obstacle(@game, tune, reason)) }
+}
+
+pub fn App.is_playing(self) -> Bool { @game.performance is not none and not @game.is_over() }
+
+// Plays the next minute of the tune. The screen calls this by itself, so it keeps the messages.
+pub fn App.play_on(edit self) {
+  if @is_playing() { @pass_minute(@game.fiddler) }
 }
 
 pub fn App.wait(edit self) {

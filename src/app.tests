@@ -1,4 +1,5 @@
 import ./game { musician, staged }
+import ./timetable { Minute }
 
 fn App.walk_to_next_carriage(edit self, direction: Direction) {
   start = @game.now
@@ -92,4 +93,47 @@ test "a long wait stops while a follower who has to go is still here" {
   app.talk()
   app.wait_for_train()
   expect app.game.now == 32 and app.game.followers() == [0]
+}
+
+pub fn polka_app(now: Minute, due: Minute) -> App {
+  App.of(1, staged(now, :c, [
+    musician(:c, :midford, due, :guitar, [:polka]),
+    musician(:c, :eastwick, 61),
+  ]))
+}
+
+test "a tune plays through to applause" {
+  var app = polka_app(16, 31)
+  app.play(:polka)
+  for _ in 0..10 { app.play_on() }
+  expect app.game.now == 20
+  expect app.messages[0]
+    == "Applause for the Polka! One listener has learned it, and the hat takes 11 coins."
+}
+
+test "a tune that can't be finished takes a second press, and falls apart" {
+  var app = polka_app(28, 31)
+  app.play(:polka)
+  expect not app.is_playing()
+  expect app.messages
+    == ["Ada can stay 2 minutes, and the Polka takes 4. Press again to play anyway."]
+  app.play(:polka)
+  for _ in 0..10 { app.play_on() }
+  expect app.messages.has("The Platform Polka falls apart without Ada, and doesn't count.")
+}
+
+test "walking out on a tune takes a second press" {
+  var app = polka_app(15, 31)
+  app.play(:polka)
+  app.use_door(:lower)
+  expect app.is_playing() and app.messages[0] == "Walking out would end the tune."
+  app.use_door(:lower)
+  expect app.messages == ["The Platform Polka falls apart without you, and doesn't count."]
+}
+
+test "a tune that lacks parts says which" {
+  var app = polka_app(16, 31)
+  app.play(:jig)
+  expect app.messages
+    == ["You haven't met anyone here who can play the Jig on the whistle and the drum."]
 }

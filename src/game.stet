@@ -131,8 +131,21 @@ pub fn Game.player_for(self, tune: Tune, part: Instrument) -> Size? {
         and @passengers[id].instrument == part
         and @passengers[id].knows(tune)
     )
-    .max_by(id => @passengers[id].travel.minutes_to_spare(@planner, @now))
+    .max_by(id => @spare(id))
 }
+
+pub fn Game.missing_parts(self, tune: Tune) -> List<Instrument> {
+  tune.parts().filter(part => @player_for(tune, part) is none)
+}
+
+// Returns a player who would have to go before the tune's last note, if it began now.
+pub fn Game.early_leaver(self, tune: Tune) -> Size? {
+  tune.parts()
+    .filter_map(part => @player_for(tune, part))
+    .first_where(id => @spare(id) < tune.minutes)
+}
+
+pub fn Game.spare(self, id: Size) -> Int { @passengers[id].travel.minutes_to_spare(@planner, @now) }
 
 pub fn Game.strike_up(edit self, tune: Tune) {
   claim if fails { @performance == old @performance }

@@ -12,6 +12,8 @@ pub table Tune | title: Str            | short_title: Str | minutes: Int {
   medley       | "The Day Pass Medley" | "Medley"         | 12
 }
 
+pub fn Tune.key(self) -> Char { Char(u8(Int(self)) + '1') }
+
 // A musician who has this many tunes can string them into the medley.
 pub const tunes_for_medley = 4
 

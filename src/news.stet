@@ -1,7 +1,8 @@
 // Puts what happens into words.
-import ./game { Game, Refusal }
+import ./game { Game, Obstacle, Refusal }
 import ./music { Tune }
 import ./passenger { Passenger }
+import ./score
 import ./timetable {
   Carriage, Station, clock, closing, is_standing, leg_minutes, leg_start, standing_minutes,
 }
@@ -52,10 +53,6 @@ pub fn refusal(passenger: Passenger, reason: Refusal) -> Text {
   }
 }
 
-pub fn warning(names: [Text]) -> Text {
-  "{listed(names)} would be late from there. Press again to go on without them."
-}
-
 // Returns the goodbyes of those who stopped following in the last minute.
 pub fn farewells(before: Game, after: Game) -> List<Text> {
   before.followers().filter(id => not after.passengers[id].is_following).map(id => {
@@ -63,6 +60,57 @@ pub fn farewells(before: Game, after: Game) -> List<Text> {
     "{passenger.name}: “I must go, to make {deadline(passenger)}.”"
   })
 }
+
+pub fn obstacle(game: Game, tune: Tune, reason: Obstacle) -> Text {
+  match reason {
+    :on_platform => "There's no busking on the platform. Find a carriage."
+    :already_playing => "One tune at a time!"
+    :missing_part => {
+      parts = listed(game.missing_parts(tune).map(part => "the {part.name}"))
+      "You haven't met anyone here who can play the {tune.short_title} on {parts}."
+    }
+  }
+}
+
+pub fn short_of_time(game: Game, tune: Tune, id: Size) -> Text {
+  spare = game.spare(id).with_noun("minute", "minutes")
+  "{game.passengers[id].name} can stay {spare}, and the {tune.short_title} takes {tune.minutes}."
+    + " Press again to play anyway."
+}
+
+// Says how a tune ended, if one did in the last minute.
+pub fn review(before: Game, after: Game) -> Text? {
+  performance = try before.performance
+  if after.performance is not none { return none }
+  if after.set_list.size == before.set_list.size {
+    gone = performance.players.filter(id => not after.is_here(id))
+    who = if after.fiddler != before.fiddler { "you" } else { names(after, gone) }
+    return "{performance.tune.title} falls apart without {who}, and doesn't count."
+  }
+
+  played = after.set_list[before.set_list.size]
+  coins = score.coins_for(played, before.set_list).with_noun("coin", "coins")
+  learned = match played.learners.size {
+    0 => "Nobody new was listening"
+    1 => "One listener has learned it"
+    count => "{count} listeners have learned it"
+  }
+
+  "Applause for the {played.tune.short_title}! {learned}, and the hat takes {coins}."
+}
+
+// Says who has just picked up the medley, of the musicians that the fiddler has met.
+pub fn medley_news(before: Game, after: Game) -> Text? {
+  ready = after.people_at(after.fiddler).filter(id => {
+    passenger = after.passengers[id]
+    is_new = passenger.knows(:medley) and not before.passengers[id].knows(:medley)
+    is_new and passenger.is_met and passenger.instrument is not none
+  })
+
+  if ready.is_empty() { none } else { "{names(after, ready)} can now play the Medley." }
+}
+
+pub fn names(game: Game, ids: [Size]) -> Text { listed(ids.map(id => game.passengers[id].name)) }
 
 // Returns what the guard calls out, if the fiddler's train has just left or arrived.
 pub fn announcement(game: Game) -> Text? {

@@ -6,6 +6,7 @@ import ./music { Tune }
 import ./palette { bold, faint, plain }
 import ./passenger { Passenger }
 import ./scene
+import ./score
 import ./timetable { clock }
 
 const tunes_column = 14
@@ -22,7 +23,7 @@ pub fn draw(app: App, rows: Size) -> Frame {
   }
 
   frame.put(2, 0, "{people.size} here", faint)
-  frame.put(tunes_column, 0, "Knows", faint)
+  draw_tune_keys(edit frame, app.game)
   frame.put(journey_column, 0, "Going to  by", faint)
   frame.put(spare_column, 0, "Can stay", faint)
 
@@ -35,6 +36,25 @@ pub fn draw(app: App, rows: Size) -> Frame {
   }
 
   frame
+}
+
+// Heads each tune's column with its key, which lights up when the tune can be played here.
+pub fn draw_tune_keys(edit frame: Frame, game: Game) {
+  for tune in Tune.all {
+    mark = if score.has_played(game.set_list, tune) { "✓" } else { "" }
+    style = if is_ready(game, tune) { Style { color: palette.gold, reverse: true } } else { faint }
+    frame.put(tune_column(tune), 0, "{tune.key()}{mark}", style)
+  }
+}
+
+pub fn is_ready(game: Game, tune: Tune) -> Bool {
+  game.fiddler is :carriage(_)
+    and game.missing_parts(tune).is_empty()
+    and game.early_leaver(tune) is none
+}
+
+fn tune_column(tune: Tune) -> Int {
+  tunes_column + Tune.all[..Int(tune)].sum(earlier => earlier.short_title.size + 1)
 }
 
 fn draw_row(edit frame: Frame, row: Int, game: Game, passenger: Passenger) {
@@ -62,10 +82,8 @@ pub fn draw_known(edit frame: Frame, row: Int, passenger: Passenger) {
     frame.put(6, row, instrument.name, style)
   }
 
-  var column = tunes_column
   for tune in Tune.all {
-    if passenger.knows(tune) { frame.put(column, row, tune.short_title, style) }
-    column += tune.short_title.size + 1
+    if passenger.knows(tune) { frame.put(tune_column(tune), row, tune.short_title, style) }
   }
 
   if passenger.travel.whereabouts is :traveling(_, journey) {

@@ -1,10 +1,11 @@
 // Draws the fiddler's surroundings from above: two tracks, with a platform or fields between them.
 import extra/tui { Color, Frame, Style }
 import ./app { App }
+import ./music { Tune }
 import ./palette
 import ./passenger { Passenger }
 import ./seating { carriage_seats, seat_count }
-import ./timetable { Carriage, Track, is_standing }
+import ./timetable { Carriage, Track, Working, is_standing }
 import ./walking { Spot }
 
 pub const width = 80
@@ -37,6 +38,10 @@ pub fn draw(app: App, beat: Int) -> Frame {
   from_the_west =
     visible_carriages(app).sorted_by(each => game.timetable().working(each, game.now).slot)
   for carriage in from_the_west { draw_carriage(edit frame, app, carriage) }
+  if game.performance is some(tune) {
+    draw_notes(edit frame, game.timetable().working(tune.carriage, game.now), tune.tune, beat)
+  }
+
   frame
 }
 
@@ -125,6 +130,27 @@ fn draw_carriage(edit frame: Frame, app: App, carriage: Carriage) {
   draw_people(edit frame, app, :carriage(carriage), left, aisle, floor)
   standing = app.seating.taken(:carriage(carriage)).count(((seat, _)) => seat >= carriage_seats)
   if standing > 0 { frame.put(left + 13, aisle + door_side, "+{standing}", wall) }
+}
+
+// Notes in the colors of the band drift out of the carriage, toward the middle of the picture.
+fn draw_notes(edit frame: Frame, working: Working, tune: Tune, beat: Int) {
+  (parts, away) = (tune.parts(), if working.track is :upper { 1 } else { -1 })
+  for note in 0..4 + 3 * parts.size {
+    (round, age) = ((beat + note * 5) / 9, (beat + note * 5) % 9)
+    column = working.slot * slot_width + scatter(round, note) % 17 + age % 2
+    row = aisle_row(working.track) + away * (2 + age / 3)
+    color = if parts.get(note % (parts.size + 1)) is some(part) {
+      palette.instrument_color(part)
+    } else {
+      palette.gold
+    }
+
+    frame.put(column, row, if note % 2 == 0 { "♪" } else { "♫" }, Style {
+      color,
+      background: floor,
+      bold: true,
+    })
+  }
 }
 
 fn draw_body(edit frame: Frame, left: Int, aisle: Int, wall: Style) {

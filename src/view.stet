@@ -2,14 +2,19 @@
 import extra/term_ui as ui
 import extra/tui { Frame, Run, Style }
 import ./app { App }
+import ./music { Tune }
 import ./news
 import ./palette { bold, faint, plain }
 import ./roster
 import ./scene
+import ./score
 import ./timetable { clock }
 
 const min_rows = 24
 const beat_time = 120ms
+
+// How long a minute of music takes to go by. At any other time, the clock waits for a key.
+const music_minute = 450ms
 
 // This runs again after every key or timer, so it changes the state only inside a handler.
 pub fn show(edit app: App) {
@@ -29,6 +34,11 @@ fn play_keys(edit app: App) {
   if ui.is_pressed(:enter) { app.talk() }
   if ui.is_pressed(:char(' ')) { app.wait() }
   if ui.is_pressed(:char('w')) { app.wait_for_train() }
+  for tune in Tune.all {
+    if ui.is_pressed(:char(tune.key())) { app.play(tune) }
+  }
+
+  if app.is_playing() and ui.every("music", music_minute) { app.play_on() }
 }
 
 fn draw(edit frame: Frame, app: App, beat: Int) {
@@ -45,7 +55,7 @@ fn draw(edit frame: Frame, app: App, beat: Int) {
 }
 
 fn key_help(app: App) -> Text {
-  "←→ walk  ↑↓ door  Enter {talk_verb(app)}  Space wait  w wait longer  q quit"
+  "←→ walk  ↑↓ door  Enter {talk_verb(app)}  1-7 play  Space/w wait  q quit"
 }
 
 fn talk_verb(app: App) -> Str {
@@ -58,14 +68,43 @@ fn talk_verb(app: App) -> Str {
 fn draw_header(edit page: Frame, app: App) {
   page.put(0, 0, " {clock(app.game.now)} ", Style { bold: true, reverse: true })
   page.put(8, 0, news.position(app.game), bold)
+  set_list = app.game.set_list
+  tally = "♪ {score.tune_count(set_list)}/{Tune.all.size}  {score.coins(set_list)} coins"
+  page.put(scene.width - tui.display_width(tally), 0, tally, Style { color: palette.gold })
 }
 
 // The messages end just above the keys. If they need more than two rows, the roster gives way.
 fn draw_below_scene(edit page: Frame, app: App) {
   top = 1 + scene.height
   room = page.rows - 1 - top
-  wrapped = tui.wrap([Run { text: app.messages.join(" ") }], scene.width)
+  wrapped = tui.wrap(message_runs(app), scene.width)
   messages = wrapped.first_items(room - 2)
   page.put_frame(0, top, roster.draw(app, room - max(messages.size, 2)))
   for index, row in messages { page.put_row(0, page.rows - 1 - messages.size + index, row) }
+}
+
+fn message_runs(app: App) -> List<Run> {
+  game = app.game
+  style = Style { color: palette.gold }
+  said = Run { text: app.messages.map(message => message + " ").join("") }
+  if game.performance is some(playing) {
+    bar = "██".repeat(game.now - playing.started) + "░░".repeat(playing.ends() - game.now)
+    return [
+      Run {
+        text: "♫ {playing.tune.title} {bar} with {news.names(game, playing.players)}\n",
+        style,
+      },
+      said,
+    ]
+  }
+
+  fresh = Tune.all.filter(
+    tune => not score.has_played(game.set_list, tune) and roster.is_ready(game, tune)
+  )
+  hints = fresh.map(tune => "{tune.key()} for the {tune.short_title}")
+  if hints.is_empty() {
+    [said]
+  } else {
+    [said, Run { text: "Press {hints.join(", or ")}.", style }]
+  }
 }

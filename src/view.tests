@@ -1,4 +1,5 @@
 // A Session runs the view with no terminal.
+import ./app { polka_app }
 
 const up = "\x1b[A"
 
@@ -52,4 +53,16 @@ test "the list only gives a name, tunes and a destination after a meeting" {
   expect row.contains(passenger.name)
     and passenger.tunes.all(tune => row.contains(tune.short_title))
   expect row.contains(journey.to.title) and row.contains(clock(journey.due))
+}
+
+test "a tune is offered, plays by itself, and fills the hat" {
+  var app = polka_app(16, 31), session = ui.Session.new((80, 24))
+  expect render(edit session, edit app).contains("Press 1 for the Polka.")
+  session.send_keys("1")
+  for _ in 0..4 {
+    expect render(edit session, edit app).contains("♫ The Platform Polka")
+    session.advance(music_minute)
+  }
+
+  expect render(edit session, edit app).contains("♪ 1/7  11 coins") and app.game.now == 20
 }
