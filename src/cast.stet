@@ -12,14 +12,15 @@ const names = """
   Lev Liv Lou Mae Max Mei Ned Nia Oda Pat Pip Raj Rex Roz Sal Sam Sid Tam Tod Una Val Viv Wes Wyn Zoe
   """
 
-const musician_count = 24
+const passenger_count = 40
+const musician_count = 16
 
 // This is more than anyone has time for.
 const errand_count = 16
 
 // The line is served hourly, so an hour of slack allows one wrong train.
-const slacks: [Minute; 6] = [2, 10, 65, 65, 70, 125]
-const visits: [Minute; 6] = [0, 0, 0, 10, 25, 50]
+const slacks: [Minute; 6] = [2, 5, 10, 65, 65, 125]
+const visits: [Minute; 6] = [0, 0, 10, 25, 50, 80]
 
 pub const first_station = Station.saltby
 
@@ -34,14 +35,20 @@ pub fn passengers(planner: Planner, edit rng: Rng) -> List<Passenger> {
   rng.shuffle(edit shuffled)
 
   var cast = List<Passenger>()
-  for number, name in shuffled {
+  for number, name in shuffled[..passenger_count] {
     invariant every passenger in cast { is_ready(passenger, planner) }
 
     instrument = if number < musician_count { some(Instrument.all[number % 4]) } else { none }
     tunes = if instrument is some(played) { repertoire(played, number / 4, edit rng) } else { [] }
 
-    // One of each instrument starts beside the fiddler, so that the day never opens in silence.
-    home = if number < 4 { first_station } else { Station.all[rng.below(Station.all.size)] }
+    // The players of the two duets start beside the fiddler, so that the day never opens in
+    // silence.
+    home = if number < 4 and tunes[0].parts().size == 1 {
+      first_station
+    } else {
+      Station.all[rng.below(Station.all.size)]
+    }
+
     travel = set_out(home, errands(home, edit rng), planner, 0)
     cast.push(Passenger { name, instrument, tunes, travel })
   }
@@ -53,7 +60,7 @@ pub fn passengers(planner: Planner, edit rng: Rng) -> List<Passenger> {
 fn repertoire(instrument: Instrument, turn: Size, edit rng: Rng) -> List<Tune> {
   choices = Tune.all.filter(tune => tune != :medley and tune.parts().has(instrument))
   var tunes: List<Tune> = [choices[turn % choices.size]]
-  tunes.push_unique(choices[rng.below(choices.size)])
+  if rng.chance(0.6) { tunes.push_unique(choices[rng.below(choices.size)]) }
   tunes
 }
 

@@ -165,8 +165,8 @@ test "only those who hear the whole tune learn it, and they can then play it" {
   expect game.player_for(:jig, :drum) == 2
 }
 
-test "a musician's fourth tune gives them the medley" {
-  cellist = musician(:c, :eastwick, 61, :cello, [:air, :waltz, :march])
+test "a musician's fifth tune gives them the medley" {
+  cellist = musician(:c, :eastwick, 61, :cello, [:polka, :air, :waltz, :march])
   var game = staged(16, :c, jig_band(100) + [cellist])
   expect not game.passengers[2].knows(:medley)
   game.strike_up(:jig)

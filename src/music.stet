@@ -15,7 +15,7 @@ pub table Tune | title: Str            | short_title: Str | minutes: Int {
 pub fn Tune.key(self) -> Char { Char(u8(Int(self)) + '1') }
 
 // A musician who has this many tunes can string them into the medley.
-pub const tunes_for_medley = 4
+pub const tunes_for_medley = 5
 
 // Returns the parts that a tune needs besides the fiddle.
 pub fn Tune.parts(self) -> List<Instrument> {
