@@ -14,6 +14,8 @@ pub table Direction | step: Int {
 // Something costly, which takes a second press of its key.
 type Risk = move(Spot) | play(Tune)
 
+pub type Page = railway | map
+
 pub type App {
   pub readonly day: u32,
   pub readonly game: Game,
@@ -22,6 +24,7 @@ pub type App {
   pub readonly seat: Int,
   // What has happened since the last key.
   pub readonly messages: List<Text>,
+  pub readonly page: Page = :railway,
   // What the player was warned about at the last key.
   warned: Risk? = none,
 }
@@ -69,6 +72,12 @@ fn App.pass_minute(edit self, to: Spot) {
 fn App.begin_turn(edit self) -> Risk? {
   @messages.clear()
   @warned.take()
+}
+
+// Opens a page, or goes back to the railway if it's already open.
+pub fn App.turn_to(edit self, page: Page) {
+  @warned = none
+  @page = if page == @page { :railway } else { page }
 }
 
 // Walks to another spot, unless that would lose a tune or a follower, and the player hasn't been

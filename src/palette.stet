@@ -7,6 +7,7 @@ pub const bold = Style { bold: true }
 pub const faint = Style { dim: true }
 pub const warning = Style { color: :red, bold: true }
 pub const gold = Color.numbered(220)
+pub const highlight = Style { color: gold, bold: true }
 
 pub table instrument_color(instrument: Instrument) -> Color {
   :whistle => :numbered(45)

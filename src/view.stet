@@ -1,7 +1,8 @@
 // What the screen shows, and what each key does.
 import extra/term_ui as ui
-import extra/tui { Frame, Run, Style }
+import extra/tui { Frame, Key, Run, Style }
 import ./app { App }
+import ./map
 import ./music { Tune }
 import ./news
 import ./palette { bold, faint, plain }
@@ -22,8 +23,15 @@ pub fn show(edit app: App) {
   _ = ui.every("beat", beat_time)
   beat = ui.elapsed().ms() / beat_time.ms()
   ui.canvas((edit frame) => draw(edit frame, app, beat))
-  play_keys(edit app)
+  if ui.is_pressed(:char('m')) { app.turn_to(:map) }
+  if app.page is :railway { play_keys(edit app) } else { page_keys(edit app) }
   if ui.is_pressed(:char('q')) { ui.quit() }
+}
+
+fn page_keys(edit app: App) {
+  for key in [Key.escape, :enter, :char(' ')] {
+    if ui.is_pressed(key) { app.turn_to(:railway) }
+  }
 }
 
 fn play_keys(edit app: App) {
@@ -48,14 +56,21 @@ fn draw(edit frame: Frame, app: App, beat: Int) {
 
   var page = Frame.new((scene.width, frame.rows))
   draw_header(edit page, app)
-  page.put_frame(0, 1, scene.draw(app, beat))
-  draw_below_scene(edit page, app)
+  match app.page {
+    :railway => {
+      page.put_frame(0, 1, scene.draw(app, beat))
+      draw_below_scene(edit page, app)
+    }
+    :map => map.draw(edit page, app.game)
+  }
+
   page.put(0, page.rows - 1, key_help(app), faint)
   frame.put_frame((frame.columns - scene.width) / 2, 0, page)
 }
 
 fn key_help(app: App) -> Text {
-  "←→ walk  ↑↓ door  Enter {talk_verb(app)}  1-7 play  Space/w wait  q quit"
+  if app.page is not :railway { return "Esc back  m map  q quit" }
+  "←→ walk  ↑↓ door  Enter {talk_verb(app)}  1-7 play  Space/w wait  m map  q quit"
 }
 
 fn talk_verb(app: App) -> Str {

@@ -66,3 +66,11 @@ test "a tune is offered, plays by itself, and fills the hat" {
 
   expect render(edit session, edit app).contains("♪ 1/7  11 coins") and app.game.now == 20
 }
+
+test "the map shows the trains and each carriage's stops, and takes no time" {
+  screen = screen_after("{up}wwm")
+  expect screen.contains("●ABCD▶") and screen.contains("◀EFGH●")
+  expect screen.contains("Arrives  09:10     09:25     09:40     09:55")
+  expect screen.contains("   C     Alder Jn  Midford   Crow Jn   Eastwick")
+  expect screen_after("m ").contains("08:55") and screen_after("mm").contains("walk")
+}
