@@ -14,7 +14,7 @@ pub table Direction | step: Int {
 // Something costly, which takes a second press of its key.
 type Risk = move(Spot) | play(Tune)
 
-pub type Page = railway | map
+pub type Page = railway | map | musicians | tunes
 
 pub type App {
   pub readonly day: u32,
@@ -175,6 +175,7 @@ pub fn App.talk(edit self) {
 
 pub fn App.play(edit self, tune: Tune) {
   warned = @begin_turn()
+  @page = :railway
   can_start =
     @game.fiddler is :carriage(_) and not @is_playing() and @game.missing_parts(tune).is_empty()
   if can_start and @game.early_leaver(tune) is some(id) and warned != Risk.play(tune) {

@@ -15,3 +15,7 @@ pub table instrument_color(instrument: Instrument) -> Color {
   :cello   => :numbered(177)
   :drum    => :numbered(77)
 }
+
+pub fn instrument_style(instrument: Instrument) -> Style {
+  Style { color: instrument_color(instrument) }
+}

@@ -11,7 +11,7 @@ import ./timetable { clock }
 
 const tunes_column = 14
 pub const journey_column = 52
-const spare_column = 68
+pub const last_column = 68
 
 // Draws a heading and as many people as fit, scrolled so that the nearest one shows.
 pub fn draw(app: App, rows: Size) -> Frame {
@@ -23,9 +23,9 @@ pub fn draw(app: App, rows: Size) -> Frame {
   }
 
   frame.put(2, 0, "{people.size} here", faint)
-  draw_tune_keys(edit frame, app.game)
+  draw_tune_keys(edit frame, 0, app.game)
   frame.put(journey_column, 0, "Going to  by", faint)
-  frame.put(spare_column, 0, "Can stay", faint)
+  frame.put(last_column, 0, "Can stay", faint)
 
   room = rows - 1
   nearest = people.count(((seat, _)) => seat < app.seat)
@@ -39,11 +39,11 @@ pub fn draw(app: App, rows: Size) -> Frame {
 }
 
 // Heads each tune's column with its key, which lights up when the tune can be played here.
-pub fn draw_tune_keys(edit frame: Frame, game: Game) {
+pub fn draw_tune_keys(edit frame: Frame, row: Int, game: Game) {
   for tune in Tune.all {
     mark = if score.has_played(game.set_list, tune) { "✓" } else { "" }
     style = if is_ready(game, tune) { Style { color: palette.gold, reverse: true } } else { faint }
-    frame.put(tune_column(tune), 0, "{tune.key()}{mark}", style)
+    frame.put(tune_column(tune), row, "{tune.key()}{mark}", style)
   }
 }
 
@@ -60,7 +60,7 @@ fn tune_column(tune: Tune) -> Int {
 fn draw_row(edit frame: Frame, row: Int, game: Game, passenger: Passenger) {
   if not passenger.is_met {
     if passenger.instrument is some(instrument) {
-      style = Style { color: palette.instrument_color(instrument) }
+      style = palette.instrument_style(instrument)
       return frame.put(2, row, "Someone with a {instrument.name}", style)
     }
 
@@ -70,7 +70,7 @@ fn draw_row(edit frame: Frame, row: Int, game: Game, passenger: Passenger) {
   draw_known(edit frame, row, passenger)
   spare = passenger.travel.minutes_to_spare(game.planner, game.now)
   status = if passenger.is_following { "{duration(spare)} with you" } else { duration(spare) }
-  frame.put(spare_column, row, status, if spare < 5 { palette.warning } else { plain })
+  frame.put(last_column, row, status, if spare < 5 { palette.warning } else { plain })
 }
 
 // Draws what a passenger has told the fiddler. Each tune has a column, so shared ones line up.
@@ -78,7 +78,7 @@ pub fn draw_known(edit frame: Frame, row: Int, passenger: Passenger) {
   frame.put(2, row, passenger.name, bold)
   var style = faint
   if passenger.instrument is some(instrument) {
-    style = Style { color: palette.instrument_color(instrument) }
+    style = palette.instrument_style(instrument)
     frame.put(6, row, instrument.name, style)
   }
 

@@ -5,6 +5,7 @@ import ./app { App }
 import ./map
 import ./music { Tune }
 import ./news
+import ./notebook
 import ./palette { bold, faint, plain }
 import ./roster
 import ./scene
@@ -24,6 +25,12 @@ pub fn show(edit app: App) {
   beat = ui.elapsed().ms() / beat_time.ms()
   ui.canvas((edit frame) => draw(edit frame, app, beat))
   if ui.is_pressed(:char('m')) { app.turn_to(:map) }
+  if ui.is_pressed(:char('n')) { app.turn_to(:musicians) }
+  if ui.is_pressed(:char('t')) { app.turn_to(:tunes) }
+  for tune in Tune.all {
+    if ui.is_pressed(:char(tune.key())) { app.play(tune) }
+  }
+
   if app.page is :railway { play_keys(edit app) } else { page_keys(edit app) }
   if ui.is_pressed(:char('q')) { ui.quit() }
 }
@@ -42,10 +49,6 @@ fn play_keys(edit app: App) {
   if ui.is_pressed(:enter) { app.talk() }
   if ui.is_pressed(:char(' ')) { app.wait() }
   if ui.is_pressed(:char('w')) { app.wait_for_train() }
-  for tune in Tune.all {
-    if ui.is_pressed(:char(tune.key())) { app.play(tune) }
-  }
-
   if app.is_playing() and ui.every("music", music_minute) { app.play_on() }
 }
 
@@ -62,15 +65,26 @@ fn draw(edit frame: Frame, app: App, beat: Int) {
       draw_below_scene(edit page, app)
     }
     :map => map.draw(edit page, app.game)
+    :musicians => notebook.draw_musicians(edit page, app.game)
+    :tunes => notebook.draw_tunes(edit page, app.game)
   }
 
-  page.put(0, page.rows - 1, key_help(app), faint)
+  page.put_row(0, page.rows - 1, key_help(app))
   frame.put_frame((frame.columns - scene.width) / 2, 0, page)
 }
 
-fn key_help(app: App) -> Text {
-  if app.page is not :railway { return "Esc back  m map  q quit" }
-  "←→ walk  ↑↓ door  Enter {talk_verb(app)}  1-7 play  Space/w wait  m map  q quit"
+fn key_help(app: App) -> List<Run> {
+  var keys: List<(Text, Text)> = if app.page is :railway {
+    [("←→", "walk"), ("↑↓", "door"), ("Enter", talk_verb(app)), ("Space", "wait")]
+  } else {
+    [("Esc", "back")]
+  }
+
+  keys.append([("1-7", "play"), ("t", "tunes"), ("m", "map"), ("n", "notes"), ("q", "quit")])
+  keys.flat_map(((key, verb)) => [
+    Run { text: key, style: bold },
+    Run { text: " {verb} ", style: faint },
+  ])
 }
 
 fn talk_verb(app: App) -> Str {

@@ -74,3 +74,26 @@ test "the map shows the trains and each carriage's stops, and takes no time" {
   expect screen.contains("   C     Alder Jn  Midford   Crow Jn   Eastwick")
   expect screen_after("m ").contains("08:55") and screen_after("mm").contains("walk")
 }
+
+test "the notebook has only the musicians who have been met" {
+  expect screen_after("n").contains("Musicians you meet will keep in touch here.")
+
+  var app = polka_app(16, 31), session = ui.Session.new((80, 24))
+  session.send_keys("n")
+  row = render(edit session, edit app).lines()[3]
+  expect row.words().list() == ["Ada", "guitar", "Polka", "Midford", "09:26", "in", "C"]
+
+  session.send_keys("nwwwn")
+  expect render(edit session, edit app).contains("in Midford for the day")
+}
+
+test "the tune book shows who could play each part, and a tune can be started from it" {
+  var app = polka_app(16, 31), session = ui.Session.new((80, 24))
+  session.send_keys("t")
+  lines = render(edit session, edit app).lines().map(line => Text(line.trim()))
+  expect lines[3..7]
+    == ["1  The Platform Polka  4 minutes", "Ada", "2  The Heron's Air  5 minutes", "???"]
+
+  session.send_keys("1")
+  expect render(edit session, edit app).contains("♫ The Platform Polka")
+}
