@@ -12,9 +12,9 @@ pub table Direction | step: Int {
 }
 
 // Something costly, which takes a second press of its key.
-type Risk = move(Spot) | play(Tune)
+type Risk = move(Spot) | play(Tune) | quit
 
-pub type Page = railway | map | musicians | tunes
+pub type Page = railway | map | musicians | tunes | help
 
 pub type App {
   pub readonly day: u32,
@@ -29,7 +29,7 @@ pub type App {
   warned: Risk? = none,
 }
 
-pub fn App.new(day: u32) -> App { App.of(day, Game.new(day)) }
+pub fn App.new(day: u32) -> App { App { ..App.of(day, Game.new(day)), page: :help } }
 
 pub fn App.of(day: u32, take game: Game) -> App {
   messages: List<Text> = ["Your day pass is good until 17:00. Press ↑ to board."]
@@ -79,6 +79,18 @@ pub fn App.turn_to(edit self, page: Page) {
   @warned = none
   @page = if page == @page { :railway } else { page }
 }
+
+// Says whether to quit now. A day isn't saved, so leaving in the middle takes a second press.
+pub fn App.confirm_quit(edit self) -> Bool {
+  if @begin_turn() == Risk.quit or @game.now == 0 or @game.is_over() { return true }
+  @page = :railway
+  @warned = Risk.quit
+  @say("Press q again to give up the day.")
+  false
+}
+
+// After the last number, the days start again from 0.
+pub fn App.next_day(self) -> App { App.of(@day +% 1, Game.new(@day +% 1)) }
 
 // Walks to another spot, unless that would lose a tune or a follower, and the player hasn't been
 // told.

@@ -36,3 +36,16 @@ test "it says so if there's no terminal" {
   Terminal.attached = false
   expect main() == 1 and Log.lines.any(line => line.contains("can't use the terminal"))
 }
+
+test "--day chooses the day" {
+  run_as_written()
+  Env.arguments = ["--day", "42"]
+  Stdin.after(1s, "q")
+  expect main() == 0 and Stdout.out.contains("Day 42")
+}
+
+test "a day that isn't a number from 0 to 2^32 - 1 is refused" {
+  run_as_written()
+  Env.arguments = ["--day", each("-1", "4294967296", "monday")]
+  expect main() == 2
+}

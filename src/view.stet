@@ -1,7 +1,8 @@
 // What the screen shows, and what each key does.
 import extra/term_ui as ui
 import extra/tui { Frame, Key, Run, Style }
-import ./app { App }
+import ./app { App, Page }
+import ./covers
 import ./map
 import ./music { Tune }
 import ./news
@@ -18,21 +19,37 @@ const beat_time = 120ms
 // How long a minute of music takes to go by. At any other time, the clock waits for a key.
 const music_minute = 450ms
 
+const page_shortcuts: [(Char, Page); 4] = [
+  ('t', :tunes),
+  ('m', :map),
+  ('n', :musicians),
+  ('?', :help),
+]
+
 // This runs again after every key or timer, so it changes the state only inside a handler.
 pub fn show(edit app: App) {
   // The timer's only job is to move the scenery.
   _ = ui.every("beat", beat_time)
   beat = ui.elapsed().ms() / beat_time.ms()
   ui.canvas((edit frame) => draw(edit frame, app, beat))
-  if ui.is_pressed(:char('m')) { app.turn_to(:map) }
-  if ui.is_pressed(:char('n')) { app.turn_to(:musicians) }
-  if ui.is_pressed(:char('t')) { app.turn_to(:tunes) }
+  if ui.is_pressed(:char('q')) and app.confirm_quit() { ui.quit() }
+  if not app.game.is_over() {
+    day_keys(edit app)
+  } else if ui.is_pressed(:enter) {
+    app = app.next_day()
+  }
+}
+
+fn day_keys(edit app: App) {
+  for (key, page) in page_shortcuts {
+    if ui.is_pressed(:char(key)) { app.turn_to(page) }
+  }
+
   for tune in Tune.all {
     if ui.is_pressed(:char(tune.key())) { app.play(tune) }
   }
 
   if app.page is :railway { play_keys(edit app) } else { page_keys(edit app) }
-  if ui.is_pressed(:char('q')) { ui.quit() }
 }
 
 fn page_keys(edit app: App) {
@@ -60,6 +77,8 @@ fn draw(edit frame: Frame, app: App, beat: Int) {
   var page = Frame.new((scene.width, frame.rows))
   draw_header(edit page, app)
   match app.page {
+    _ if app.game.is_over() => covers.draw_ending(edit page, app.day, app.game)
+    :help => covers.draw_help(edit page, app.day)
     :railway => {
       page.put_frame(0, 1, scene.draw(app, beat))
       draw_below_scene(edit page, app)
@@ -74,17 +93,33 @@ fn draw(edit frame: Frame, app: App, beat: Int) {
 }
 
 fn key_help(app: App) -> List<Run> {
-  var keys: List<(Text, Text)> = if app.page is :railway {
-    [("←→", "walk"), ("↑↓", "door"), ("Enter", talk_verb(app)), ("Space", "wait")]
-  } else {
-    [("Esc", "back")]
+  keys_shown(app).flat_map(((key, verb)) => {
+    [Run { text: key, style: bold }, Run { text: " {verb}  ", style: faint }]
+  })
+}
+
+fn keys_shown(app: App) -> List<(Str, Str)> {
+  if app.game.is_over() { return [("Enter", "next day"), ("q", "quit")] }
+  if app.page is not :railway {
+    return [
+      ("Esc", "back"),
+      ("1-7", "play"),
+      ("t", "tunes"),
+      ("m", "map"),
+      ("n", "notebook"),
+      ("q", "quit"),
+    ]
   }
 
-  keys.append([("1-7", "play"), ("t", "tunes"), ("m", "map"), ("n", "notes"), ("q", "quit")])
-  keys.flat_map(((key, verb)) => [
-    Run { text: key, style: bold },
-    Run { text: " {verb} ", style: faint },
-  ])
+  [
+    ("←→↑↓", "walk"),
+    ("Enter", talk_verb(app)),
+    ("Space/w", "wait"),
+    ("t", "tunes"),
+    ("m", "map"),
+    ("n", "notes"),
+    ("?", "help"),
+  ]
 }
 
 fn talk_verb(app: App) -> Str {

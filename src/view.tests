@@ -7,10 +7,10 @@ fn render(edit session: ui.Session, edit app: App) -> Text {
   session.render((edit provider) => with ui.View = edit provider { show(edit app) }).text()
 }
 
-// Returns the text on the screen after these keys are typed on day 1.
+// Returns the text on the screen after these keys are typed on day 1, past its title page.
 fn screen_after(keys: Str) -> Text {
   var app = App.new(1), session = ui.Session.new((80, 24))
-  session.send_keys(keys)
+  session.send_keys("\r{keys}")
   render(edit session, edit app)
 }
 
@@ -29,7 +29,7 @@ test "a joined train is drawn whole, and both trains are drawn at Midford" {
 
 test "the scenery moves while the train does, and the clock waits for the player" {
   var app = App.new(1), session = ui.Session.new((80, 24))
-  session.send_keys("{up}w")
+  session.send_keys("\r{up}w")
   before = render(edit session, edit app)
   session.advance(1s)
   expect render(edit session, edit app) != before and app.game.now == 5
@@ -37,12 +37,13 @@ test "the scenery moves while the train does, and the clock waits for the player
 
 test "a screen of any size can be drawn" (columns: u8, rows: u8) {
   var app = App.new(1), session = ui.Session.new((Int(columns), Int(rows)))
+  session.send_keys(each("", "\r", "m", "n", "t"))
   expect render(edit session, edit app).contains("08:55") == (columns >= 80 and rows >= 24)
 }
 
 test "the list only gives a name, tunes and a destination after a meeting" {
   var app = App.new(1), session = ui.Session.new((80, 24))
-  session.send_keys("{up}w")
+  session.send_keys("\r{up}w")
   before = render(edit session, edit app)
   passenger = app.game.passengers[app.beside() else panic("nobody's aboard")]
   :traveling(_, journey) = passenger.travel.whereabouts else panic("they're aboard")
@@ -96,4 +97,29 @@ test "the tune book shows who could play each part, and a tune can be started fr
 
   session.send_keys("1")
   expect render(edit session, edit app).contains("♫ The Platform Polka")
+}
+
+test "the game opens with its instructions, and ? brings them back" {
+  var app = App.new(7), session = ui.Session.new((80, 24))
+  expect render(edit session, edit app).contains("THE BAND ON THE TRAIN   Day 7")
+  expect not screen_after("").contains("THE BAND") and screen_after("?").contains("THE BAND")
+}
+
+test "the day ends with the set list, and Enter begins the next" {
+  var app = polka_app(16, 31), session = ui.Session.new((80, 24))
+  session.send_keys("1" + "w".repeat(100))
+  screen = render(edit session, edit app)
+  expect screen.contains("✓ The Platform Polka    at 09:15, with Ada")
+  expect screen.contains("You gave 1 performance, taught 1 person and took 11 coins.")
+
+  session.send_keys("\r")
+  expect render(edit session, edit app).contains("08:55") and app.day == 2
+}
+
+test "quitting in the middle of a day takes two presses in a row" {
+  (keys, quits) = each(("q", true), ("\r q", false), ("\r q q", false), ("\r qq", true))
+  var app = App.new(1), session = ui.Session.new((80, 24))
+  session.send_keys(keys)
+  _ = render(edit session, edit app)
+  expect session.has_quit() == quits
 }

@@ -1,6 +1,4 @@
 // Types into the built program, PROGRAM, on a terminal of its own, and checks what it draws.
-//
-// Keep this to starting, a key or two and quitting. Test whole screens with a ui.Session.
 import exec
 import net
 import settings
@@ -25,13 +23,16 @@ fn main() {
     input_permit: exec.any_input(),
   }
 
-  // To pass arguments, write "{program} ARG" in place of `program`.
   :started(child) = exec.start(program, options) else panic("it didn't start")
   terminal = Exec.stream(child, :input) else panic("it has no terminal")
   var screen = tui.Pane.new(80, 24, 0)
-  wait_for(terminal, edit screen, "08:55")
-  terminal.add(" ".bytes)
-  wait_for(terminal, edit screen, "08:56")
+  wait_for(terminal, edit screen, "THE BAND ON THE TRAIN")
+  terminal.add("\r\x1b[A".bytes)
+  wait_for(terminal, edit screen, "08:56  At Saltby")
+
+  // Wait out the whole day.
+  terminal.add("w".repeat(100).bytes)
+  wait_for(terminal, edit screen, "END OF THE LINE")
   terminal.add("q".bytes)
 
   // Read to the end, since it can't end while the terminal's buffer is full.
