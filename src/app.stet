@@ -33,7 +33,10 @@ pub fn App.new(day: u32) -> App { App { ..App.of(day, Game.new(day)), page: :hel
 
 pub fn App.of(day: u32, take game: Game) -> App {
   messages: List<Text> = ["Your day pass is good until 17:00. Press ↑ to board."]
-  App { day, seating: Seating.new(game), game, seat: 2 * carriage_seats + door_seat, messages }
+
+  // On the platform, this is the door of the first train's rear carriage.
+  seat = if game.fiddler is :platform(_) { 2 * carriage_seats + door_seat } else { door_seat }
+  App { day, seating: Seating.new(game), game, seat, messages }
 }
 
 fn App.say(edit self, message: Str) { @messages.push(message) }
