@@ -2,7 +2,6 @@
 //
 // The day is cut into legs of a quarter of an hour. In each, every train stands at a station and
 // then runs to the next. Trains are split and joined as they arrive.
-import arrays
 import random
 
 pub const leg_minutes = 15
@@ -55,7 +54,7 @@ pub fn Working.is_same_train(self, other: Working) -> Bool {
 pub fn Working.is_eastbound(self) -> Bool { @to.column > @from.column }
 
 // A leg has a working for each carriage.
-type Leg = [Working; 8]
+type Leg = List<Working> where it.size == 8
 
 pub type Timetable { legs: List<Leg> } where legs.size == leg_count
 
@@ -120,9 +119,7 @@ pub fn Timetable.new(edit rng: random.Rng) -> Timetable {
       for edit rake in rakes { rake.choose_cut(edit rng) }
     }
 
-    legs.push(
-      arrays.map([Carriage.a, :b, :c, :d, :e, :f, :g, :h], c => find_working(rakes, c, leg))
-    )
+    legs.push(Carriage.all.map(carriage => find_working(rakes, carriage, leg)))
   }
 
   Timetable { legs }
