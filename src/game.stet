@@ -42,6 +42,18 @@ pub type Game {
         and tune.is_together(@passengers, @fiddler))
   }
 
+  // The timetable never changes, and nobody moves or learns anything unless the clock moves too.
+  claim every method { @planner.timetable == old @planner.timetable }
+  claim every method {
+    @now == old @now + 1 or (@now == old @now and @is_still(old @fiddler, old @passengers))
+  }
+
+spec fn Game.is_still(self, fiddler: Spot, earlier: [Passenger]) -> Bool {
+  @fiddler == fiddler and @passengers.size == earlier.size and every id, before in earlier {
+    @passengers[id].travel == before.travel and @passengers[id].tunes == before.tunes
+  }
+}
+
 pub type Refusal = not_a_musician | no_time
 pub type Obstacle = on_platform | already_playing | missing_part
 
@@ -119,19 +131,21 @@ pub fn Game.can_come(self, id: Size, to: Spot) -> Bool {
   @passengers[id].travel.can_afford(@planner, @now, to)
 }
 
-// Returns who here would take a part. That's whoever can stay longest, of those who have been met.
+fn Game.can_play(self, id: Size, tune: Tune, part: Instrument) -> Bool {
+  @is_here(id)
+    and @passengers[id].is_met
+    and @passengers[id].instrument == part
+    and @passengers[id].knows(tune)
+}
+
+// Returns who here would take a part. That's whoever can stay longest.
 pub fn Game.player_for(self, tune: Tune, part: Instrument) -> Size? {
-  claim if result is some(id) {
-    @is_here(id) and @passengers[id].instrument == part and @passengers[id].knows(tune)
+  claim if result is some(id) { @can_play(id, tune, part) }
+  claim if result is none {
+    every id in 0..@passengers.size { not @can_play(id, tune, part) }
   }
 
-  @people_at(@fiddler)
-    .filter(
-      id => @passengers[id].is_met
-        and @passengers[id].instrument == part
-        and @passengers[id].knows(tune)
-    )
-    .max_by(id => @spare(id))
+  @people_at(@fiddler).filter(id => @can_play(id, tune, part)).max_by(id => @spare(id))
 }
 
 pub fn Game.missing_parts(self, tune: Tune) -> List<Instrument> {
@@ -148,6 +162,11 @@ pub fn Game.early_leaver(self, tune: Tune) -> Size? {
 pub fn Game.spare(self, id: Size) -> Int { @passengers[id].travel.minutes_to_spare(@planner, @now) }
 
 pub fn Game.strike_up(edit self, tune: Tune) {
+  claim succeeds
+    == (@fiddler is :carriage(_) and old @performance is none and every part in tune.parts() {
+      any id in 0..@passengers.size { @can_play(id, tune, part) }
+    })
+
   claim if fails { @performance == old @performance }
   claim if succeeds {
     @performance is some(begun)
@@ -166,6 +185,23 @@ pub fn Game.strike_up(edit self, tune: Tune) {
 
   audience = @people_at(@fiddler)
   @performance = Performance { tune, carriage, started: @now, players, audience }
+}
+
+// The same players are playing the same tune, to those of its audience who haven't left.
+spec fn Game.is_going_on(self, tune: Performance) -> Bool {
+  @performance is some(going_on)
+    and going_on == Performance { ..tune, audience: going_on.audience }
+    and every id: Size {
+      going_on.audience.has(id) == (tune.audience.has(id) and @is_here(id))
+    }
+}
+
+spec fn Game.has_counted(self, tune: Performance, earlier: [Played]) -> Bool {
+  @performance is none
+    and @set_list.last() is some(played)
+    and played.tune == tune.tune
+    and played.players == tune.players
+    and @set_list == earlier + [played]
 }
 
 // Lets a minute pass, in which the fiddler walks to `to`, or stays there. Nothing else moves the
@@ -193,19 +229,10 @@ pub fn Game.pass_minute(edit self, to: Spot) {
   }
 
   // A tune goes on, or counts at its last note, exactly if all its parts are still together.
-  claim match old @performance {
-    some(tune) if tune.is_together(@passengers, to) and @now < tune.ends() => @set_list
-        == old @set_list
-      and @performance is some(going_on)
-      and going_on == Performance { ..tune, audience: going_on.audience }
-      and every id: Size {
-        going_on.audience.has(id) == (tune.audience.has(id) and @is_here(id))
-      }
-    some(tune) if tune.is_together(@passengers, to) => @performance is none
-      and @set_list.last() is some(played)
-      and played.tune == tune.tune
-      and @set_list == old @set_list + [played]
-    else => @performance is none and @set_list == old @set_list
+  claim if old @performance is some(tune) and tune.is_together(@passengers, to) {
+    if @now < tune.ends() { @is_going_on(tune) } else { @has_counted(tune, old @set_list) }
+  } else {
+    @performance is none and @set_list == old @set_list
   }
 
   // A tune that counts is learned by those who heard all of it. No other tune is learned or lost.
