@@ -35,8 +35,9 @@ test "everyone has arrived by the end of the day" (day: u32) {
   game.wait_until(closing)
   expect game.is_over() and not game.can_go_to(game.fiddler)
   for passenger in game.passengers {
-    if passenger.travel.whereabouts is :traveling(spot, journey) {
-      expect spot == :platform(journey.to)
+    expect match passenger.travel.whereabouts {
+      :traveling(spot, journey) => spot == :platform(journey.to)
+      :in_town(_) => true
     }
   }
 }
