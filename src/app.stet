@@ -218,10 +218,18 @@ pub fn App.wait(edit self) {
 pub fn App.wait_for_train(edit self) {
   @wait()
   while not @game.is_over() and not @is_worth_waking() { @pass_minute(@game.fiddler) }
+  if not @restless().is_empty() {
+    @say("{news.names(@game, @restless())} can't stay here any longer.")
+  }
+}
+
+// Returns the followers who will leave in the next minute if the fiddler stays.
+fn App.restless(self) -> List<Size> {
+  @game.followers().filter(id => not @game.can_come(id, @game.fiddler))
 }
 
 fn App.is_worth_waking(self) -> Bool {
   not @messages.is_empty()
     or (@game.now % leg_minutes == 0 and not @open_carriages().is_empty())
-    or @game.followers().any(id => not @game.can_come(id, @game.fiddler))
+    or not @restless().is_empty()
 }

@@ -93,6 +93,7 @@ test "a long wait stops while a follower who has to go is still here" {
   app.talk()
   app.wait_for_train()
   expect app.game.now == 32 and app.game.followers() == [0]
+  expect app.messages == ["Ada can't stay here any longer."]
 }
 
 pub fn polka_app(now: Minute, due: Minute) -> App {
