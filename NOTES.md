@@ -13,3 +13,23 @@
 4. **Passengers stay with their carriage when a train splits.** Nobody, including me, gets anywhere
    except through a gangway or an open door.
 5. **Whoever hears a whole tune learns it,** nobody else does, and nobody forgets one.
+
+## Other rules
+- Trains stand for 5 minutes and run for 10. They're split, joined or exchanged as they arrive.
+  Carriages never fill up: a crowd stands.
+- Passengers walk as fast as the fiddler. Arriving means being on the destination's platform by the
+  deadline.
+- Left alone, a passenger takes a quickest way. "Can stay" is how long they could stay if they were
+  following or playing, and listeners don't wait for the end of a tune.
+- A musician refuses an invitation if they can't stay where they are for one more minute. A follower
+  will ride past their stop if they can get back in time, and once they leave, has to be invited
+  again.
+- After arriving, passengers spend a while in town and set out again with the tunes they've learned,
+  unless it's too late to get to the next place that day.
+- A part goes to whoever can stay longest. They needn't be following. Tunes can't be played on a
+  platform, and one that's unfinished at 17:00 doesn't count.
+- Each part other than the fiddle earns a coin for each listener who didn't know the tune, and ten
+  more the first time that the tune is played.
+- It takes a second press to walk out on a tune, to go where a follower can't, to start a tune that
+  a player can't finish, or to quit during a day. Nothing is saved.
+- A tune pauses while another page is open.
