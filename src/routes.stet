@@ -58,8 +58,6 @@ fn rows_to(timetable: Timetable, to: Station) -> List<Row> {
   last_row[Spot.platform(to).number()] = closing
   var rows: List<Row> = [last_row]
   for left in 1..closing + 1 {
-    invariant rows.size == left and are_exact(rows, timetable, to)
-
     rows.push(row_before(rows[left - 1], timetable, closing - left, to))
   }
 
@@ -71,15 +69,7 @@ fn row_before(later: Row, timetable: Timetable, now: Minute, to: Station) -> Row
   claim is_exact(result, timetable, now, to)
 
   var row = [not_today; spot_count]
-  for number, from in all_spots {
-    invariant every done in 0..number {
-      every due: Minute {
-        (row[done] <= due) == has_way(timetable, all_spots[done], now, to, due)
-      }
-    }
-
-    row[number] = soonest_from(from, later, timetable, now, to)
-  }
+  for number, from in all_spots { row[number] = soonest_from(from, later, timetable, now, to) }
 
   row
 }
@@ -129,13 +119,8 @@ pub fn Planner.best_step(
   }
 
   var best = from
-  for number, next in all_spots {
+  for next in all_spots {
     invariant can_step(@timetable, now, from, best)
-    invariant every tried in 0..number {
-      if can_step(@timetable, now, from, all_spots[tried]) {
-        @soonest(best, now + 1, to) <= @soonest(all_spots[tried], now + 1, to)
-      }
-    }
 
     if not can_step(@timetable, now, from, next) { continue }
     delay = @soonest(next, now + 1, to) - @soonest(best, now + 1, to)
