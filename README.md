@@ -41,7 +41,8 @@ For every day, and whatever the player does:
   a way to arrive on time from there.
 - Nobody is late. A journey keeps its destination and its deadline, and only ends there, in time.
 - People only change carriage through a gangway to the next one in the same train, and only get on
-  or off a train that's standing at that platform. So a split leaves them in their carriage.
+  or off a train that's standing at that platform. So a split leaves them in their carriage. Your
+  own moves are checked against the same rule on every call.
 - A tune can start exactly when you're aboard, aren't playing, and have met someone there for each
   part who knows it. It counts exactly when you and those players are in that carriage for every
   minute of it.

@@ -48,6 +48,13 @@ pub type Game {
     @now == old @now + 1 or (@now == old @now and @is_still(old @fiddler, old @passengers))
   }
 
+  // Within a minute, a tune can begin, but it can't be backdated, recast or dropped.
+  claim every method {
+    @now != old @now
+      or @performance == old @performance
+      or (old @performance is none and @performance?.started == @now)
+  }
+
 spec fn Game.is_still(self, fiddler: Spot, earlier: [Passenger]) -> Bool {
   @fiddler == fiddler and @passengers.size == earlier.size and every id, before in earlier {
     @passengers[id].travel == before.travel and @passengers[id].tunes == before.tunes
