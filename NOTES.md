@@ -1,10 +1,5 @@
 # Notes
 
-## Open questions
-- Does a tune count if another musician could take over a part that walks out? Here it doesn't: the
-  players who start a tune have to finish it.
-- Must the fiddler learn tunes too? Here the fiddler knows them all, and leads every one.
-
 ## Rules that must always hold
 1. **A musician only comes with me, or stays for me, while the timetable still offers a way to
    arrive on time.** And while it does, they don't let me down.
@@ -28,6 +23,8 @@
   unless it's too late to get to the next place that day.
 - A part goes to whoever can stay longest. They needn't be following. Tunes can't be played on a
   platform, and one that's unfinished at 17:00 doesn't count.
+- The players who start a tune have to finish it, with no substitutes.
+- The fiddler knows every tune, and leads every one.
 - Each part other than the fiddle earns a coin for each listener who didn't know the tune, and ten
   more the first time that the tune is played.
 - It takes a second press to walk out on a tune, to go where a follower can't, to start a tune that

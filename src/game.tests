@@ -116,6 +116,16 @@ test "a tune counts if its drummer can stay for the last note, and not if they'r
   expect game.performance is none and game.set_list.size == if due == 34 { 1 } else { 0 }
 }
 
+test "nobody takes over the part of a player who leaves" {
+  stranger = Passenger { ..musician(:c, :eastwick, 61, :drum, [:jig]), is_met: false }
+  var game = staged(27, :c, jig_band(33) + [stranger])
+  game.strike_up(:jig)
+  game.meet(2)
+  game.wait_until(33)
+  expect game.missing_parts(:jig).is_empty()
+  expect game.performance is none and game.set_list.is_empty()
+}
+
 test "a tune doesn't count if the fiddler walks out, even with the whole band" {
   var game = staged(16, :c, jig_band(100))
   game.invite(0)
