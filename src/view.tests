@@ -90,6 +90,45 @@ test "the notebook has only the musicians who have been met" {
   expect render(edit session, edit app).contains("in Midford for the day")
 }
 
+// Meets the musician by the door, waits until `time` and opens the notebook. Returns their row,
+// without the instrument and the tunes.
+fn notebook_row(day: u32, time: Str) -> Text {
+  var app = App.new(day), session = ui.Session.new((80, 24))
+  session.send_keys("\r{up}\r")
+  _ = render(edit session, edit app)
+  while clock(app.game.now) != time and not app.game.is_over() { app.wait() }
+
+  session.send_keys("n")
+  row = render(edit session, edit app).lines()[3]
+  "{row.words().list()[0]}: {row[roster.journey_column..].words().list().join(" ")}"
+}
+
+test "a musician whose next journey can't be made today is in town for the day" {
+  (day, time, row) = each(
+    (10, "15:27", "Dot: in Midford for the day"),
+    (10, "16:47", "Dot: in Midford for the day"),
+    (10, "16:48", "Dot: in Midford for the day"),
+    (10, "16:59", "Dot: in Midford for the day"),
+    (25, "14:57", "Ann: in Saltby for the day"),
+    (16, "16:42", "Raj: in Alder Jn for the day"),
+    (3, "15:57", "Viv: in Highfell for the day"),
+    (2, "15:57", "Ali: in Highfell for the day"),
+  )
+  expect notebook_row(u32(day), time) == row
+}
+
+test "a musician is back when the notebook says, even for the last train" {
+  (day, time, row) = each(
+    (16, "14:42", "Raj: in Crow Jn until 16:03"),
+    (16, "16:03", "Raj: Alder Jn 17:00 at Crow Jn"),
+    (50, "15:42", "Pip: in Alder Jn until 16:08"),
+    (50, "16:08", "Pip: Crow Jn 17:00 at Alder Jn"),
+    (3, "09:42", "Viv: in Crow Jn until 11:03"),
+    (3, "11:03", "Viv: Saltby 12:06 at Crow Jn"),
+  )
+  expect notebook_row(u32(day), time) == row
+}
+
 test "the tune book shows who could play each part, and a tune can be started from it" {
   var app = polka_app(16, 31), session = ui.Session.new((80, 24))
   session.send_keys("t")
