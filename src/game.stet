@@ -6,7 +6,7 @@ import ./passenger { Passenger }
 import ./performance { Performance, Played }
 import ./routes { Planner, has_way }
 import ./timetable { Minute, Timetable, closing }
-import ./travel { is_fair_minute }
+import ./travel { is_fair_minute, keeps_word }
 import ./walking { Spot, can_step }
 
 pub type Game {
@@ -46,6 +46,13 @@ pub type Game {
   claim every method { @planner.timetable == old @planner.timetable }
   claim every method {
     @now == old @now + 1 or (@now == old @now and @is_still(old @fiddler, old @passengers))
+  }
+
+  // Whatever the fiddler does, those in town come back exactly when `back_at` said, or not at all.
+  claim every method {
+    @passengers.size == old @passengers.size and every id, before in old @passengers {
+      keeps_word(before.travel, old @now, @passengers[id].travel, @now, @planner)
+    }
   }
 
   // Within a minute, a tune can begin, but it can't be backdated, recast or dropped.

@@ -48,6 +48,12 @@ pub fn staged(now: Minute, fiddler: Carriage, take passengers: List<Passenger>) 
   Game { planner: Game.new(1).planner, passengers, fiddler: :carriage(fiddler), now }
 }
 
+pub fn everyone_met(day: u32) -> Game {
+  var game = Game.new(day)
+  for edit passenger in game.passengers { passenger.is_met = true }
+  game
+}
+
 fn rider(carriage: Carriage, to: Station, due: Minute) -> Passenger {
   travel = Travel { whereabouts: :traveling(:carriage(carriage), Journey { to, due }) }
   Passenger { name: "Ada", travel, is_met: true }

@@ -6,7 +6,7 @@ import ./palette { bold, faint, plain }
 import ./passenger { Passenger }
 import ./roster
 import ./score
-import ./timetable { Minute, clock }
+import ./timetable { clock }
 
 // Returns the players of an instrument whom the fiddler has met.
 fn contacts(game: Game, instrument: Instrument) -> List<Passenger> {
@@ -36,13 +36,8 @@ fn draw_whereabouts(edit frame: Frame, row: Int, game: Game, musician: Passenger
     :traveling(:platform(station), _) =>
       frame.put(roster.last_column, row, "at {station.title}", style)
     :in_town(town) => {
-      back = Minute.of(game.now + musician.travel.visit + 1)
-      until = if back is some(at) and not musician.travel.errands.is_empty() {
-        "until {clock(at)}"
-      } else {
-        "for the day"
-      }
-
+      back = musician.travel.back_at(game.planner, game.now)
+      until = if back is some(at) { "until {clock(at)}" } else { "for the day" }
       frame.put(roster.journey_column, row, "in {town.title} {until}", faint)
     }
   }

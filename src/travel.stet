@@ -53,6 +53,34 @@ pub fn Travel.minutes_to_spare(self, planner: Planner, now: Minute) -> Int {
   closing - now
 }
 
+// Returns when a passenger who is in town will be back on its platform, or none if not today.
+pub fn Travel.back_at(self, _planner: Planner, now: Minute) -> Minute? {
+  claim if result is some(back) { now < back }
+
+  if @whereabouts is not :in_town(_) { return none }
+  back = try Minute.of(now + @visit + 1)
+  if @errands.is_empty() { none } else { back }
+}
+
+// Someone in town comes to the platform at the minute that was given for them. Until then, or all
+// day if none was given, they stay where they are and the answer stays the same.
+pub spec fn keeps_word(
+  before: Travel,
+  then: Minute,
+  after: Travel,
+  now: Minute,
+  planner: Planner,
+) -> Bool {
+  if before.whereabouts is :in_town(town) {
+    if before.back_at(planner, then) == now {
+      after.spot() == Spot.platform(town)
+    } else {
+      after.whereabouts == :in_town(town)
+        and after.back_at(planner, now) == before.back_at(planner, then)
+    }
+  }
+}
+
 // What may happen to a passenger in one minute, whatever they're asked to do.
 pub spec fn is_fair_minute(
   before: Travel,
@@ -80,6 +108,7 @@ pub fn Travel.after_minute(self, planner: Planner, now: Minute, asked: Spot?) ->
   proved require now < closing and @is_on_course(planner.timetable, now)
   claim result.is_on_course(planner.timetable, now + 1)
   claim is_fair_minute(self, result, planner.timetable, now)
+  claim keeps_word(self, now, result, now + 1, planner)
   claim if asked is some(next) and @spot() is not none {
     (result.spot() == next) == @can_afford(planner, now, next)
   }
