@@ -8,6 +8,10 @@
 4. **Passengers stay with their carriage when a train splits.** Nobody, including me, gets anywhere
    except through a gangway or an open door.
 5. **Whoever hears a whole tune learns it,** nobody else does, and nobody forgets one.
+6. **If the notebook says when a musician will be back, they're on that platform at that minute,**
+   with a new journey, whatever I do meanwhile.
+7. **If it says that they're in town for the day, they stay there.** One of the two is shown from
+   the first minute of a stay.
 
 ## Other rules
 - Trains stand for 5 minutes and run for 10. They're split, joined or exchanged as they arrive.

@@ -43,6 +43,8 @@ For every day, and whatever the player does:
 - People only change carriage through a gangway to the next one in the same train, and only get on
   or off a train that's standing at that platform. So a split leaves them in their carriage. Your
   own moves are checked against the same rule on every call.
+- The time that's worked out for someone's return from town is exact: they stay there until that
+  minute, and are then on its platform with a journey. If there's no such time, they stay all day.
 - A tune can start exactly when you're aboard, aren't playing, and have met someone there for each
   part who knows it. It counts exactly when you and those players are in that carriage for every
   minute of it.
@@ -53,5 +55,7 @@ For every day, and whatever the player does:
 - That the timetable is one that real carriages could run, and that every gangway and door that
   should be open is. The route planner is also compared with a plain search.
 - The screens and keys, the warnings, the "Can stay" times, the coins and the rule of five tunes.
+- That the notebook words those times rightly, as "until" or "for the day". Over whole days, each
+  musician's row is compared with what they go on to do.
 - The difficulty. On days 1 to 30, a player who never plans ahead gets at least four tunes, and
   seldom all seven. Nothing shows that all seven can be played on every day.

@@ -54,12 +54,14 @@ pub fn Travel.minutes_to_spare(self, planner: Planner, now: Minute) -> Int {
 }
 
 // Returns when a passenger who is in town will be back on its platform, or none if not today.
-pub fn Travel.back_at(self, _planner: Planner, now: Minute) -> Minute? {
+pub fn Travel.back_at(self, planner: Planner, now: Minute) -> Minute? {
   claim if result is some(back) { now < back }
 
-  if @whereabouts is not :in_town(_) { return none }
+  :in_town(town) = @whereabouts else return none
   back = try Minute.of(now + @visit + 1)
-  if @errands.is_empty() { none } else { back }
+
+  // Having an errand isn't enough, since it may be too late to make the journey.
+  if set_out(town, @errands, planner, back).spot() is none { none } else { back }
 }
 
 // Someone in town comes to the platform at the minute that was given for them. Until then, or all
