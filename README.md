@@ -55,7 +55,7 @@ For every day, and whatever the player does:
 - That the timetable is one that real carriages could run, and that every gangway and door that
   should be open is. The route planner is also compared with a plain search.
 - The screens and keys, the warnings, the "Can stay" times, the coins and the rule of five tunes.
-- That the notebook words those times rightly, as "until" or "for the day". Over whole days, each
-  musician's row is compared with what they go on to do.
+- How the notebook words a return from town, as "until" a time or "for the day". Over whole days,
+  each musician's row is compared with what they go on to do.
 - The difficulty. On days 1 to 30, a player who never plans ahead gets at least four tunes, and
   seldom all seven. Nothing shows that all seven can be played on every day.
