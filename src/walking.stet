@@ -1,6 +1,6 @@
 // Where a person can be, and where they can get to in a minute. The same rule moves the fiddler and
 // the passengers.
-import ./timetable { Carriage, Minute, Station, Timetable, is_standing }
+import ./timetable { Carriage, Minute, Station, Timetable, Working, closing, is_standing }
 
 // Someone aboard is in a carriage, and not in a train, so they go wherever that carriage goes.
 pub type Spot = carriage(Carriage) | platform(Station)
@@ -61,11 +61,53 @@ pub fn can_step(timetable: Timetable, now: Minute, from: Spot, to: Spot) -> Bool
   claim if result and from is :platform(station) { to.station(timetable, now) == station }
   claim if result and to is :platform(station) { from.station(timetable, now) == station }
 
+  // There's a gangway between any two neighbors in a train.
+  claim if from is :carriage(one) and to is :carriage(other) {
+    (first, second) = (timetable.working(one, now), timetable.working(other, now))
+    if second == Working { ..first, slot: second.slot } and (first.slot - second.slot).abs() == 1 {
+      result
+    }
+  }
+
+  // Doors are open both ways, for just the five minutes in each fifteen that a train stands.
+  claim every carriage: Carriage {
+    door = (Spot.carriage(carriage), Spot.platform(timetable.working(carriage, now).from))
+    if (from, to) == door or (to, from) == door { result == (now % 15 < 5) }
+  }
+
   match (from, to) {
     (:carriage(one), :carriage(other)) => one == other or has_gangway(timetable, now, one, other)
     (:carriage(carriage), :platform(station)) => is_open_at(timetable, now, carriage, station)
     (:platform(station), :carriage(carriage)) => is_open_at(timetable, now, carriage, station)
     (:platform(one), :platform(other)) => one == other
+  }
+}
+
+// The only way to another station is to ride a carriage from one end of its leg to the other.
+pub proof fn nobody_jumps(timetable: Timetable, now: Minute, from: Spot, to: Spot) {
+  require now < closing and can_step(timetable, now, from, to)
+  claim match (from.station(timetable, now), to.station(timetable, now + 1)) {
+    (some(here), some(there)) => here == there
+    (some(here), none) => to is :carriage(own) and timetable.working(own, now + 1).from == here
+    (none, some(there)) => from is :carriage(own) and timetable.working(own, now).to == there
+    (none, none) => from is :carriage(one)
+      and to is :carriage(other)
+      and timetable.working(one, now).is_same_train(timetable.working(other, now + 1))
+  }
+}
+
+// Nobody is shut off from part of their own train, since one step always brings it nearer.
+pub proof fn trains_can_be_walked(
+  timetable: Timetable,
+  now: Minute,
+  own: Carriage,
+  goal: Carriage,
+) {
+  require own != goal and timetable.working(own, now).is_same_train(timetable.working(goal, now))
+  claim any next: Carriage {
+    can_step(timetable, now, :carriage(own), :carriage(next))
+      and (timetable.working(next, now).slot - timetable.working(goal, now).slot).abs()
+        < (timetable.working(own, now).slot - timetable.working(goal, now).slot).abs()
   }
 }
 

@@ -22,3 +22,25 @@ test "a gangway opens when two trains join" {
 test "both trains can be boarded at Midford" {
   expect steps_from(:platform(:midford), 30).size == 8
 }
+
+// The screen draws each train from `Timetable.train`, and each platform from `Spot.station`.
+test "the ways out of a carriage are its neighbors in the train, and any platform beside it" (
+  seed: u32,
+  now: Minute,
+) {
+  var rng = random.new(seed)
+  timetable = Timetable.new(edit rng)
+  for own in Carriage.all {
+    train = timetable.train(own, now)
+    at = train.find(own) else panic("a carriage is in its own train")
+    for to in all_spots {
+      is_open = match to {
+        :carriage(other) => train.find(other) is some(index) and (index - at).abs() <= 1
+        :platform(station) => Spot.carriage(own).station(timetable, now) == station
+      }
+
+      expect can_step(timetable, now, :carriage(own), to) == is_open
+      expect can_step(timetable, now, to, :carriage(own)) == is_open
+    }
+  }
+}
