@@ -54,6 +54,8 @@ fn App.open_carriages(self) -> List<Carriage> {
 pub fn App.beside(self) -> Size? { @seating.sitter(@game.fiddler, @seat) }
 
 fn App.pass_minute(edit self, to: Spot) {
+  proved require @game.can_go_to(to)
+
   before = copy @game
   companion = @beside()
   is_staying = to == @game.fiddler
@@ -98,6 +100,8 @@ pub fn App.next_day(self) -> App { App.of(@day +% 1, Game.new(@day +% 1)) }
 // Walks to another spot, unless that would lose a tune or a follower, and the player hasn't been
 // told.
 fn App.try_move(edit self, to: Spot, warned: Risk?) -> Bool {
+  proved require @game.can_go_to(to)
+
   left_behind = @game.followers().filter(id => not @game.can_come(id, to))
   if (@is_playing() or not left_behind.is_empty()) and warned != Risk.move(to) {
     @warned = Risk.move(to)

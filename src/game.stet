@@ -6,7 +6,7 @@ import ./passenger { Passenger }
 import ./performance { Performance, Played }
 import ./routes { Planner, has_way }
 import ./timetable { Minute, Timetable, closing }
-import ./travel { is_fair_minute, keeps_word }
+import ./travel { is_fair_minute, keeps_word, loses_no_time }
 import ./walking { Spot, can_step }
 
 pub type Game {
@@ -48,6 +48,19 @@ pub type Game {
     @now == old @now + 1 or (@now == old @now and @is_still(old @fiddler, old @passengers))
   }
 
+  // Only one method moves the clock, so its claims cover every minute of the day.
+  claim every method except [pass_minute] { @now == old @now }
+
+  // The fiddler needs a gangway or an open door, like anyone else.
+  claim every method {
+    can_step(@planner.timetable, old @now, old @fiddler, @fiddler)
+  }
+
+  // Nobody starts or stops following, except as these three methods claim.
+  claim every method except [invite, dismiss, pass_minute] {
+    @has_same_followers(old @passengers, apart_from: none)
+  }
+
   // Whatever the fiddler does, those in town come back exactly when `back_at` said, or not at all.
   claim every method {
     @passengers.size == old @passengers.size and every id, before in old @passengers {
@@ -65,6 +78,12 @@ pub type Game {
 spec fn Game.is_still(self, fiddler: Spot, earlier: [Passenger]) -> Bool {
   @fiddler == fiddler and @passengers.size == earlier.size and every id, before in earlier {
     @passengers[id].travel == before.travel and @passengers[id].tunes == before.tunes
+  }
+}
+
+spec fn Game.has_same_followers(self, earlier: [Passenger], apart_from: Size?) -> Bool {
+  @passengers.size == earlier.size and every id, before in earlier {
+    apart_from == id or @passengers[id].is_following == before.is_following
   }
 }
 
@@ -125,8 +144,8 @@ pub fn Game.meet(edit self, id: Size) {
 // Asks a passenger to come along. They refuse if they can't spare even a minute.
 pub fn Game.invite(edit self, id: Size) {
   require @is_here(id)
-  claim @passengers.size == old @passengers.size
-  claim if succeeds { @passengers[id].is_following }
+  claim @has_same_followers(old @passengers, apart_from: id)
+  claim @passengers[id].is_following == (succeeds or (old @passengers)[id].is_following)
   claim succeeds
     == ((old @passengers)[id].instrument is not none and (old self).can_come(id, @fiddler))
 
@@ -137,6 +156,7 @@ pub fn Game.invite(edit self, id: Size) {
 
 pub fn Game.dismiss(edit self, id: Size) {
   require @is_here(id)
+  claim @has_same_followers(old @passengers, apart_from: id) and not @passengers[id].is_following
 
   @passengers[id].is_following = false
 }
@@ -222,6 +242,7 @@ spec fn Game.has_counted(self, tune: Performance, earlier: [Played]) -> Bool {
 // clock or a person.
 pub fn Game.pass_minute(edit self, to: Spot) {
   require @can_go_to(to)
+  proved require @can_go_to(to)
   claim @now == old @now + 1 and @fiddler == to
   claim @passengers.size == old @passengers.size
   claim every id, before in old @passengers {
@@ -240,6 +261,14 @@ pub fn Game.pass_minute(edit self, to: Spot) {
 
   claim every id, before in old @passengers {
     @passengers[id].is_following == (before.is_following and @passengers[id].is_at(to))
+  }
+
+  // Anyone else takes a quickest way, so nobody is led off or held up without being asked.
+  claim every id, before in old @passengers {
+    is_playing = to == old @fiddler and old @performance is some(tune) and tune.players.has(id)
+    if not ((before.is_following or is_playing) and @passengers[id].is_at(to)) {
+      loses_no_time(before.travel, @passengers[id].travel, old @planner.timetable, old @now)
+    }
   }
 
   // A tune goes on, or counts at its last note, exactly if all its parts are still together.

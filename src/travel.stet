@@ -104,6 +104,22 @@ pub spec fn is_fair_minute(
   }
 }
 
+// A traveler who has arrived goes into town, and any other can still arrive as soon as they could.
+pub spec fn loses_no_time(
+  before: Travel,
+  after: Travel,
+  timetable: Timetable,
+  now: Minute,
+) -> Bool {
+  :traveling(from, journey) = before.whereabouts else return true
+  if from == :platform(journey.to) { return after.whereabouts is :in_town(_) }
+  now < closing and after.whereabouts is :traveling(to, _) and every time: Minute {
+    if has_way(timetable, from, now, journey.to, time) {
+      has_way(timetable, to, now + 1, journey.to, time)
+    }
+  }
+}
+
 // Returns the state a minute later. The passenger goes to `asked` if they can afford to, and
 // otherwise goes their own way.
 pub fn Travel.after_minute(self, planner: Planner, now: Minute, asked: Spot?) -> Travel {
@@ -113,6 +129,10 @@ pub fn Travel.after_minute(self, planner: Planner, now: Minute, asked: Spot?) ->
   claim keeps_word(self, now, result, now + 1, planner)
   claim if asked is some(next) and @spot() is not none {
     (result.spot() == next) == @can_afford(planner, now, next)
+  }
+
+  claim if asked is none or result.spot() != asked {
+    loses_no_time(self, result, planner.timetable, now)
   }
 
   match @whereabouts {
