@@ -175,8 +175,8 @@ fn Game.can_play(self, id: Size, tune: Tune, part: Instrument) -> Bool {
 // Returns who here would take a part. That's whoever can stay longest.
 pub fn Game.player_for(self, tune: Tune, part: Instrument) -> Size? {
   claim if result is some(id) { @can_play(id, tune, part) }
-  claim if result is none {
-    every id in 0..@passengers.size { not @can_play(id, tune, part) }
+  claim every other in 0..@passengers.size {
+    if @can_play(other, tune, part) { result is some(id) and @spare(other) <= @spare(id) }
   }
 
   @people_at(@fiddler).filter(id => @can_play(id, tune, part)).max_by(id => @spare(id))
@@ -193,7 +193,12 @@ pub fn Game.early_leaver(self, tune: Tune) -> Size? {
     .first_where(id => @spare(id) < tune.minutes)
 }
 
-pub fn Game.spare(self, id: Size) -> Int { @passengers[id].travel.minutes_to_spare(@planner, @now) }
+pub fn Game.spare(self, id: Size) -> Int {
+  require id < @passengers.size
+  claim never panics
+
+  @passengers[id].travel.minutes_to_spare(@planner, @now)
+}
 
 pub fn Game.strike_up(edit self, tune: Tune) {
   claim succeeds

@@ -94,3 +94,12 @@ pub fn draw_known(edit frame: Frame, row: Int, passenger: Passenger) {
 fn duration(minutes: Int) -> Text {
   if minutes < 100 { "{minutes}m" } else { "{minutes / 60}h+" }
 }
+
+// Hours are rounded down, so that the list never promises too much.
+test duration {
+  0   => "0m"
+  99  => "99m"
+  100 => "1h+"
+  119 => "1h+"
+  120 => "2h+"
+}

@@ -19,6 +19,25 @@ pub spec fn has_way(
   }
 }
 
+// Anyone can wait where they are, so a way that's there later is there now too.
+pub proof fn can_wait_for_way(
+  timetable: Timetable,
+  from: Spot,
+  now: Minute,
+  later: Minute,
+  to: Station,
+  due: Minute,
+) {
+  require now <= later and has_way(timetable, from, later, to, due)
+  decreases later - now
+  claim has_way(timetable, from, now, to, due)
+
+  if now < later {
+    can_wait_for_way(timetable, from, now + 1, later, to, due)
+    prove all_spots[from.number()] == from and can_step(timetable, now, from, from)
+  }
+}
+
 // This stands for the time of arrival where there's no way to arrive today.
 const not_today = closing + 1
 

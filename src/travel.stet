@@ -1,5 +1,5 @@
 // One passenger's journeys, and the rule that keeps them on time.
-import ./routes { Planner, has_way }
+import ./routes { Planner, can_wait_for_way, has_way }
 import ./timetable { Minute, Slot, Station, Timetable, closing }
 import ./walking { Spot, can_step }
 
@@ -45,9 +45,36 @@ pub fn Travel.can_afford(self, planner: Planner, now: Minute, next: Spot) -> Boo
 
 // Returns how many minutes the passenger could stay where they are.
 pub fn Travel.minutes_to_spare(self, planner: Planner, now: Minute) -> Int {
+  claim 0 <= result <= closing - now
+
+  // They could set off from here at any minute up to then and be on time, and at none after it.
+  claim if @whereabouts is :traveling(spot, journey) {
+    every later: Minute {
+      if later > now {
+        (later <= now + result) == has_way(planner.timetable, spot, later, journey.to, journey.due)
+      }
+    }
+  }
+
   spot = @spot() else return 0
   for minute in now..closing {
-    if not @can_afford(planner, minute, spot) { return minute - now }
+    invariant every later: Minute {
+      if now < later <= minute { @is_on_course(planner.timetable, later) }
+    }
+
+    if not @can_afford(planner, minute, spot) {
+      prove every later: Minute {
+        if later > minute and @is_on_course(planner.timetable, later) {
+          @is_on_course(planner.timetable, minute + 1)
+        }
+      } by {
+        if @whereabouts is :traveling(_, journey) {
+          can_wait_for_way(planner.timetable, spot, minute + 1, later, journey.to, journey.due)
+        }
+      }
+
+      return minute - now
+    }
   }
 
   closing - now

@@ -25,6 +25,17 @@ test "with an hour in hand, a passenger rides past their stop and back" {
   expect bound_for_midford(95).minutes_to_spare(planner_for(1), 20) == 74
 }
 
+test "nobody can stay past closing, or has time to spare in town" {
+  planner = planner_for(1)
+  waiting = Travel {
+    whereabouts: :traveling(:platform(:crow), Journey { to: :crow, due: closing }),
+  }
+
+  expect waiting.minutes_to_spare(planner, closing - 3) == 3
+  expect waiting.minutes_to_spare(planner, closing) == 0
+  expect Travel { whereabouts: :in_town(:crow), visit: 9 }.minutes_to_spare(planner, 0) == 0
+}
+
 test "left alone, a passenger gets off at once, visits the town and sets out again" {
   planner = planner_for(1)
   errands: List<Errand> = [Errand { to: :alder, slack: 10, visit: 0 }]

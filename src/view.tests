@@ -2,6 +2,7 @@
 import random
 import ./app { polka_app }
 import ./game { musician, staged }
+import ./timetable { Minute, Station }
 
 const up = "\x1b[A"
 
@@ -56,6 +57,32 @@ test "the list only gives a name, tunes and a destination after a meeting" {
   expect row.contains(passenger.name)
     and passenger.tunes.all(tune => row.contains(tune.short_title))
   expect row.contains(journey.to.title) and row.contains(clock(journey.due))
+}
+
+// Returns what the list says under "Can stay" for the first person in it.
+fn can_stay(screen: Str) -> Text {
+  row = screen.lines()[2 + scene.height]
+  row.words().list()[if row.starts_with("▸") { 5 } else { 4 }..].join(" ")
+}
+
+test "a follower stays for just as long as the list says" {
+  (to, due, minutes, shown) = each(
+    (Station.midford, 31, 10, "10m"),
+    (Station.midford, 40, 14, "14m"),
+    (Station.eastwick, 61, 40, "40m"),
+    (Station.eastwick, 120, 44, "44m"),
+  )
+  var app = App.of(1, staged(20, :c, [musician(:c, to, Minute(due))]))
+  var session = ui.Session.new((80, 24))
+  expect can_stay(render(edit session, edit app)) == shown
+
+  session.send_keys("\x1b[D\r")
+  for left in reverse 0..=minutes {
+    expect can_stay(render(edit session, edit app)) == "{left}m with you"
+    session.send_keys(" ")
+  }
+
+  expect render(edit session, edit app).contains("I must go") and not app.game.is_here(0)
 }
 
 test "a tune is offered, plays by itself, and fills the hat" {
