@@ -28,6 +28,18 @@ pub type App {
   // What the player was warned about at the last key.
   warned: Risk? = none,
 }
+  // A warning about a tune is never out of date, since it's forgotten before the clock moves. The
+  // two helpers that are left out only run within the other methods.
+  claim if @warned is some(:play(_)) { @game.performance is none }
+  claim every method except [pass_minute, try_move] {
+    if @warned is some(:play(_)) { @game.now == old @game.now }
+  }
+
+  // Nothing but a tune's key gives that warning, or begins a tune.
+  claim every method except [play] {
+    (if @warned is some(:play(_)) { @warned == old @warned })
+      and (if old @game.performance is none { @game.performance is none })
+  }
 
 pub fn App.new(day: u32) -> App { App { ..App.of(day, Game.new(day)), page: :help } }
 
@@ -193,6 +205,22 @@ pub fn App.talk(edit self) {
 }
 
 pub fn App.play(edit self, tune: Tune) {
+  // At a first press, a tune only begins if it can be finished.
+  claim if old @game.performance is none and @game.performance is not none {
+    @game.can_finish_tune() or old @warned == Risk.play(tune)
+  }
+
+  // There's a warning for just those tunes that can't be, and any other press begins the tune.
+  claim if (old @game).can_strike_up(tune) {
+    if (old @game).early_leaver(tune) is not none and old @warned != Risk.play(tune) {
+      @warned == Risk.play(tune) and @game.performance is none and not @messages.is_empty()
+    } else {
+      @warned is none and @game.performance?.tune == tune
+    }
+  } else {
+    @warned is none
+  }
+
   warned = @begin_turn()
   @page = :railway
   can_start =

@@ -1,5 +1,5 @@
 import ./game { musician, staged }
-import ./timetable { Minute }
+import ./timetable { Minute, closing }
 
 fn App.walk_to_next_carriage(edit self, direction: Direction) {
   start = @game.now
@@ -121,6 +121,39 @@ test "a tune that can't be finished takes a second press, and falls apart" {
   app.play(:polka)
   for _ in 0..10 { app.play_on() }
   expect app.messages.has("The Platform Polka falls apart without Ada, and doesn't count.")
+}
+
+test "the warning names whichever player is a minute short, and isn't given otherwise" {
+  (short, due) = (each(0, 1), each(33, 34))
+  var band = [
+    musician(:c, :eastwick, 61, :whistle, [:jig]),
+    musician(:c, :eastwick, 61, :drum, [:jig]),
+  ]
+  band[short].name = "Bea"
+  band[short].travel = musician(:c, :midford, Minute(due)).travel
+  var app = App.of(1, staged(27, :c, copy band[..]))
+  app.play(:jig)
+  expect app.is_playing() == (due == 34)
+  if due == 33 {
+    expect app.messages
+      == ["Bea can stay 5 minutes, and the Jig takes 6. Press again to play anyway."]
+    app.play(:jig)
+  }
+
+  for _ in 0..6 { app.play_on() }
+  expect app.game.set_list.size == if due == 34 { 1 } else { 0 }
+}
+
+test "the day's last tune leaves its player a minute to get off" {
+  now = Minute(closing - each(5, 4))
+  last_stop = Game.new(1).timetable().working(:c, closing).from
+  var app = App.of(1, staged(now, :c, [musician(:c, last_stop, closing, :guitar, [:polka])]))
+  app.play(:polka)
+  expect app.is_playing() == (now == closing - 5)
+
+  if not app.is_playing() { app.play(:polka) }
+  for _ in 0..4 { app.play_on() }
+  expect app.game.set_list.size == if now == closing - 5 { 1 } else { 0 }
 }
 
 test "walking out on a tune takes a second press" {

@@ -4,7 +4,7 @@ import ./cast
 import ./music { Instrument, Tune }
 import ./passenger { Passenger }
 import ./performance { Performance, Played }
-import ./routes { Planner, has_way }
+import ./routes { Planner, can_wait_for_way, has_way }
 import ./timetable { Minute, Timetable, closing }
 import ./travel { is_fair_minute, keeps_word, loses_no_time }
 import ./walking { Spot, can_step }
@@ -188,6 +188,16 @@ pub fn Game.missing_parts(self, tune: Tune) -> List<Instrument> {
 
 // Returns a player who would have to go before the tune's last note, if it began now.
 pub fn Game.early_leaver(self, tune: Tune) -> Size? {
+  claim if result is some(id) {
+    tune.parts().any(part => @player_for(tune, part) == id) and @spare(id) < tune.minutes
+  }
+
+  claim if result is none {
+    every part in tune.parts() {
+      if @player_for(tune, part) is some(id) { @spare(id) >= tune.minutes }
+    }
+  }
+
   tune.parts()
     .filter_map(part => @player_for(tune, part))
     .first_where(id => @spare(id) < tune.minutes)
@@ -200,18 +210,30 @@ pub fn Game.spare(self, id: Size) -> Int {
   @passengers[id].travel.minutes_to_spare(@planner, @now)
 }
 
-pub fn Game.strike_up(edit self, tune: Tune) {
-  claim succeeds
-    == (@fiddler is :carriage(_) and old @performance is none and every part in tune.parts() {
-      any id in 0..@passengers.size { @can_play(id, tune, part) }
-    })
+pub spec fn Game.can_strike_up(self, tune: Tune) -> Bool {
+  @fiddler is :carriage(_) and @performance is none and every part in tune.parts() {
+    any id in 0..@passengers.size { @can_play(id, tune, part) }
+  }
+}
 
+pub fn Game.strike_up(edit self, tune: Tune) {
+  claim succeeds == (old self).can_strike_up(tune)
   claim if fails { @performance == old @performance }
   claim if succeeds {
     @performance is some(begun)
       and begun.tune == tune
       and begun.started == @now
       and every id: Size { begun.audience.has(id) == @is_here(id) }
+  }
+
+  // The players are the ones that `early_leaver` looked at, so its answer holds for this tune.
+  claim if succeeds {
+    @performance is some(begun)
+      and every part, id in begun.players { (old self).player_for(tune, tune.parts()[part]) == id }
+  }
+
+  claim if succeeds {
+    @can_finish_tune() == ((old self).early_leaver(tune) is none)
   }
 
   :carriage(carriage) = @fiddler else fail Obstacle.on_platform
@@ -224,6 +246,10 @@ pub fn Game.strike_up(edit self, tune: Tune) {
 
   audience = @people_at(@fiddler)
   @performance = Performance { tune, carriage, started: @now, players, audience }
+}
+
+pub spec fn Game.can_finish_tune(self) -> Bool {
+  @performance is some(tune) and tune.can_finish(@passengers, @planner.timetable)
 }
 
 // The same players are playing the same tune, to those of its audience who haven't left.
@@ -283,6 +309,11 @@ pub fn Game.pass_minute(edit self, to: Spot) {
     @performance is none and @set_list == old @set_list
   }
 
+  // If the fiddler stays, a tune that could be finished counts or can still be. No other ever does.
+  claim if to == old @fiddler {
+    (old self).can_finish_tune() == (@can_finish_tune() or @set_list.size > old @set_list.size)
+  }
+
   // A tune that counts is learned by those who heard all of it. No other tune is learned or lost.
   claim every id, before in old @passengers {
     every tune: Tune {
@@ -303,6 +334,18 @@ pub fn Game.pass_minute(edit self, to: Spot) {
     @passengers[id].after_minute(@planner, @now, to, is_playing)
   })
 
+  prove if playing is some(tune) and @can_finish_tune() {
+    every id in tune.players { passengers[id].is_at(to) }
+  } by {
+    if playing is some(tune) {
+      prove every id in tune.players { passengers[id].is_at(to) } by {
+        if @passengers[id].travel.whereabouts is :traveling(spot, journey) {
+          can_wait_for_way(@planner.timetable, spot, @now + 1, tune.ends(), journey.to, journey.due)
+        }
+      }
+    }
+  }
+
   playing = playing?.carried_on(passengers, to)
   if playing is some(tune) and @now + 1 == tune.ends() {
     learners = tune.audience.filter(id => not passengers[id].knows(tune.tune))
@@ -315,4 +358,24 @@ pub fn Game.pass_minute(edit self, to: Spot) {
   @performance = playing
   @fiddler = to
   @now += 1
+}
+
+// This is only here for its claim, which follows a tune from its first note to its end: if the
+// fiddler stays, it counts exactly when `early_leaver` found nobody.
+pub fn counts_if_played_out(take game: Game, tune: Tune) -> Bool {
+  claim if succeeds { result == ((old game).early_leaver(tune) is none) }
+
+  count = game.set_list.size
+  game.strike_up(tune)
+  spec is_promised = game.can_finish_tune()
+  while game.performance is not none and not game.is_over() {
+    invariant is_promised == (game.can_finish_tune() or game.set_list.size > count)
+    invariant game.set_list.size >= count
+    invariant game.performance is none or game.set_list.size == count
+    decreases closing - game.now
+
+    game.pass_minute(game.fiddler)
+  }
+
+  game.set_list.size > count
 }

@@ -1,7 +1,7 @@
 // A tune that's being played. People are named by their positions in the list of passengers.
 import ./music { Tune }
 import ./passenger { Passenger }
-import ./timetable { Carriage, Minute }
+import ./timetable { Carriage, Minute, Timetable, closing }
 import ./walking { Spot }
 
 pub data Performance {
@@ -22,6 +22,13 @@ pub spec fn Performance.is_cast(self, passengers: [Passenger]) -> Bool {
     id < passengers.size
       and passengers[id].instrument == @tune.parts()[part]
       and passengers[id].knows(@tune)
+  }
+}
+
+// The tune ends today, and each player could set off after its last note and still be on time.
+pub spec fn Performance.can_finish(self, passengers: [Passenger], timetable: Timetable) -> Bool {
+  @ends() <= closing and every id in @players {
+    id < passengers.size and passengers[id].travel.is_on_course(timetable, @ends())
   }
 }
 
