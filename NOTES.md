@@ -33,4 +33,6 @@
   more the first time that the tune is played.
 - It takes a second press to walk out on a tune, to go where a follower can't, to start a tune that
   a player can't finish, or to quit during a day. Nothing is saved.
+- If a tune has played on since the first press, and the move would now lose a follower who wasn't
+  named, the warning is given again.
 - A tune pauses while another page is open.

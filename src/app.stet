@@ -11,8 +11,8 @@ pub table Direction | step: Int {
   east              | 1
 }
 
-// Something costly, which takes a second press of its key.
-type Risk = move(Spot) | play(Tune) | quit
+// Something costly, which takes a second press of its key. A move has the followers it would lose.
+type Risk = move(Spot, List<Size>) | play(Tune) | quit
 
 pub type Page = railway | map | musicians | tunes | help
 
@@ -41,6 +41,21 @@ pub type App {
       and (if old @game.performance is none { @game.performance is none })
   }
 
+  claim every method except [pass_minute, try_move] {
+    if @game.fiddler != old @game.fiddler { was_warned(old @game, @game, old @warned) }
+  }
+
+// A move loses no follower unless the warning named them, and ends no tune without a warning.
+spec fn was_warned(before: Game, after: Game, warned: Risk?) -> Bool {
+  (before.performance is none or (warned is some(:move(to, _)) and to == after.fiddler))
+    and after.passengers.size == before.passengers.size
+    and every id, passenger in before.passengers {
+      if passenger.is_following and not after.passengers[id].is_following {
+        warned is some(:move(to, named)) and to == after.fiddler and named.has(id)
+      }
+    }
+}
+
 pub fn App.new(day: u32) -> App { App { ..App.of(day, Game.new(day)), page: :help } }
 
 pub fn App.of(day: u32, take game: Game) -> App {
@@ -67,6 +82,10 @@ pub fn App.beside(self) -> Size? { @seating.sitter(@game.fiddler, @seat) }
 
 fn App.pass_minute(edit self, to: Spot) {
   proved require @game.can_go_to(to)
+  claim @game.fiddler == to and @game.passengers.size == old @game.passengers.size
+  claim every id, was in old @game.passengers {
+    if was.is_following and (old @game).can_come(id, to) { @game.passengers[id].is_following }
+  }
 
   before = copy @game
   companion = @beside()
@@ -113,10 +132,21 @@ pub fn App.next_day(self) -> App { App.of(@day +% 1, Game.new(@day +% 1)) }
 // told.
 fn App.try_move(edit self, to: Spot, warned: Risk?) -> Bool {
   proved require @game.can_go_to(to)
+  claim if result { @game.fiddler == to } else { @game.fiddler == old @game.fiddler }
+  claim if result { was_warned(old @game, @game, warned) }
+
+  // A move that costs nothing is never held up.
+  claim result or (old self).is_playing() or any id, before in old @game.passengers {
+    before.is_following and not (old @game).can_come(id, to)
+  }
 
   left_behind = @game.followers().filter(id => not @game.can_come(id, to))
-  if (@is_playing() or not left_behind.is_empty()) and warned != Risk.move(to) {
-    @warned = Risk.move(to)
+
+  // A tune plays on between the two presses, so by now the move may cost more than was said.
+  is_told =
+    warned is some(:move(spot, named)) and spot == to and left_behind.all(id => named.has(id))
+  if (@is_playing() or not left_behind.is_empty()) and not is_told {
+    @warned = Risk.move(to, left_behind)
     if @is_playing() { @say("Walking out would end the tune.") }
     if not left_behind.is_empty() {
       @say("{news.names(@game, left_behind)} would be late from there.")
@@ -241,6 +271,8 @@ pub fn App.play_on(edit self) {
 }
 
 pub fn App.wait(edit self) {
+  claim @game.fiddler == old @game.fiddler and @warned is none
+
   _ = @begin_turn()
   if not @game.is_over() { @pass_minute(@game.fiddler) }
 }
@@ -249,7 +281,13 @@ pub fn App.wait(edit self) {
 // stops a minute before a follower would have to go.
 pub fn App.wait_for_train(edit self) {
   @wait()
-  while not @game.is_over() and not @is_worth_waking() { @pass_minute(@game.fiddler) }
+  while not @game.is_over() and not @is_worth_waking() {
+    // The fiddler stays put, so there's no move to warn about.
+    invariant @game.fiddler == old @game.fiddler
+
+    @pass_minute(@game.fiddler)
+  }
+
   if not @restless().is_empty() {
     @say("{news.names(@game, @restless())} can't stay here any longer.")
   }

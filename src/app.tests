@@ -165,6 +165,32 @@ test "walking out on a tune takes a second press" {
   expect app.messages == ["The Platform Polka falls apart without you, and doesn't count."]
 }
 
+test "a second press doesn't lose a follower whom the warning never named" {
+  var app = App.of(1, staged(30, :c, [musician(:c, :eastwick, 61, :guitar, [:polka])]))
+  app.walk_to(0)
+  app.talk()
+  app.play(:polka)
+  app.use_door(:lower)
+  expect app.messages == ["Walking out would end the tune.", "Press again to go anyway."]
+
+  // The tune plays on by itself, until the doors are about to close.
+  for _ in 0..4 { app.play_on() }
+  app.use_door(:lower)
+  expect app.game.followers() == [0] and app.game.now == 34
+  expect app.messages == ["Ada would be late from there.", "Press again to go anyway."]
+  app.use_door(:lower)
+  expect app.game.fiddler == :platform(:midford)
+}
+
+test "the second press still walks out on a tune that has played on for a minute" {
+  var app = polka_app(15, 31)
+  app.play(:polka)
+  app.use_door(:lower)
+  app.play_on()
+  app.use_door(:lower)
+  expect app.game.fiddler == :platform(:alder) and app.game.set_list.is_empty()
+}
+
 test "a tune that lacks parts says which" {
   var app = polka_app(16, 31)
   app.play(:jig)
