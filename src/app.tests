@@ -1,4 +1,7 @@
 import ./game { musician, staged }
+import ./music { Instrument }
+import ./passenger { Passenger }
+import ./performance { Played }
 import ./timetable { Minute, closing }
 
 fn App.walk_to_next_carriage(edit self, direction: Direction) {
@@ -196,4 +199,72 @@ test "a tune that lacks parts says which" {
   app.play(:jig)
   expect app.messages
     == ["You haven't met anyone here who can play the Jig on the whistle and the drum."]
+}
+
+// Ada, Bea, Cal and Dev play one instrument each. Dev, the drummer, has yet to hear the Polka.
+pub fn medley_app(take listeners: List<Passenger>) -> App {
+  names = ["Ada", "Bea", "Cal", "Dev"]
+  band = Instrument.all.map(instrument => {
+    var tunes: List<Tune> = [:air, :jig, :waltz, :reel]
+    if instrument != :drum { tunes.push(:polka) }
+    Passenger { ..musician(:c, :eastwick, 61, instrument, tunes), name: names[Int(instrument)] }
+  })
+
+  App.of(1, staged(16, :c, band + listeners))
+}
+
+fn App.play_through(edit self, tune: Tune) {
+  @play(tune)
+  while @is_playing() { @play_on() }
+}
+
+test "the Medley needs all four players, takes twelve minutes, and teaches a beginner" {
+  var app = medley_app([Passenger { ..musician(:c, :eastwick, 61), name: "Eve" }])
+  app.play(:medley)
+  expect app.messages == ["You haven't met anyone here who can play the Medley on the drum."]
+
+  app.play_through(:polka)
+  expect app.messages == [
+    "Applause for the Polka! 2 listeners have learned it, and the hat takes 12 coins.",
+    "Dev can now play the Medley.",
+    "Next stop Midford.",
+  ]
+
+  app.play_through(:medley)
+  expect app.game.set_list[1]
+    == Played { tune: :medley, ended: 32, players: [0, 1, 2, 3], learners: [4] }
+  expect app.messages == [
+    "This is Midford.",
+    "Applause for the Medley! One listener has learned it, and the hat takes 44 coins.",
+    "Eve can now play the Medley.",
+  ]
+}
+
+test "the Medley is only announced for musicians who've been met, and have just gained it" {
+  nearly = Passenger {
+    ..musician(:c, :eastwick, 61, :cello, [:air, :jig, :waltz, :reel]),
+    name: "Eve",
+  }
+
+  (listener, names) = each(
+    (nearly, "Dev and Eve"),
+    (Passenger { ..nearly, is_met: false }, "Dev"),
+    (Passenger { ..nearly, instrument: none }, "Dev"),
+    (Passenger { ..nearly, tunes: [:air, :jig, :waltz] }, "Dev"),
+    (Passenger { ..nearly, tunes: [:air, :jig, :waltz, :polka] }, "Dev"),
+    (Passenger { ..nearly, tunes: [:air, :jig, :waltz, :reel, :march] }, "Dev"),
+    (Passenger { ..nearly, travel: musician(:d, :eastwick, 61).travel }, "Dev"),
+  )
+  var app = medley_app([listener])
+  app.play_through(:polka)
+  expect app.messages.filter(message => message.contains("Medley"))
+    == ["{names} can now play the Medley."]
+}
+
+test "someone with no instrument isn't announced even after hearing the Medley itself" {
+  var app = medley_app([Passenger { ..musician(:c, :eastwick, 61), instrument: none }])
+  app.play_through(:polka)
+  app.play_through(:medley)
+  expect app.game.passengers[4].knows(:medley)
+  expect not app.messages.any(message => message.contains("can now play"))
 }

@@ -25,7 +25,9 @@ const visits: [Minute; 6] = [0, 0, 10, 25, 50, 80]
 pub const first_station = Station.saltby
 
 pub spec fn is_ready(passenger: Passenger, planner: Planner) -> Bool {
-  passenger.travel.is_on_course(planner.timetable, 0) and not passenger.is_following
+  passenger.travel.is_on_course(planner.timetable, 0)
+    and not passenger.is_following
+    and passenger.has_no_repeats()
 }
 
 pub fn passengers(planner: Planner, edit rng: Rng) -> List<Passenger> {
@@ -36,6 +38,8 @@ pub fn passengers(planner: Planner, edit rng: Rng) -> List<Passenger> {
 
   var cast = List<Passenger>()
   for number, name in shuffled[..passenger_count] {
+    invariant every passenger in cast { is_ready(passenger, planner) }
+
     instrument = if number < musician_count { some(Instrument.all[number % 4]) } else { none }
     tunes = if instrument is some(played) { repertoire(played, number / 4, edit rng) } else { [] }
 
@@ -48,7 +52,9 @@ pub fn passengers(planner: Planner, edit rng: Rng) -> List<Passenger> {
     }
 
     travel = set_out(home, errands(home, edit rng), planner, 0)
-    cast.push(Passenger { name, instrument, tunes, travel })
+    passenger = Passenger { name, instrument, tunes, travel }
+    prove passenger.has_no_repeats()
+    cast.push(passenger)
   }
 
   cast
@@ -56,6 +62,8 @@ pub fn passengers(planner: Planner, edit rng: Rng) -> List<Passenger> {
 
 // An instrument's players take its tunes in turn, so that every part has someone who knows it.
 fn repertoire(instrument: Instrument, turn: Size, edit rng: Rng) -> List<Tune> {
+  claim result.size == Tune.all.count(tune => result.has(tune))
+
   choices = Tune.all.filter(tune => tune != :medley and tune.parts().has(instrument))
   var tunes: List<Tune> = [choices[turn % choices.size]]
   if rng.chance(0.6) { tunes.push_unique(choices[rng.below(choices.size)]) }

@@ -20,6 +20,8 @@ pub type Game {
   // Everyone who is traveling still has a way to arrive on time.
   claim every passenger in @passengers { passenger.travel.is_on_course(@planner.timetable, @now) }
 
+  claim every passenger in @passengers { passenger.has_no_repeats() }
+
   // Only musicians follow, and they're with the fiddler for as long as they do.
   claim every passenger in @passengers {
     if passenger.is_following {
@@ -46,6 +48,14 @@ pub type Game {
   claim every method { @planner.timetable == old @planner.timetable }
   claim every method {
     @now == old @now + 1 or (@now == old @now and @is_still(old @fiddler, old @passengers))
+  }
+
+  // Nobody changes instrument, or goes back to being a stranger.
+  claim every method {
+    @passengers.size == old @passengers.size and every id, before in old @passengers {
+      @passengers[id].instrument == before.instrument
+        and if before.is_met { @passengers[id].is_met }
+    }
   }
 
   // Only one method moves the clock, so its claims cover every minute of the day.
@@ -325,6 +335,16 @@ pub fn Game.pass_minute(edit self, to: Spot) {
             and heard.audience.has(id)
             and @is_here(id)))
     }
+  }
+
+  // The set list, which the coins are counted from, has just those of them who hadn't known it.
+  claim if @set_list.size > old @set_list.size and old @performance is some(heard) {
+    @set_list.last() is some(played)
+      and played.ended == @now
+      and every id, before in old @passengers {
+        played.learners.has(id)
+          == (heard.audience.has(id) and @is_here(id) and not before.knows(heard.tune))
+      }
   }
 
   // Walking out ends a tune at once, so its players don't come along for it.

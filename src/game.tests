@@ -190,3 +190,15 @@ test "a musician's fifth tune gives them the medley" {
   game.wait_until(22)
   expect game.passengers[2].knows(:medley)
 }
+
+test "a tune that's heard twice counts once toward the medley" {
+  cellist = musician(:c, :eastwick, 61, :cello, [:polka, :air, :waltz])
+  var game = staged(16, :c, jig_band(100) + [cellist])
+  for _ in 0..2 {
+    game.strike_up(:jig)
+    game.wait_until(game.now + 6)
+  }
+
+  expect game.set_list.map(played => played.learners.size) == [1, 0]
+  expect not game.passengers[2].knows(:medley)
+}

@@ -19,6 +19,9 @@ pub const tunes_for_medley = 5
 
 // Returns the parts that a tune needs besides the fiddle.
 pub fn Tune.parts(self) -> List<Instrument> {
+  // Every tune needs a band, in which nobody can take two parts.
+  claim result.size > 0 and every part in result { result.count(each => each == part) == 1 }
+
   match self {
     :polka => [:guitar]
     :air => [:cello]

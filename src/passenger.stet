@@ -16,13 +16,33 @@ pub data Passenger {
 
 pub fn Passenger.is_at(self, spot: Spot) -> Bool { @travel.spot() == spot }
 
+pub spec fn Passenger.tune_count(self) -> Int { Tune.all.count(tune => @tunes.has(tune)) }
+
+// No tune is listed twice, so hearing one again brings the medley no nearer.
+pub spec fn Passenger.has_no_repeats(self) -> Bool { @tunes.size == @tune_count() }
+
 pub fn Passenger.knows(self, tune: Tune) -> Bool {
+  claim if @has_no_repeats() {
+    result
+      == (@tunes.has(tune) or (tune == :medley and @instrument is not none and @tune_count() >= 5))
+  }
+
   @tunes.has(tune)
     or (tune == :medley and @instrument is not none and @tunes.size >= tunes_for_medley)
 }
 
 pub fn Passenger.having_heard(self, tune: Tune) -> Passenger {
+  claim if @has_no_repeats() { result.has_no_repeats() } by {
+    if not @tunes.has(tune) { counts_one_more(Tune.all, @tunes, tune) }
+  }
+
   if @tunes.has(tune) { self } else { Passenger { ..self, tunes: @tunes + [tune] } }
+}
+
+proof fn counts_one_more(book: [Tune], known: [Tune], heard: Tune) {
+  require not known.has(heard)
+  claim book.count(tune => (known + [heard]).has(tune))
+    == book.count(tune => known.has(tune)) + book.count(tune => tune == heard)
 }
 
 // Returns the passenger a minute later, when the fiddler will be at `fiddler`. Followers and

@@ -1,6 +1,6 @@
 // A Session runs the view with no terminal.
 import random
-import ./app { polka_app }
+import ./app { medley_app, polka_app }
 import ./game { musician, staged }
 import ./timetable { Minute, Station }
 
@@ -95,6 +95,22 @@ test "a tune is offered, plays by itself, and fills the hat" {
   }
 
   expect render(edit session, edit app).contains("♪ 1/7  11 coins") and app.game.now == 20
+}
+
+test "the Medley is announced, offered on its key, and listed at the end of the day" {
+  var app = medley_app([]), session = ui.Session.new((80, 24))
+  expect not render(edit session, edit app).contains("7 for the Medley")
+
+  session.send_keys("1    ")
+  screen = render(edit session, edit app).words().list().join(" ")
+  expect screen.contains("Dev can now play the Medley.") and screen.contains("7 for the Medley.")
+
+  session.send_keys("7")
+  expect render(edit session, edit app)
+    .contains("♫ The Day Pass Medley {"░".repeat(24)} with Ada, Bea, Cal and Dev")
+  session.send_keys("w".repeat(100))
+  expect render(edit session, edit app)
+    .contains("✓ The Day Pass Medley   at 09:27, with Ada, Bea, Cal and Dev")
 }
 
 test "the map shows the trains and each carriage's stops, and takes no time" {
