@@ -54,6 +54,19 @@ pub fn everyone_met(day: u32) -> Game {
   game
 }
 
+// Every musician is one tune short of the medley.
+pub fn seasoned(day: u32) -> Game {
+  var game = Game.new(day)
+  for id, passenger in copy game.passengers {
+    if passenger.instrument is not none {
+      game.passengers[id].tunes =
+        Tune.all.filter(tune => (Int(tune) + id) % 6 < 4 and tune != :medley)
+    }
+  }
+
+  game
+}
+
 fn rider(carriage: Carriage, to: Station, due: Minute) -> Passenger {
   travel = Travel { whereabouts: :traveling(:carriage(carriage), Journey { to, due }) }
   Passenger { name: "Ada", travel, is_met: true }

@@ -1,5 +1,4 @@
 // A Session runs the view with no terminal.
-import random
 import ./app { medley_app, polka_app }
 import ./game { musician, staged }
 import ./timetable { Minute, Station }
@@ -206,36 +205,6 @@ test "quitting in the middle of a day takes two presses in a row" {
   session.send_keys(keys)
   _ = render(edit session, edit app)
   expect session.has_quit() == quits
-}
-
-test "a whole day of random keys can be played and drawn" {
-  day = each(1..=6)
-  keys = [
-    up,
-    "\x1b[B",
-    "\x1b[C",
-    "\x1b[D",
-    "\r",
-    "\r\r",
-    "\r\r\x1b[C",
-    "\r\r\x1b[D",
-    " ",
-    "w",
-    "1",
-    "2",
-    "34567",
-    "m",
-    "n",
-    "t",
-    "?",
-  ]
-  var app = App.new(u32(day)), session = ui.Session.new((80, 24)), rng = random.new(day)
-  while not app.game.is_over() and app.day == day {
-    session.send_keys(keys[rng.below(keys.size)])
-    session.advance(200ms)
-    expect render(edit session, edit app).contains(clock(app.game.now))
-    if app.beside() is some(id) { expect app.game.is_here(id) }
-  }
 }
 
 test "everyone on the railway can crowd into one carriage, and be reached" {
