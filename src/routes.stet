@@ -46,7 +46,7 @@ type Row = [Int; spot_count]
 
 spec fn is_exact(row: Row, timetable: Timetable, now: Minute, to: Station) -> Bool {
   every from: Spot {
-    every due: Minute {
+    row[from.number()] >= now and every due: Minute {
       (row[from.number()] <= due) == has_way(timetable, from, now, to, due)
     }
   }
@@ -95,6 +95,7 @@ fn row_before(later: Row, timetable: Timetable, now: Minute, to: Station) -> Row
 
 fn soonest_from(from: Spot, later: Row, timetable: Timetable, now: Minute, to: Station) -> Int {
   proved require now < closing and is_exact(later, timetable, now + 1, to)
+  claim result >= now
   claim every due: Minute { (result <= due) == has_way(timetable, from, now, to, due) }
 
   if from == :platform(to) { return now }
@@ -116,6 +117,7 @@ fn soonest_from(from: Spot, later: Row, timetable: Timetable, now: Minute, to: S
 
 // Returns the soonest time to be at `to`, or a time after closing if it can't be reached today.
 pub fn Planner.soonest(self, from: Spot, now: Minute, to: Station) -> Int {
+  claim result >= now
   claim every due: Minute { (result <= due) == has_way(@timetable, from, now, to, due) }
 
   @rows_by_station[Int(to)][closing - now][from.number()]

@@ -212,6 +212,11 @@ pub fn set_out(town: Station, take errands: List<Errand>, planner: Planner, now:
   claim result.is_on_course(planner.timetable, now)
   claim result.spot() == Spot.platform(town) or result.whereabouts == :in_town(town)
 
+  // Nobody stays in town who could still run their next errand today.
+  claim (result.spot() is not none)
+    == ((old errands).last() is some(next)
+      and has_way(planner.timetable, :platform(town), now, next.to, closing))
+
   at_home = Travel { whereabouts: :in_town(town) }
   errand = errands.pop() else return at_home
   soonest = Minute.of(planner.soonest(:platform(town), now, errand.to)) else return at_home
