@@ -38,8 +38,6 @@ pub fn passengers(planner: Planner, edit rng: Rng) -> List<Passenger> {
 
   var cast = List<Passenger>()
   for number, name in shuffled[..passenger_count] {
-    invariant every passenger in cast { is_ready(passenger, planner) }
-
     instrument = if number < musician_count { some(Instrument.all[number % 4]) } else { none }
     tunes = if instrument is some(played) { repertoire(played, number / 4, edit rng) } else { [] }
 

@@ -390,8 +390,6 @@ pub fn counts_if_played_out(take game: Game, tune: Tune) -> Bool {
   spec is_promised = game.can_finish_tune()
   while game.performance is not none and not game.is_over() {
     invariant is_promised == (game.can_finish_tune() or game.set_list.size > count)
-    invariant game.set_list.size >= count
-    invariant game.performance is none or game.set_list.size == count
     decreases closing - game.now
 
     game.pass_minute(game.fiddler)

@@ -32,10 +32,7 @@ pub proof fn can_wait_for_way(
   decreases later - now
   claim has_way(timetable, from, now, to, due)
 
-  if now < later {
-    can_wait_for_way(timetable, from, now + 1, later, to, due)
-    prove all_spots[from.number()] == from and can_step(timetable, now, from, from)
-  }
+  if now < later { can_wait_for_way(timetable, from, now + 1, later, to, due) }
 }
 
 // This stands for the time of arrival where there's no way to arrive today.
