@@ -12,6 +12,7 @@
    with a new journey, whatever I do meanwhile.
 7. **If it says that they're in town for the day, they stay there.** One of the two is shown from
    the first minute of a stay.
+8. **A tune that begins with no warning is finished,** so long as I stay in its carriage.
 
 ## Other rules
 - Trains stand for 5 minutes and run for 10. They're split, joined or exchanged as they arrive.

@@ -37,25 +37,47 @@ It needs a UTF-8 terminal of at least 80 by 24.
 
 ## What's proved
 For every day, and whatever the player does:
+
+**The railway**
+- Every carriage leaves from the station where it arrived, for one in the next column of the map.
+  No two share a place on a track, and no train has a gap.
+- There's a gangway between neighbors in a train, and nowhere else. Doors are open, both ways, for
+  just the five minutes in each fifteen that a train stands.
+- Nobody moves except through those, including you. So a split leaves people in their carriage, and
+  the only way to another station is to ride there.
+
+**The passengers**
 - A follower comes with you, and a player stays for a tune, exactly when the timetable still offers
-  a way to arrive on time from there.
+  a way to arrive on time from there. A follower only leaves for that reason, or if you let them go.
+  Everyone else takes a quickest way.
 - Nobody is late. A journey keeps its destination and its deadline, and only ends there, in time.
-- People only change carriage through a gangway to the next one in the same train, and only get on
-  or off a train that's standing at that platform. So a split leaves them in their carriage. Your
-  own moves are checked against the same rule on every call.
+- The minutes that are worked out for "Can stay" are exact: the passenger could stay that long and
+  be on time, and no longer.
 - The time that's worked out for someone's return from town is exact: they stay there until that
   minute, and are then on its platform with a journey. If there's no such time, they stay all day.
+
+**The tunes**
 - A tune can start exactly when you're aboard, aren't playing, and have met someone there for each
-  part who knows it. It counts exactly when you and those players are in that carriage for every
-  minute of it.
-- A tune that counts is learned by those who were there throughout. Nobody else learns it, apart
-  from the rule of five tunes for the Medley, and nobody forgets one.
+  part who knows it. Each part goes to whoever can stay longest. It counts exactly when you and
+  those players are in that carriage for every minute of it.
+- A tune that begins at the first press counts, so long as you stay in the carriage. One that needed
+  a second press never does.
+- A move that would end a tune or lose a follower is only made after a warning about that move,
+  which was for each of the followers that it loses.
+- A tune that counts is learned by those who were there throughout. Nobody else learns it, except
+  that five different tunes give a musician the Medley, and nobody forgets one.
+
+The proofs stop at the game's state and the player's actions. They don't cover which key makes which
+action, or any of the words and pictures. They're about calls that return, so they don't rule out a
+panic, and indexes and the like are checked as the game runs.
 
 ## What's only tested
-- That the timetable is one that real carriages could run, and that every gangway and door that
-  should be open is. The route planner is also compared with a plain search.
-- The screens and keys, the warnings, the "Can stay" times, the coins and the rule of five tunes.
+- The keys and the screen. After each key of whole days of play, both random and keen, a test checks
+  where the arrows led, the rows of the list with their "Can stay" times, the tunes on offer, the
+  warnings and goodbyes, the news of the Medley and the coins. The picture, the map, the guard's
+  calls and the other pages have fixed cases.
 - How the notebook words a return from town, as "until" a time or "for the day". Over whole days,
   each musician's row is compared with what they go on to do.
+- That trains do split, join and trade carriages, and how long people's visits and deadlines are.
 - The difficulty. On days 1 to 30, a player who never plans ahead gets at least four tunes, and
   seldom all seven. Nothing shows that all seven can be played on every day.
