@@ -4,6 +4,7 @@ import ./game { musician, staged }
 import ./timetable { Minute, Station }
 
 const up = "\x1b[A"
+const down = "\x1b[B"
 
 fn render(edit session: ui.Session, edit app: App) -> Text {
   session.render((edit provider) => with ui.View = edit provider { show(edit app) }).text()
@@ -205,6 +206,23 @@ test "quitting in the middle of a day takes two presses in a row" {
   session.send_keys(keys)
   _ = render(edit session, edit app)
   expect session.has_quit() == quits
+}
+
+test "a look at the map takes down a warning, since the next press no longer overrides it" {
+  expect screen_after("{up}q").contains("Press q again to give up the day.")
+  expect not screen_after("{up}qmm").contains("again")
+}
+
+test "the offer to walk out on a tune is taken down when the doors close" {
+  var app = polka_app(18, 31), session = ui.Session.new((80, 24))
+  session.send_keys("1{down}")
+  for _ in 0..2 {
+    expect render(edit session, edit app).contains("Press again to go anyway.")
+    session.advance(music_minute)
+  }
+
+  expect not render(edit session, edit app).contains("again")
+  expect app.is_playing() and app.game.now == 20
 }
 
 test "everyone on the railway can crowd into one carriage, and be reached" {
