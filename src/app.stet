@@ -22,7 +22,7 @@ pub type App {
   pub readonly seating: Seating,
   // The seat that the fiddler is standing beside.
   pub readonly seat: Int,
-  // What has happened since the last key.
+  // What has happened since the last key. A warning isn't one of these, since it can lapse.
   pub readonly messages: List<Text>,
   pub readonly page: Page = :railway,
   // What the player was warned about at the last key.
@@ -67,6 +67,19 @@ pub fn App.of(day: u32, take game: Game) -> App {
 }
 
 fn App.say(edit self, message: Str) { @messages.push(message) }
+
+// Returns the words of the last key's warning, as far as they still hold.
+pub fn App.warning(self) -> Text? {
+  match try @warned {
+    :quit => "Press q again to give up the day."
+    :play(tune) => news.short_of_time(@game, tune, try @game.early_leaver(tune))
+    :move(to, named) => {
+      // A tune may have played on since, while doors closed and followers left.
+      if not @game.can_go_to(to) { return none }
+      news.cost_of_move(@game, @game.followers().filter(id => named.has(id)))
+    }
+  }
+}
 
 fn App.working(self, carriage: Carriage) -> Working {
   @game.timetable().working(carriage, @game.now)
@@ -121,7 +134,6 @@ pub fn App.confirm_quit(edit self) -> Bool {
   if @begin_turn() == Risk.quit or @game.now == 0 or @game.is_over() { return true }
   @page = :railway
   @warned = Risk.quit
-  @say("Press q again to give up the day.")
   false
 }
 
@@ -135,7 +147,8 @@ fn App.try_move(edit self, to: Spot, warned: Risk?) -> Bool {
   claim if result { @game.fiddler == to } else { @game.fiddler == old @game.fiddler }
   claim if result { was_warned(old @game, @game, warned) }
 
-  // A move that costs nothing is never held up.
+  // A move is never held up without a word, or if it costs nothing.
+  claim result or @warning() is not none
   claim result or (old self).is_playing() or any id, before in old @game.passengers {
     before.is_following and not (old @game).can_come(id, to)
   }
@@ -147,12 +160,6 @@ fn App.try_move(edit self, to: Spot, warned: Risk?) -> Bool {
     warned is some(:move(spot, named)) and spot == to and left_behind.all(id => named.has(id))
   if (@is_playing() or not left_behind.is_empty()) and not is_told {
     @warned = Risk.move(to, left_behind)
-    if @is_playing() { @say("Walking out would end the tune.") }
-    if not left_behind.is_empty() {
-      @say("{news.names(@game, left_behind)} would be late from there.")
-    }
-
-    @say("Press again to go anyway.")
     return false
   }
 
@@ -243,7 +250,7 @@ pub fn App.play(edit self, tune: Tune) {
   // There's a warning for just those tunes that can't be, and any other press begins the tune.
   claim if (old @game).can_strike_up(tune) {
     if (old @game).early_leaver(tune) is not none and old @warned != Risk.play(tune) {
-      @warned == Risk.play(tune) and @game.performance is none and not @messages.is_empty()
+      @warned == Risk.play(tune) and @game.performance is none and @warning() is not none
     } else {
       @warned is none and @game.performance?.tune == tune
     }
@@ -255,9 +262,9 @@ pub fn App.play(edit self, tune: Tune) {
   @page = :railway
   can_start =
     @game.fiddler is :carriage(_) and not @is_playing() and @game.missing_parts(tune).is_empty()
-  if can_start and @game.early_leaver(tune) is some(id) and warned != Risk.play(tune) {
+  if can_start and @game.early_leaver(tune) is not none and warned != Risk.play(tune) {
     @warned = Risk.play(tune)
-    return @say(news.short_of_time(@game, tune, id))
+    return
   }
 
   @game.strike_up(tune) catch reason { @say(news.obstacle(@game, tune, reason)) }

@@ -84,7 +84,8 @@ test "a move that would lose a follower takes a second press" {
   app.walk_to(0)
   app.talk()
   app.use_door(:lower)
-  expect app.game.now == 34 and app.messages[0].starts_with("Ada would be late from there.")
+  expect app.game.now == 34
+    and app.warning() == "Ada would be late from there. Press again to go anyway."
   app.use_door(:lower)
   expect app.game.fiddler == :platform(:midford) and app.game.passengers[0].is_at(:carriage(:c))
   expect app.messages == ["Ada: “I must go, to make Eastwick by 09:56.”"]
@@ -119,8 +120,8 @@ test "a tune that can't be finished takes a second press, and falls apart" {
   var app = polka_app(28, 31)
   app.play(:polka)
   expect not app.is_playing()
-  expect app.messages
-    == ["Ada can stay 2 minutes, and the Polka takes 4. Press again to play anyway."]
+  expect app.warning()
+    == "Ada can stay 2 minutes, and the Polka takes 4. Press again to play anyway."
   app.play(:polka)
   for _ in 0..10 { app.play_on() }
   expect app.messages.has("The Platform Polka falls apart without Ada, and doesn't count.")
@@ -138,8 +139,8 @@ test "the warning names whichever player is a minute short, and isn't given othe
   app.play(:jig)
   expect app.is_playing() == (due == 34)
   if due == 33 {
-    expect app.messages
-      == ["Bea can stay 5 minutes, and the Jig takes 6. Press again to play anyway."]
+    expect app.warning()
+      == "Bea can stay 5 minutes, and the Jig takes 6. Press again to play anyway."
     app.play(:jig)
   }
 
@@ -163,7 +164,8 @@ test "walking out on a tune takes a second press" {
   var app = polka_app(15, 31)
   app.play(:polka)
   app.use_door(:lower)
-  expect app.is_playing() and app.messages[0] == "Walking out would end the tune."
+  expect app.is_playing()
+    and app.warning() == "Walking out would end the tune. Press again to go anyway."
   app.use_door(:lower)
   expect app.messages == ["The Platform Polka falls apart without you, and doesn't count."]
 }
@@ -174,13 +176,13 @@ test "a second press doesn't lose a follower whom the warning never named" {
   app.talk()
   app.play(:polka)
   app.use_door(:lower)
-  expect app.messages == ["Walking out would end the tune.", "Press again to go anyway."]
+  expect app.warning() == "Walking out would end the tune. Press again to go anyway."
 
   // The tune plays on by itself, until the doors are about to close.
   for _ in 0..4 { app.play_on() }
   app.use_door(:lower)
   expect app.game.followers() == [0] and app.game.now == 34
-  expect app.messages == ["Ada would be late from there.", "Press again to go anyway."]
+  expect app.warning() == "Ada would be late from there. Press again to go anyway."
   app.use_door(:lower)
   expect app.game.fiddler == :platform(:midford)
 }

@@ -78,6 +78,17 @@ pub fn short_of_time(game: Game, tune: Tune, id: Size) -> Text {
     + " Press again to play anyway."
 }
 
+// Warns of a move that would end a tune or lose these followers. One that costs neither has none.
+pub fn cost_of_move(game: Game, left_behind: [Size]) -> Text? {
+  var words = ""
+  if game.performance is not none { words.add("Walking out would end the tune. ") }
+  if not left_behind.is_empty() {
+    words.add("{names(game, left_behind)} would be late from there. ")
+  }
+
+  if words.is_empty() { none } else { words + "Press again to go anyway." }
+}
+
 // Says how a tune ended, if one did in the last minute.
 pub fn review(before: Game, after: Game) -> Text? {
   performance = try before.performance

@@ -68,7 +68,8 @@ fn Referee.give(edit self, input: Input) {
     input is :key(:m | :n | :t | :help) or (before.page is not :railway and input is :key(_))
   messages =
     copy @app.messages[if input is :pause or is_page_key { before.messages.size } else { 0 }..]
-  said = messages.join(" ")
+  warning = if input is :pause { "" } else { @app.warning() else "" }
+  said = messages.join(" ") + warning
   if is_page_key {
     expect @app.game.now == before.game.now and said == ""
     expect @app.game.passengers == before.game.passengers
@@ -232,6 +233,7 @@ fn Referee.check_screen(self, screen: Str) {
   // Every message can be read, however it's wrapped.
   words = screen.words().list().join(" ")
   for message in @app.messages { expect words.contains(message) }
+  if @app.warning() is some(warning) { expect words.contains(warning) }
 
   for id, passenger in game.passengers {
     row = lines[2 + scene.height..].first_where(line => is_row_of(line, passenger))

@@ -150,7 +150,8 @@ fn draw_below_scene(edit page: Frame, app: App) {
 fn message_runs(app: App) -> List<Run> {
   game = app.game
   style = Style { color: palette.gold }
-  said = Run { text: app.messages.map(message => message + " ").join("") }
+  warning = app.warning().map(words => words + " ") else ""
+  said = Run { text: warning + app.messages.map(message => message + " ").join("") }
   if game.performance is some(playing) {
     bar = "██".repeat(game.now - playing.started) + "░░".repeat(playing.ends() - game.now)
     return [
