@@ -1,6 +1,7 @@
 // A Session runs the view with no terminal.
 import ./app { medley_app, polka_app }
 import ./game { musician, staged }
+import ./passenger { Passenger }
 import ./timetable { Minute, Station }
 
 const up = "\x1b[A"
@@ -232,4 +233,24 @@ test "everyone on the railway can crowd into one carriage, and be reached" {
   screen = render(edit session, edit app)
   expect app.seat == 39 and app.game.now == 20
   expect screen.contains("+32") and screen.contains("40 here") and screen.contains("▸ Ada")
+}
+
+// A day has sixteen musicians.
+const band_names = "Abe Ada Ali Ann Bao Bea Ben Cal Col Dev Dot Eli Eve Fay Fen Flo"
+
+// Returns followers in carriage B, who have to stay on its train to be in Sandmouth in time.
+fn big_band(count: Size, take tunes: List<Tune>) -> List<Passenger> {
+  band_names.words().list().first_items(count).map(name => {
+    Passenger { ..musician(:b, :sandmouth, 61, :guitar, tunes), name, is_following: true }
+  })
+}
+
+test "fourteen followers who are left behind at once all say goodbye" {
+  band = big_band(14, [])
+  var app = App.of(1, staged(34, :b, band)), session = ui.Session.new((80, 24))
+  session.send_keys(down + down)
+  screen = render(edit session, edit app).words().list().join(" ")
+  for each in band {
+    expect screen.contains("{each.name}: “I must go, to make Sandmouth by 09:56.”")
+  }
 }
