@@ -254,3 +254,20 @@ test "fourteen followers who are left behind at once all say goodbye" {
     expect screen.contains("{each.name}: “I must go, to make Sandmouth by 09:56.”")
   }
 }
+
+test "however large the band, all that's said can be read, and so can the clock and the keys" {
+  (count, rows) = (each(0..=15), each(24, 27))
+
+  // The fiddler leaves them by a door or a gangway, or teaches them all their fifth tune.
+  (now, keys) = each((34, "{down} {down}"), (44, "\x1b[C ".repeat(17)), (30, Text("1 w")))
+  soloist = Passenger { ..musician(:b, :sandmouth, 61, :guitar, [:polka]), name: "Zoe" }
+  band = big_band(count, [:air, :jig, :waltz, :reel]) + [soloist]
+  var app = App.of(1, staged(Minute(now), :b, band)), session = ui.Session.new((80, rows))
+  for key in keys.words() {
+    session.send_keys(key)
+    screen = render(edit session, edit app)
+    words = screen.words().list().join(" ")
+    expect words.contains(app.messages.join(" ")) and words.contains(app.warning() else "")
+    expect words.starts_with(clock(app.game.now)) and words.ends_with("? help")
+  }
+}
