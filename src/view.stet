@@ -137,14 +137,17 @@ fn draw_header(edit page: Frame, app: App) {
   page.put(scene.width - tui.display_width(tally), 0, tally, Style { color: palette.gold })
 }
 
-// The messages end just above the keys. If they need more than two rows, the roster gives way.
+// The messages end just above the keys. If they need more than two rows, the roster gives way, and
+// once it's down to a heading and one person, they cover it and then the picture.
 fn draw_below_scene(edit page: Frame, app: App) {
   top = 1 + scene.height
   room = page.rows - 1 - top
-  wrapped = tui.wrap(message_runs(app), scene.width)
-  messages = wrapped.first_items(room - 2)
-  page.put_frame(0, top, roster.draw(app, room - max(messages.size, 2)))
-  for index, row in messages { page.put_row(0, page.rows - 1 - messages.size + index, row) }
+  messages = tui.wrap(message_runs(app), scene.width)
+  page.put_frame(0, top, roster.draw(app, (room - messages.size).clamp(2, room - 2)))
+
+  var said = Frame.new((scene.width, messages.size))
+  for index, row in messages { said.put_row(0, index, row) }
+  page.put_frame(0, page.rows - 1 - messages.size, said)
 }
 
 fn message_runs(app: App) -> List<Run> {
