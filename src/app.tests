@@ -100,6 +100,17 @@ test "a long wait stops while a follower who has to go is still here" {
   expect app.messages == ["Ada can't stay here any longer."]
 }
 
+test "a follower who has been kept company at their own stop says so as they go" {
+  var app = App.of(1, staged(30, :c, [musician(:c, :midford, 33)]))
+  app.walk_to(0)
+  app.talk()
+  app.use_door(:lower)
+  app.wait_for_train()
+  app.wait()
+  expect app.game.now == 34 and app.game.passengers[0].travel.whereabouts == :in_town(:midford)
+  expect app.messages == ["Ada: “I must go. This is my stop.”"]
+}
+
 pub fn polka_app(now: Minute, due: Minute) -> App {
   App.of(1, staged(now, :c, [
     musician(:c, :midford, due, :guitar, [:polka]),
