@@ -28,7 +28,15 @@ table Press | text: Str {
 type Input = key(Press) | play(Tune) | pause
 
 // Things that a test can ask to have happened, so that it doesn't pass by doing nothing.
-type Event = applause | fell_apart | walked_out | tune_warning | left_behind | goodbye | medley
+type Event =
+  | applause
+  | fell_apart
+  | walked_out
+  | tune_warning
+  | left_behind
+  | goodbye
+  | own_stop
+  | medley
 
 type Referee {
   app: App,
@@ -155,6 +163,15 @@ fn Referee.check_followers(edit self, before: App, input: Input, said: Str) {
     has_left = was.is_following and not now.is_following and not is_let_go
     expect has_left == said.contains("{now.name}: “I must go")
     if not has_left { continue }
+
+    // A goodbye only gives a deadline that's still ahead, at a place that's still to be reached.
+    if now.travel.whereabouts is :traveling(_, journey) {
+      deadline = "{journey.to.title} by {clock(journey.due)}"
+      expect game.now <= journey.due and said.contains("{now.name}: “I must go, to make {deadline}")
+    } else {
+      expect not said.contains("{now.name}: “I must go, to make")
+      _ = @events.add(:own_stop)
+    }
 
     if game.fiddler == before.game.fiddler {
       // Even a long wait only loses someone who had no time left when it began.
