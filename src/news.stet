@@ -56,8 +56,11 @@ pub fn refusal(passenger: Passenger, reason: Refusal) -> Text {
 // Returns the goodbyes of those who stopped following in the last minute.
 pub fn farewells(before: Game, after: Game) -> List<Text> {
   before.followers().filter(id => not after.passengers[id].is_following).map(id => {
-    passenger = before.passengers[id]
-    "{passenger.name}: “I must go, to make {deadline(passenger)}.”"
+    passenger = after.passengers[id]
+    match passenger.travel.whereabouts {
+      :traveling(_, _) => "{passenger.name}: “I must go, to make {deadline(passenger)}.”"
+      :in_town(_) => "{passenger.name}: “I must go. This is my stop.”"
+    }
   })
 }
 
