@@ -5,9 +5,12 @@ import ./score
 import ./timetable { Carriage }
 import ./walking { Spot }
 
+// There's no telling whether a stranger has time to spare.
 fn is_recruit(game: Game, id: Size, spot: Spot) -> Bool {
   passenger = game.passengers[id]
-  passenger.instrument is not none and not passenger.is_following and game.can_come(id, spot)
+  passenger.instrument is not none
+    and not passenger.is_following
+    and (not passenger.is_met or game.can_come(id, spot))
 }
 
 fn best_tune(game: Game) -> Tune? {
@@ -37,11 +40,12 @@ fn take_turn(edit game: Game) {
 
   for id in game.people_at(game.fiddler) {
     if not is_recruit(game, id, game.fiddler) { continue }
-    game.invite(id)
     if not game.passengers[id].is_met {
       game.meet(id)
       return game.pass_minute(game.fiddler)
     }
+
+    game.invite(id)
   }
 
   if best_tune(game) is some(tune) { return game.strike_up(tune) }

@@ -22,10 +22,10 @@ pub type Game {
 
   claim every passenger in @passengers { passenger.has_no_repeats() }
 
-  // Only musicians follow, and they're with the fiddler for as long as they do.
+  // Only musicians who've been met follow, and they're with the fiddler for as long as they do.
   claim every passenger in @passengers {
     if passenger.is_following {
-      passenger.instrument is not none and passenger.is_at(@fiddler)
+      passenger.instrument is not none and passenger.is_met and passenger.is_at(@fiddler)
     }
   }
 
@@ -153,7 +153,7 @@ pub fn Game.meet(edit self, id: Size) {
 
 // Asks a passenger to come along. They refuse if they can't spare even a minute.
 pub fn Game.invite(edit self, id: Size) {
-  require @is_here(id)
+  require @is_here(id) and @passengers[id].is_met
   claim @has_same_followers(old @passengers, apart_from: id)
   claim @passengers[id].is_following == (succeeds or (old @passengers)[id].is_following)
   claim succeeds
