@@ -1,5 +1,16 @@
 # Notes
 
+## Open questions
+- **Should all seven tunes be possible on every day?** Days are drawn without checking. A search that
+  sees the future plays all seven on 298 of days 1 to 300. It finds no March on day 177 and no Waltz
+  on day 277, which doesn't show that there's none. The alternative is to draw such days again.
+- **Should a musician with "0m" accept an invitation?** They refuse, even if the fiddler is about to
+  go their way. The spec could mean that they accept whenever there's a move that they could share.
+- **Should trains trade carriages at Midford on every day?** About one day in 10,000 has no trade,
+  the first being day 17749. Its trains still split and join at the two junctions.
+- **Should the game pause while the terminal is too small?** Keys still act and a tune plays on,
+  unseen behind "Please enlarge", so a few presses of Space can miss a train.
+
 ## Rules that must always hold
 1. **A musician only comes with me, or stays for me, while the timetable still offers a way to
    arrive on time.** And while it does, they don't let me down.
@@ -34,6 +45,8 @@
   more the first time that the tune is played.
 - It takes a second press to walk out on a tune, to go where a follower can't, to start a tune that
   a player can't finish, or to quit during a day. Nothing is saved.
+- A warning is on the screen for as long as it holds. Opening another page cancels it.
 - If a tune has played on since the first press, and the move would now lose a follower who wasn't
   named, the warning is given again.
+- Messages are never cut off. A long run of them covers the list and then the picture.
 - A tune pauses while another page is open.

@@ -76,6 +76,8 @@ panic, and indexes and the like are checked as the game runs.
   where the arrows led, the rows of the list with their "Can stay" times, the tunes on offer, the
   warnings and goodbyes, the news of the Medley and the coins. The picture, the map, the guard's
   calls and the other pages have fixed cases.
+- That a second press does just what the warning on the screen says, and that every message can be
+  read with a band of any size.
 - How the notebook words a return from town, as "until" a time or "for the day". Over whole days,
   each musician's row is compared with what they go on to do.
 - That trains do split, join and trade carriages, and how long people's visits and deadlines are.
