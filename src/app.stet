@@ -154,6 +154,9 @@ fn App.try_move(edit self, to: Spot, warned: Risk?) -> Bool {
   }
 
   left_behind = @game.followers().filter(id => not @game.can_come(id, to))
+  prove every id, passenger in @game.passengers {
+    if passenger.is_following and not @game.can_come(id, to) { left_behind.has(id) }
+  }
 
   // A tune plays on between the two presses, so by now the move may cost more than was said.
   is_told =
