@@ -1,0 +1,110 @@
+// Shrinks and enlarges the terminal in the middle of play.
+import extra/term_ui as ui
+import ./app { App }
+import ./view
+
+const up = "\x1b[A"
+const down = "\x1b[B"
+const right = "\x1b[C"
+
+const notice = "Please enlarge to 80x24. The day is paused."
+const quit_warning = "Press q again to give up the day."
+
+// A game on a terminal, which is drawn again after everything that happens.
+type Window { app: App, session: ui.Session, screen: Text = "" }
+
+fn Window.new(take app: App, size: (Int, Int) = (80, 24)) -> Window {
+  var window = Window { app, session: ui.Session.new(size) }
+  window.render()
+  window
+}
+
+fn Window.render(edit self) {
+  edit app = @app
+  @screen =
+    @session.render((edit provider) => with ui.View = edit provider { view.show(edit app) }).text()
+}
+
+fn Window.press(edit self, keys: Str) {
+  @session.send_keys(keys, uses_alt: false)
+  @render()
+}
+
+fn Window.resize(edit self, size: (Int, Int)) {
+  @session.resize(size)
+  @render()
+}
+
+fn Window.wait(edit self, time: Duration) {
+  @session.advance(time)
+  @render()
+}
+
+// Returns what the screen says, however it's wrapped.
+fn Window.words(self) -> Text { @screen.words().list().join(" ") }
+
+fn day_two_after(keys: Str) -> Window {
+  var window = Window.new(App.new(2))
+  window.press(keys)
+  window
+}
+
+test "a game that starts in a small terminal waits on its instructions" {
+  var window = Window.new(App.new(2), (70, 20))
+  window.press("\r      ")
+  small = window.words()
+  window.resize((80, 24))
+  expect window.words().starts_with("08:55") and window.words().contains("THE BAND ON THE TRAIN")
+  expect small == notice
+}
+
+test "keys are dropped if the terminal is one column or one row short" {
+  var window = day_two_after("\r{up}")
+  window.resize(each((79, 24), (80, 23)))
+  window.press("wwwm\r{right}2{down}")
+  window.resize((80, 24))
+  expect window.words().starts_with("08:56") and window.app.page is :railway
+  expect window.app.game.fiddler == :carriage(:c)
+  expect window.words().contains("▸ Someone with a cello")
+}
+
+test "a tune waits while the terminal is small, and then goes on at its usual pace" {
+  var window = day_two_after("\r{up}\r2")
+  window.resize((70, 20))
+  for _ in 0..50 { window.wait(100ms) }
+  window.resize((80, 24))
+  for time in ["08:57", "08:58", "08:59", "09:00", "09:01"] {
+    window.wait(449ms)
+    expect window.words().starts_with(time) and window.words().contains("♪ 0/7")
+    expect window.words().contains("♫ The Heron's Air")
+    window.wait(1ms)
+  }
+
+  expect window.words().starts_with("09:02") and window.words().contains("♪ 1/7 14 coins")
+}
+
+test "a small terminal shows the warning about quitting, and a second q quits" {
+  var window = day_two_after("\r{up}")
+  window.resize((30, 10))
+  window.press("q")
+  expect not window.session.has_quit() and window.words() == "{quit_warning} {notice}"
+  window.press("q")
+  expect window.session.has_quit()
+}
+
+test "Enter doesn't throw away results that can't be seen" {
+  var window = day_two_after("\r" + "w".repeat(100))
+  window.resize((70, 20))
+  window.press("\r")
+  window.resize((80, 24))
+  expect window.words().starts_with("17:00") and window.words().contains("END OF THE LINE Day 2")
+}
+
+test "a move that was warned about can't be confirmed unseen" {
+  var window = day_two_after("\r{up}\r2{down}")
+  window.resize((70, 20))
+  window.press(down)
+  window.resize((80, 24))
+  expect window.app.game.fiddler == :carriage(:c) and window.words().contains("♫ The Heron's Air")
+  expect window.words().contains("Walking out would end the tune. Press again to go anyway.")
+}
