@@ -1,10 +1,13 @@
 // Shrinks and enlarges the terminal in the middle of play.
 import extra/term_ui as ui
-import ./app { App }
+import ./app { App, polka_app }
+import ./game { staged }
+import ./timetable { closing }
 import ./view
 
 const up = "\x1b[A"
 const down = "\x1b[B"
+const left = "\x1b[D"
 const right = "\x1b[C"
 
 const notice = "Please enlarge to 80x24. The day is paused."
@@ -107,4 +110,98 @@ test "a move that was warned about can't be confirmed unseen" {
   window.resize((80, 24))
   expect window.app.game.fiddler == :carriage(:c) and window.words().contains("♫ The Heron's Air")
   expect window.words().contains("Walking out would end the tune. Press again to go anyway.")
+}
+
+// Every key of the game but q, and one that does nothing.
+const other_keys =
+  "{up},{down},{left},{right},\r, ,w,1,2,3,4,5,6,7,t,m,n,?,\x1b,x".split(',').list()
+
+type KeyIndex = Int where 0 <= it < other_keys.size
+
+table Shape | size: (Int, Int) | is_big_enough: Bool {
+  standard  | (80, 24)         | true
+  large     | (121, 40)        | true
+  narrow    | (79, 40)         | false
+  short     | (121, 23)        | false
+  small     | (70, 20)         | false
+}
+
+type Step = press(KeyIndex) | quit | wait | resize(Shape)
+
+// Returns a game on one of its pages, with a tune or a warning, or at either end of the day.
+fn any_window() -> Window {
+  (app, lead_in) = each(
+    (App.new(2), Text("")),
+    (App.new(2), Text("\r")),
+    (App.new(2), "\r{up}\r"),
+    (polka_app(16, 31), Text("1")),
+    (polka_app(16, 31), Text("1m")),
+    (polka_app(16, 31), Text("1q")),
+    (polka_app(16, 31), "1{down}"),
+    (polka_app(28, 31), Text("1")),
+    (App.of(1, staged(closing, :c, [])), Text("")),
+  )
+  var window = Window.new(app)
+  window.press(lead_in)
+  window
+}
+
+// The twin's terminal is never resized. Of what happens in a small one, it only gets the q.
+test "the day goes just as if the time in a small terminal had never been" (steps: List<Step>) {
+  set_time_limit(120s)
+  var window = any_window(), shape = Shape.standard
+  var twin = copy window
+  for step in [Step.resize(:small)] + steps.first_items(20) {
+    before = copy window
+    match step {
+      :resize(next) => {
+        shape = next
+        window.resize(shape.size)
+      }
+      :wait => {
+        window.wait(450ms)
+        if shape.is_big_enough { twin.wait(450ms) }
+      }
+      :press(index) => {
+        window.press(other_keys[index])
+        if shape.is_big_enough { twin.press(other_keys[index]) }
+      }
+      :quit => {
+        window.press("q")
+        twin.press("q")
+      }
+    }
+
+    expect window.app == twin.app and window.session.has_quit() == twin.session.has_quit()
+    if window.session.has_quit() {
+      is_in_mid_day = 0 < before.app.game.now < closing
+      expect before.words().contains(quit_warning) == is_in_mid_day
+      return
+    }
+
+    if shape.is_big_enough {
+      expect window.screen.lines()[0].trim() == twin.screen.lines()[0].trim()
+    } else {
+      is_warned = twin.words().contains(quit_warning)
+      expect window.words() == if is_warned { "{quit_warning} {notice}" } else { notice }
+      expect window.app.game == before.app.game and window.app.day == before.app.day
+    }
+  }
+}
+
+test "at any size that's too small, the screen has as many rows of its words as fit" {
+  (columns, rows) = (each(0, 1, 2, 7, 12, 32, 33, 42, 43, 79), each(0, 1, 2, 3, 23, 80))
+  (keys, words) = each(("", Text(notice)), ("q", "{quit_warning} {notice}"))
+  var window = day_two_after("\r{up}")
+  window.resize((columns, 100))
+  window.press(keys)
+  if columns > 0 {
+    expect window.words().replace(" ", "") == words.replace(" ", "")
+  }
+
+  whole = window.screen.lines().first_items(rows).join(" ")
+  before = copy window.app
+  window.resize((columns, rows))
+  window.press("\r w{down}")
+  expect window.words() == whole.words().list().join(" ") and window.app == before
 }
