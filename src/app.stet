@@ -71,13 +71,22 @@ fn App.say(edit self, message: Str) { @messages.push(message) }
 // Returns the words of the last key's warning, as far as they still hold.
 pub fn App.warning(self) -> Text? {
   match try @warned {
-    :quit => "Press q again to give up the day."
+    :quit => @quit_warning()
     :play(tune) => news.short_of_time(@game, tune, try @game.early_leaver(tune))
     :move(to, named) => {
       // A tune may have played on since, while doors closed and followers left.
       if not @game.can_go_to(to) { return none }
       news.cost_of_move(@game, @game.followers().filter(id => named.has(id)))
     }
+  }
+}
+
+// Returns the warning about quitting, if it holds. It lapses if a tune plays on to the day's end.
+pub fn App.quit_warning(self) -> Text? {
+  if @warned == Risk.quit and not @game.is_over() {
+    "Press q again to give up the day."
+  } else {
+    none
   }
 }
 
@@ -131,6 +140,10 @@ pub fn App.turn_to(edit self, page: Page) {
 
 // Says whether to quit now. A day isn't saved, so leaving in the middle takes a second press.
 pub fn App.confirm_quit(edit self) -> Bool {
+  claim @game == old @game and @day == old @day and @seat == old @seat
+  claim result == (@game.now == 0 or @game.is_over() or (old self).quit_warning() is not none)
+  claim result or @quit_warning() is not none
+
   if @begin_turn() == Risk.quit or @game.now == 0 or @game.is_over() { return true }
   @page = :railway
   @warned = Risk.quit

@@ -21,8 +21,29 @@ test "q quits, and the terminal is put back" {
 
 test "Ctrl-C isn't a success" {
   run_as_written()
+  Terminal.columns = each(80, 79)
   Stdin.after(1s, "\x03")
   expect main() == 130
+}
+
+test "keys that were typed in a small terminal are gone once it's enlarged" {
+  run_as_written()
+  (Terminal.columns, Terminal.rows) = (70, 20)
+  Stdin.after(1s, "\r      ")
+  Terminal.after(2s, 80, 24)
+  Signals.after(2s, :winch)
+  Stdin.after(3s, "q")
+  expect main() == 0 and Stdout.out.contains("paused.")
+  expect Stdout.out.contains("08:55") and Stdout.out.contains("THE BAND ON THE TRAIN")
+}
+
+test "Ctrl-L draws the screen again, except in a small terminal, where it's dropped like any key" {
+  run_as_written()
+  (columns, word, count) = each((80, "08:55", 2), (79, "paused.", 1))
+  Terminal.columns = columns
+  Stdin.after(1s, "\x0c")
+  Stdin.after(2s, "q")
+  expect main() == 0 and Stdout.out.utf8_lossy().count(word) == count
 }
 
 test "the terminal is put back after SIGTERM" {

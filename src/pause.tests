@@ -1,7 +1,7 @@
 // Shrinks and enlarges the terminal in the middle of play.
 import extra/term_ui as ui
 import ./app { App, polka_app }
-import ./game { staged }
+import ./game { musician, staged }
 import ./timetable { closing }
 import ./view
 
@@ -13,19 +13,21 @@ const right = "\x1b[C"
 const notice = "Please enlarge to 80x24. The day is paused."
 const quit_warning = "Press q again to give up the day."
 
-// A game on a terminal, which is drawn again after everything that happens.
-type Window { app: App, session: ui.Session, screen: Text = "" }
+// A game on a terminal, with the text that was last drawn there.
+type Window { app: App, session: ui.Session, size: (Int, Int), screen: Text = "" }
 
 fn Window.new(take app: App, size: (Int, Int) = (80, 24)) -> Window {
-  var window = Window { app, session: ui.Session.new(size) }
+  var window = Window { app, session: ui.Session.new(size), size }
   window.render()
   window
 }
 
 fn Window.render(edit self) {
+  size = @size
   edit app = @app
-  @screen =
-    @session.render((edit provider) => with ui.View = edit provider { view.show(edit app) }).text()
+  @screen = @session
+    .render((edit provider) => with ui.View = edit provider { view.show(edit app, size) })
+    .text()
 }
 
 fn Window.press(edit self, keys: Str) {
@@ -34,8 +36,14 @@ fn Window.press(edit self, keys: Str) {
 }
 
 fn Window.resize(edit self, size: (Int, Int)) {
-  @session.resize(size)
+  @resize_unnoticed(size)
   @render()
+}
+
+// The screen isn't drawn again before the next key or timer.
+fn Window.resize_unnoticed(edit self, size: (Int, Int)) {
+  @size = size
+  @session.resize(size)
 }
 
 fn Window.wait(edit self, time: Duration) {
@@ -110,6 +118,25 @@ test "a move that was warned about can't be confirmed unseen" {
   window.resize((80, 24))
   expect window.app.game.fiddler == :carriage(:c) and window.words().contains("♫ The Heron's Air")
   expect window.words().contains("Walking out would end the tune. Press again to go anyway.")
+}
+
+test "a tune stops as soon as the terminal shrinks, even before it's redrawn" {
+  var window = day_two_after("\r{up}\r2")
+  window.resize_unnoticed((70, 20))
+  window.wait(5s)
+  window.resize((80, 24))
+  expect window.words().starts_with("08:57")
+}
+
+test "the warning about quitting isn't shown once a tune has played out the day" {
+  terminus = staged(closing, :c, []).timetable().working(:c, closing).from
+  ada = musician(:c, terminus, closing, :guitar, [:polka])
+  var window = Window.new(App.of(1, staged(closing - 1, :c, [ada])))
+  window.press("11q")
+  expect window.words().contains(quit_warning)
+  window.wait(450ms)
+  window.resize((70, 20))
+  expect window.app.game.is_over() and window.words() == notice
 }
 
 // Every key of the game but q, and one that does nothing.

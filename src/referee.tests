@@ -68,8 +68,9 @@ fn Referee.give(edit self, input: Input) {
   }
 
   edit app = @app
-  screen =
-    @session.render((edit provider) => with ui.View = edit provider { view.show(edit app) }).text()
+  screen = @session
+    .render((edit provider) => with ui.View = edit provider { view.show(edit app, (80, 24)) })
+    .text()
 
   // Messages stay up through a pause or a change of page, so only the new ones count.
   is_page_key =

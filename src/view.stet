@@ -7,7 +7,7 @@ import ./map
 import ./music { Tune }
 import ./news
 import ./notebook
-import ./palette { bold, faint, plain }
+import ./palette { bold, faint }
 import ./roster
 import ./scene
 import ./score
@@ -27,18 +27,26 @@ const page_shortcuts: [(Char, Page); 4] = [
 ]
 
 // This runs again after every key or timer, so it changes the state only inside a handler.
-pub fn show(edit app: App) {
+//
+// `size` is the terminal's columns and rows right now. `ui.with_size` won't do, since it still has
+// the old size for a key or a timer that comes just after a resize.
+pub fn show(edit app: App, size: (Int, Int)) {
   // The timer's only job is to move the scenery.
   _ = ui.every("beat", beat_time)
   beat = ui.elapsed().ms() / beat_time.ms()
   ui.canvas((edit frame) => draw(edit frame, app, beat))
   if ui.is_pressed(:char('q')) and app.confirm_quit() { ui.quit() }
-  if not app.game.is_over() {
+  if is_too_small(size) {
+    // The day is paused. Even the keys that term_ui handles itself are dropped, such as Ctrl-Z.
+    ui.intercept_keys(event => event is not (:key(:char('q'), :plain) | :key(:char('c'), :ctrl)))
+  } else if not app.game.is_over() {
     day_keys(edit app)
   } else if ui.is_pressed(:enter) {
     app = app.next_day()
   }
 }
+
+fn is_too_small(size: (Int, Int)) -> Bool { size.0 < scene.width or size.1 < min_rows }
 
 fn day_keys(edit app: App) {
   for (key, page) in page_shortcuts {
@@ -69,10 +77,14 @@ fn play_keys(edit app: App) {
   if app.is_playing() and ui.every("music", music_minute) { app.play_on() }
 }
 
+fn draw_pause(edit frame: Frame, app: App) {
+  warning = app.quit_warning().map(words => words + "\n") else ""
+  text = "{warning}Please enlarge to {scene.width}x{min_rows}. The day is paused."
+  for index, row in tui.wrap([Run { text }], frame.columns) { frame.put_row(0, index, row) }
+}
+
 fn draw(edit frame: Frame, app: App, beat: Int) {
-  if frame.columns < scene.width or frame.rows < min_rows {
-    return frame.put(0, 0, "Please enlarge to {scene.width}x{min_rows}.", plain)
-  }
+  if is_too_small((frame.columns, frame.rows)) { return draw_pause(edit frame, app) }
 
   var page = Frame.new((scene.width, frame.rows))
   draw_header(edit page, app)

@@ -7,8 +7,8 @@ import ./timetable { Minute, Station }
 const up = "\x1b[A"
 const down = "\x1b[B"
 
-fn render(edit session: ui.Session, edit app: App) -> Text {
-  session.render((edit provider) => with ui.View = edit provider { show(edit app) }).text()
+fn render(edit session: ui.Session, edit app: App, size: (Int, Int) = (80, 24)) -> Text {
+  session.render((edit provider) => with ui.View = edit provider { show(edit app, size) }).text()
 }
 
 // Returns the text on the screen after these keys are typed on day 1, past its title page.
@@ -40,9 +40,10 @@ test "the scenery moves while the train does, and the clock waits for the player
 }
 
 test "a screen of any size can be drawn" (columns: u8, rows: u8) {
-  var app = App.new(1), session = ui.Session.new((Int(columns), Int(rows)))
+  size = (Int(columns), Int(rows))
+  var app = App.new(1), session = ui.Session.new(size)
   session.send_keys(each("", "\r", "m", "n", "t"))
-  expect render(edit session, edit app).contains("08:55") == (columns >= 80 and rows >= 24)
+  expect render(edit session, edit app, size).contains("08:55") == (columns >= 80 and rows >= 24)
 }
 
 test "the list only gives a name, tunes and a destination after a meeting" {
@@ -265,7 +266,7 @@ test "however large the band, all that's said can be read, and so can the clock 
   var app = App.of(1, staged(Minute(now), :b, band)), session = ui.Session.new((80, rows))
   for key in keys.words() {
     session.send_keys(key)
-    screen = render(edit session, edit app)
+    screen = render(edit session, edit app, (80, rows))
     words = screen.words().list().join(" ")
     expect words.contains(app.messages.join(" ")) and words.contains(app.warning() else "")
     expect words.starts_with(clock(app.game.now)) and words.ends_with("? help")

@@ -20,7 +20,10 @@ table Interlude | keys: Str {
 }
 
 fn render(edit session: ui.Session, edit app: App) -> Text {
-  frame = session.render((edit provider) => with ui.View = edit provider { view.show(edit app) })
+  frame = session.render((edit provider) => with ui.View = edit provider {
+    view.show(edit app, (80, 24))
+  })
+
   frame.text().words().list().join(" ")
 }
 

@@ -13,6 +13,11 @@ fn wait_for(terminal: net.Conn, edit screen: tui.Pane, text: Str) {
   }
 }
 
+fn resize(terminal: net.Conn, edit screen: tui.Pane, columns: tui.Dimension, rows: tui.Dimension) {
+  screen.resize(columns, rows)
+  if Exec.resize(terminal, rows, columns) is not :done { panic("it couldn't be resized") }
+}
+
 fn main() {
   program = settings.program("PROGRAM") else panic("PROGRAM isn't set")
   options = exec.Start {
@@ -28,6 +33,15 @@ fn main() {
   var screen = tui.Pane.new(80, 24, 0)
   wait_for(terminal, edit screen, "THE BAND ON THE TRAIN")
   terminal.add("\r\x1b[A".bytes)
+  wait_for(terminal, edit screen, "08:56  At Saltby")
+
+  // A key that comes right behind a resize, before anything is redrawn, is already too late.
+  resize(terminal, edit screen, 70, 20)
+  terminal.add("   ".bytes)
+  wait_for(terminal, edit screen, "Please enlarge to 80x24. The day is paused.")
+  terminal.add("q".bytes)
+  wait_for(terminal, edit screen, "Press q again to give up the day.")
+  resize(terminal, edit screen, 80, 24)
   wait_for(terminal, edit screen, "08:56  At Saltby")
 
   // Wait out the whole day.
