@@ -19,7 +19,8 @@ musician with five tunes can play the last one, the Medley. Try to play all seve
 ```
 
 ## Running it
-It needs a UTF-8 terminal of at least 80 by 24.
+It needs a UTF-8 terminal of at least 80 by 24. In a smaller one the day is paused, and only q and
+Ctrl-C work.
 
     stet build
     tmp/main            # a random day
@@ -67,6 +68,10 @@ For every day, and whatever the player does:
 - A tune that counts is learned by those who were there throughout. Nobody else learns it, except
   that five different tunes give a musician the Medley, and nobody forgets one.
 
+**Quitting**
+- Asking to quit changes nothing in the game. It's granted at once at 08:55 or 17:00, and in between
+  exactly when the warning about quitting holds. Otherwise it gives that warning.
+
 The proofs stop at the game's state and the player's actions. They don't cover which key makes which
 action, or any of the words and pictures. They're about calls that return, so they don't rule out a
 panic, and indexes and the like are checked as the game runs.
@@ -78,6 +83,8 @@ panic, and indexes and the like are checked as the game runs.
   calls and the other pages have fixed cases.
 - That a second press does just what the warning on the screen says, and that every message can be
   read with a band of any size.
+- The pause in a small terminal. Under random keys, waits and resizes, a game is compared with one
+  that stays at full size, and gets only q from the time that the other was small.
 - How the notebook words a return from town, as "until" a time or "for the day". Over whole days,
   each musician's row is compared with what they go on to do.
 - That trains do split, join and trade carriages, and how long people's visits and deadlines are.
