@@ -1,15 +1,16 @@
 # Notes
 
 ## Open questions
-- **Should a first q in a small terminal leave the page and the messages alone?** It does just what
-  it does at full size: it turns to the railway, and its warning replaces the messages and any other
-  warning. So that's what enlarging then shows. The game itself is unchanged.
-- **Should a second q quit if only the start of its warning fits,** as at 20 by 1? It does, since q
-  works as at full size and the warning comes first. Otherwise only Ctrl-C could quit there.
+- **Should a musician join a gig that's already booked,** if they're met afterwards or only then
+  become able to come? They don't, until it's booked again. So "any tune that the page offered" is
+  taken to mean when Enter was pressed. The page lists those promises and tunes apart from what
+  asking afresh would give.
+- **Should a gig that I can't reach stand out for its new tune?** It doesn't. It's a dot on the
+  page, since it can't be chosen.
 
 ## Rules that must always hold
 1. **A musician only comes with me, or stays for me, while the timetable still offers a way to
-   arrive on time.** And while it does, they don't let me down.
+   arrive on time,** and to keep any promise. And while it does, they don't let me down.
 2. **Nobody is ever late,** or gets left at the wrong station, whatever I do.
 3. **A tune counts only if all its parts stay in one carriage from the first note to the last.**
 4. **Passengers stay with their carriage when a train splits.** Nobody, including me, gets anywhere
@@ -22,14 +23,19 @@
 8. **A tune that begins with no warning is finished,** so long as I stay in its carriage.
 9. **While I can't see the game, nothing in my day changes,** unless I quit.
 10. **A second press only acts on a warning that's on the screen.**
+11. **A musician who has promised is in that carriage at that minute,** whatever I do short of
+    calling the gig off or booking again.
+12. **If I make each move by the minute shown, I'm at the gig too.** Unless a tune is already
+    playing, any tune that the page offered then begins with no warning.
+13. **Only booking a gig changes the day.** Looking at the page doesn't, and nor does a refusal.
 
 ## Other rules
 - Trains stand for 5 minutes and run for 10. They're split, joined or exchanged as they arrive.
   Carriages never fill up: a crowd stands. A rare day has no exchange at Midford.
 - Passengers walk as fast as the fiddler. Arriving means being on the destination's platform by the
   deadline.
-- Left alone, a passenger takes a quickest way. "Can stay" is how long they could stay if they were
-  following or playing, and listeners don't wait for the end of a tune.
+- Left alone, a passenger who hasn't promised takes a quickest way. "Can stay" is how long they
+  could stay if they were following or playing, and listeners don't wait for the end of a tune.
 - A musician refuses an invitation if they can't stay where they are for one more minute, even if
   the fiddler is about to go their way. A follower will ride past their stop if they can get back in
   time, and once they leave, has to be invited again.
@@ -51,7 +57,31 @@
 - With fewer than 80 columns or 24 rows, the screen says "Please enlarge to 80x24. The day is
   paused.", wrapped to the width, in as many rows as fit. "Press q again to give up the day." is
   above that for as long as it holds.
+- q then does just what it does at full size. The first turns to the railway, and its warning
+  replaces the messages and any other warning. The second quits, however little of that fits.
 - Keys other than q and Ctrl-C are then dropped, even Ctrl-Z. A key goes by the terminal's size when
   the game reads it.
 - Enlarging brings back the page, the messages and any warning. A tune goes on from the start of the
   same minute, at its usual pace.
+
+### Gigs
+- A gig is a carriage at one of the next eight departure times later than now, up to 16:45. Only
+  one that I could reach in time can be chosen, and those that offer an unplayed tune have a star.
+- The page opens on the booked gig if I can still reach it, and otherwise on the earliest that I can.
+- A musician in the notebook can come exactly when there's a way to be in that carriage at that
+  minute, and from there to finish their present journey on time. Someone in town counts from their
+  return, with the journey that they then begin. Someone in town for the day can't come.
+- A tune is offered if each part has someone who can come, knows it, and can stay to its last note.
+- Booking takes a promise from everyone who can come, and drops any earlier ones. Calling off frees
+  everybody. Both take no time, and return to the railway.
+- Booking is refused if nobody can come, and both are refused during a tune. The gig page stays
+  open and says why.
+- Left alone, a musician who has promised goes there in the fewest moves, each as late as it can be.
+  They ride past their stop if they must, and don't go into town on the way.
+- Following, invitations, tunes, "Can stay", the warnings and w all count a promise. A refusal,
+  warning or goodbye names the gig if the deadline alone would have let them come, or stay longer.
+- The railway page shows my next move on a way with the fewest moves, and the last minute for such a
+  way. After that minute it shows a longer way if there is one. w stops at that minute and at the
+  gig's, and another w goes on past it.
+- The promises end at the gig's minute. If I'm in the carriage, those who promised are named, and
+  each who can stay another minute follows me. Otherwise I'm told that I missed it.
