@@ -1,6 +1,8 @@
 // One day on the railway: the state of the game and its rules. It knows nothing about the screen.
 import random
+import ./booking { Offer }
 import ./cast
+import ./gig { Directions, Gig, can_reach }
 import ./music { Instrument, Tune }
 import ./passenger { Passenger }
 import ./performance { Performance, Played }
@@ -256,6 +258,20 @@ pub fn Game.strike_up(edit self, tune: Tune) {
 
   audience = @people_at(@fiddler)
   @performance = Performance { tune, carriage, started: @now, players, audience }
+}
+
+// Returns what booking the gig would give, or none if it's not ahead and within the fiddler's
+// reach. Everyone is asked afresh, so it doesn't matter what they've promised.
+pub fn Game.offer(self, gig: Gig) -> Offer? {
+  claim (result is not none)
+    == (@now < gig.at and can_reach(@planner.timetable, @fiddler, @now, gig))
+  claim if result is some(offer) {
+    offer.gig == gig and offer.is_exact(@passengers, @planner, @now)
+  }
+
+  directions = Directions.new(@planner.timetable, gig, @now)
+  if gig.at <= @now or not directions.lead_from(@fiddler, @now) { return none }
+  Offer.new(@passengers, @planner, @now, directions)
 }
 
 pub spec fn Game.can_finish_tune(self) -> Bool {

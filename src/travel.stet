@@ -1,4 +1,5 @@
 // One passenger's journeys, and the rule that keeps them on time.
+import ./gig { Directions, Gig, can_reach }
 import ./routes { Planner, can_wait_for_way, has_way }
 import ./timetable { Minute, Slot, Station, Timetable, closing }
 import ./walking { Spot, can_step }
@@ -89,6 +90,59 @@ pub fn Travel.back_at(self, planner: Planner, now: Minute) -> Minute? {
 
   // Having an errand isn't enough, since it may be too late to make the journey.
   if set_out(town, @errands, planner, back).spot() is none { none } else { back }
+}
+
+// Where and when a passenger could set off for a gig, and the journey that they have to finish.
+data Outset { spot: Spot, at: Minute, journey: Journey }
+
+// Someone in town counts from their return. This is none if they're there for the day.
+fn Travel.outset(self, planner: Planner, now: Minute) -> Outset? {
+  match @whereabouts {
+    :traveling(spot, journey) => Outset { spot, at: now, journey }
+    :in_town(town) => {
+      back = try @back_at(planner, now)
+      :traveling(spot, journey) = set_out(town, @errands, planner, back).whereabouts
+        else panic("they come back with a journey")
+      Outset { spot, at: back, journey }
+    }
+  }
+}
+
+// The timetable offers a way to be at the gig, and then to stay there for this many minutes and
+// still arrive on time.
+pub spec fn Travel.has_way_through(
+  self,
+  planner: Planner,
+  now: Minute,
+  gig: Gig,
+  minutes: Size,
+) -> Bool {
+  @outset(planner, now) is some(Outset { spot, at, journey })
+    and can_reach(planner.timetable, spot, at, gig)
+    and gig.at + minutes <= closing
+    and has_way(
+      planner.timetable,
+      :carriage(gig.carriage),
+      gig.at + minutes,
+      journey.to,
+      journey.due,
+    )
+}
+
+pub fn Travel.can_attend(
+  self,
+  planner: Planner,
+  now: Minute,
+  directions: Directions,
+  minutes: Size,
+) -> Bool {
+  proved require directions.timetable == planner.timetable
+  claim result == @has_way_through(planner, now, directions.gig, minutes)
+
+  Outset { spot, at, journey } = @outset(planner, now) else return false
+  free_at = Minute.of(directions.gig.at + minutes) else return false
+  directions.lead_from(spot, at)
+    and planner.soonest(directions.gig.spot(), free_at, journey.to) <= journey.due
 }
 
 // Someone in town comes to the platform at the minute that was given for them. Until then, or all

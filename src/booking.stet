@@ -1,0 +1,71 @@
+// Who can come to a gig, and what they could play. People are named by their positions in the list
+// of passengers.
+import ./gig { Directions, Gig }
+import ./music { Tune }
+import ./passenger { Passenger }
+import ./routes { Planner }
+import ./timetable { Minute }
+
+pub data Offer { gig: Gig, musicians: List<Size>, tunes: List<Tune> }
+
+// Each part has one of these musicians, who knows the tune and could stay to its last note.
+pub spec fn Offer.has_band_for(
+  self,
+  tune: Tune,
+  passengers: [Passenger],
+  planner: Planner,
+  now: Minute,
+) -> Bool {
+  every part in tune.parts() {
+    any id in @musicians {
+      id < passengers.size
+        and passengers[id].instrument == part
+        and passengers[id].knows(tune)
+        and passengers[id].travel.has_way_through(planner, now, @gig, tune.minutes)
+    }
+  }
+}
+
+// It has just those in the notebook who can come, and just the tunes that they could play.
+pub spec fn Offer.is_exact(self, passengers: [Passenger], planner: Planner, now: Minute) -> Bool {
+  every id: Size {
+    @musicians.has(id)
+      == (id < passengers.size
+        and passengers[id].is_met
+        and passengers[id].instrument is not none
+        and passengers[id].travel.has_way_through(planner, now, @gig, 0))
+  }
+    and every tune: Tune {
+      @tunes.has(tune) == @has_band_for(tune, passengers, planner, now)
+    }
+}
+
+pub fn Offer.new(
+  passengers: [Passenger],
+  planner: Planner,
+  now: Minute,
+  directions: Directions,
+) -> Offer {
+  proved require directions.timetable == planner.timetable
+  claim result.gig == directions.gig and result.is_exact(passengers, planner, now)
+
+  var musicians = List<Size>()
+  for id, passenger in passengers {
+    is_in_notebook = passenger.is_met and passenger.instrument is not none
+    if is_in_notebook and passenger.travel.can_attend(planner, now, directions, 0) {
+      musicians.push(id)
+    }
+  }
+
+  tunes = Tune.all.filter(tune => {
+    tune.parts().all(part => {
+      musicians.any(id => {
+        passengers[id].instrument == part
+          and passengers[id].knows(tune)
+          and passengers[id].travel.can_attend(planner, now, directions, tune.minutes)
+      })
+    })
+  })
+
+  Offer { gig: directions.gig, musicians, tunes }
+}
