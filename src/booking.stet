@@ -5,6 +5,7 @@ import ./music { Tune }
 import ./passenger { Passenger }
 import ./routes { Planner }
 import ./timetable { Minute }
+import ./travel { Promise }
 
 pub data Offer { gig: Gig, musicians: List<Size>, tunes: List<Tune> }
 
@@ -68,4 +69,21 @@ pub fn Offer.new(
   })
 
   Offer { gig: directions.gig, musicians, tunes }
+}
+
+// An offer that was taken up. All its musicians have made the promise.
+pub data Booking { offer: Offer, promise: Promise }
+
+// Everyone who promised can still come, and every tune that was offered can still be played.
+pub spec fn Booking.holds(self, passengers: [Passenger], planner: Planner, now: Minute) -> Bool {
+  @promise.timetable == planner.timetable
+    and @promise.gig == @offer.gig
+    and @promise.since <= now < @offer.gig.at
+    and every id in @offer.musicians {
+      id < passengers.size
+        and passengers[id].is_met
+        and passengers[id].instrument is not none
+        and passengers[id].travel.has_way_through(planner, now, @offer.gig, 0)
+    }
+    and every tune in @offer.tunes { @offer.has_band_for(tune, passengers, planner, now) }
 }

@@ -1,5 +1,5 @@
 import random
-import ./game { Game, everyone_met, musician, staged }
+import ./game { Game, counts_if_played_out, everyone_met, musician, staged }
 import ./gig { gig_times }
 import ./music { Instrument }
 import ./timetable { Carriage, closing }
@@ -96,4 +96,68 @@ test "the offers agree with a plain search, at any time of day" {
 
     expect offer.tunes == Tune.all.filter(tune => tune.parts().all(part => parts.has((tune, part))))
   }
+}
+
+fn Game.stay_until(edit self, minute: Minute) {
+  while @now < minute { @pass_minute(@fiddler) }
+}
+
+test "a musician who has promised rides past their stop, and follows the fiddler from the gig" {
+  var game = staged(20, :c, [musician(:c, :midford, 100)])
+  game.book(Gig { carriage: :c, at: 50 })
+  game.stay_until(49)
+  expect game.booking is not none and game.followers().is_empty()
+  game.stay_until(50)
+  expect game.booking is none and game.followers() == [0]
+}
+
+test "a musician changes trains for a gig that the fiddler misses, and then goes their own way" {
+  var game = staged(20, :c, [musician(:c, :midford, 100)])
+  game.book(Gig { carriage: :f, at: 35 })
+  game.stay_until(35)
+  expect game.passengers[0].is_at(:carriage(:f)) and not game.passengers[0].is_following
+  game.stay_until(100)
+  expect game.passengers[0].travel.whereabouts == :in_town(:midford)
+}
+
+test "a promise limits an invitation, a follower and a tune, until it's called off" {
+  var game = staged(30, :c, [musician(:c, :eastwick, 200, :guitar, [:polka])])
+  game.book(Gig { carriage: :f, at: 35 })
+  expect game.spare(0) == 3 and game.early_leaver(:polka) == 0
+  game.stay_until(33)
+  expect game.invite(0) fails :no_time
+  expect game.can_come(0, :platform(:midford)) and not game.can_come(0, :carriage(:b))
+
+  game.call_off()
+  game.invite(0)
+  expect counts_if_played_out(game, :polka)
+}
+
+test "in the gig's own carriage, a tune can run on through its minute" {
+  var game = staged(33, :c, [musician(:c, :eastwick, 61, :guitar, [:polka])])
+  game.book(Gig { carriage: :c, at: 35 })
+  expect game.spare(0) == 27 and counts_if_played_out(game, :polka)
+}
+
+test "booking again frees those who can't come to the new gig" {
+  var game = staged(20, :c, [musician(:c, :eastwick, 200), musician(:c, :crow, 46)])
+  game.book(Gig { carriage: :b, at: 35 })
+  expect game.booking?.offer.musicians == [0, 1]
+  game.book(Gig { carriage: :f, at: 35 })
+  expect game.booking?.offer.musicians == [0] and game.promise_of(1) is none
+}
+
+test "a refusal changes nothing" {
+  var game = staged(20, :c, [musician(:c, :crow, 46, :guitar, [:polka])])
+  expect game.call_off() fails :no_gig
+  game.book(Gig { carriage: :c, at: 35 })
+  before = copy game
+  expect game.book(Gig { carriage: :f, at: 35 }) fails :nobody
+  expect game.book(Gig { carriage: :c, at: 20 }) fails :out_of_reach
+  expect game == before
+
+  game.strike_up(:polka)
+  expect game.book(Gig { carriage: :d, at: 35 }) fails :mid_tune
+  expect game.call_off() fails :mid_tune
+  expect game.booking == before.booking
 }

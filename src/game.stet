@@ -1,6 +1,6 @@
 // One day on the railway: the state of the game and its rules. It knows nothing about the screen.
 import random
-import ./booking { Offer }
+import ./booking { Booking, Offer }
 import ./cast
 import ./gig { Directions, Gig, can_reach }
 import ./music { Instrument, Tune }
@@ -8,7 +8,7 @@ import ./passenger { Passenger }
 import ./performance { Performance, Played }
 import ./routes { Planner, can_wait_for_way, has_way }
 import ./timetable { Minute, Timetable, closing }
-import ./travel { is_fair_minute, keeps_word, loses_no_time }
+import ./travel { Promise, allows, is_fair_minute, keeps_word, loses_no_time }
 import ./walking { Spot, can_step }
 
 pub type Game {
@@ -18,6 +18,7 @@ pub type Game {
   pub readonly now: Minute = 0,
   pub readonly performance: Performance? = none,
   pub readonly set_list: List<Played> = [],
+  pub readonly booking: Booking? = none,
 }
   // Everyone who is traveling still has a way to arrive on time.
   claim every passenger in @passengers { passenger.travel.is_on_course(@planner.timetable, @now) }
@@ -36,6 +37,19 @@ pub type Game {
     tune.is_cast(@passengers)
       and tune.is_together(@passengers, @fiddler)
       and tune.started <= @now < tune.ends()
+  }
+
+  claim if @booking is some(booked) { booked.holds(@passengers, @planner, @now) }
+
+  // Unless the fiddler drops it, a booking lasts until its minute, when all who promised are there.
+  claim every method except [book, call_off] {
+    if old @booking is some(booked) and @now == booked.offer.gig.at {
+      @booking is none and every id in booked.offer.musicians {
+        id < @passengers.size and @passengers[id].is_at(:carriage(booked.offer.gig.carriage))
+      }
+    } else {
+      @booking == old @booking
+    }
   }
 
   // The set list only changes at the last minute of a tune.
@@ -101,6 +115,7 @@ spec fn Game.has_same_followers(self, earlier: [Passenger], apart_from: Size?) -
 
 pub type Refusal = not_a_musician | no_time
 pub type Obstacle = on_platform | already_playing | missing_part
+pub type Snag = mid_tune | out_of_reach | nobody | no_gig
 
 pub fn Game.new(day: u32) -> Game {
   var rng = random.new(day)
@@ -173,8 +188,20 @@ pub fn Game.dismiss(edit self, id: Size) {
   @passengers[id].is_following = false
 }
 
+pub fn Game.promise_of(self, id: Size) -> Promise? {
+  claim result
+    == if @booking is some(booked) and booked.offer.musicians.has(id) {
+      some(booked.promise)
+    } else {
+      none
+    }
+
+  booked = try @booking
+  if booked.offer.musicians.has(id) { booked.promise } else { none }
+}
+
 pub fn Game.can_come(self, id: Size, to: Spot) -> Bool {
-  @passengers[id].travel.can_afford(@planner, @now, to)
+  @passengers[id].travel.can_afford(@planner, @now, to, @promise_of(id))
 }
 
 fn Game.can_play(self, id: Size, tune: Tune, part: Instrument) -> Bool {
@@ -219,7 +246,7 @@ pub fn Game.spare(self, id: Size) -> Int {
   require id < @passengers.size
   claim never panics
 
-  @passengers[id].travel.minutes_to_spare(@planner, @now)
+  @passengers[id].travel.minutes_to_spare(@planner, @now, @promise_of(id))
 }
 
 pub spec fn Game.can_strike_up(self, tune: Tune) -> Bool {
@@ -274,8 +301,39 @@ pub fn Game.offer(self, gig: Gig) -> Offer? {
   Offer.new(@passengers, @planner, @now, directions)
 }
 
+// Drops any earlier promises, and takes one from everyone who can come.
+pub fn Game.book(edit self, gig: Gig) {
+  claim succeeds
+    == (old @performance is none
+      and (old self).offer(gig) is some(offer)
+      and offer.musicians.size > 0)
+  claim if succeeds {
+    @booking is some(booked) and booked.offer == (old self).offer(gig)
+  }
+
+  claim if fails { @booking == old @booking }
+  claim identical(self, Game { ..old self, booking: @booking })
+
+  if @performance is not none { fail Snag.mid_tune }
+  offer = @offer(gig) else fail Snag.out_of_reach
+  if offer.musicians.is_empty() { fail Snag.nobody }
+  @booking = Booking { offer, promise: Frozen.of(Directions.new(@planner.timetable, gig, @now)) }
+}
+
+pub fn Game.call_off(edit self) {
+  claim succeeds == (old @performance is none and old @booking is not none)
+  claim if succeeds { @booking is none } else { @booking == old @booking }
+  claim identical(self, Game { ..old self, booking: @booking })
+
+  if @performance is not none { fail Snag.mid_tune }
+  if @booking is none { fail Snag.no_gig }
+  @booking = none
+}
+
 pub spec fn Game.can_finish_tune(self) -> Bool {
-  @performance is some(tune) and tune.can_finish(@passengers, @planner.timetable)
+  @performance is some(tune)
+    and tune.can_finish(@passengers, @planner.timetable)
+    and every id in tune.players { allows(@promise_of(id), @fiddler, tune.ends()) }
 }
 
 // The same players are playing the same tune, to those of its audience who haven't left.
@@ -307,23 +365,40 @@ pub fn Game.pass_minute(edit self, to: Spot) {
   }
 
   // A follower comes along, and a player stays for the tune, if the timetable still offers a way
-  // from there, and only then.
+  // from there that keeps both their deadline and any promise, and only then.
   claim every id, before in old @passengers {
     is_playing = to == old @fiddler and old @performance is some(tune) and tune.players.has(id)
     if (before.is_following or is_playing) and before.travel.whereabouts is :traveling(_, journey) {
       @passengers[id].is_at(to)
-        == has_way(old @planner.timetable, to, @now, journey.to, journey.due)
+        == (has_way(old @planner.timetable, to, @now, journey.to, journey.due)
+          and if old @booking is some(booked) and booked.offer.musicians.has(id) {
+            can_reach(old @planner.timetable, to, @now, booked.offer.gig)
+          })
     }
   }
 
+  // Nobody starts to follow, except those who meet the fiddler at the gig and can stay a minute.
   claim every id, before in old @passengers {
-    @passengers[id].is_following == (before.is_following and @passengers[id].is_at(to))
+    is_joining = (old self).promise_of(id)?.gig.at == @now and @can_come(id, to)
+    @passengers[id].is_following
+      == ((before.is_following or is_joining) and @passengers[id].is_at(to))
   }
 
-  // Anyone else takes a quickest way, so nobody is led off or held up without being asked.
+  // If the fiddler is at the gig, each tune that was offered has its players, with time to finish.
+  claim if old @booking is some(booked)
+      and booked.offer.gig.at == @now
+      and to == booked.offer.gig.spot() {
+    every tune in booked.offer.tunes {
+      @can_strike_up(tune) == (@performance is none) and @early_leaver(tune) is none
+    }
+  }
+
+  // Anyone else who hasn't promised takes a quickest way, so nobody is led off or held up without
+  // being asked.
   claim every id, before in old @passengers {
     is_playing = to == old @fiddler and old @performance is some(tune) and tune.players.has(id)
-    if not ((before.is_following or is_playing) and @passengers[id].is_at(to)) {
+    is_led = (before.is_following or is_playing) and @passengers[id].is_at(to)
+    if not is_led and (old self).promise_of(id) is none {
       loses_no_time(before.travel, @passengers[id].travel, old @planner.timetable, old @now)
     }
   }
@@ -367,7 +442,7 @@ pub fn Game.pass_minute(edit self, to: Spot) {
   var playing = if to == @fiddler { @performance } else { none }
   var passengers = List.filled_by(@passengers.size, id => {
     is_playing = playing is some(tune) and tune.players.has(id)
-    @passengers[id].after_minute(@planner, @now, to, is_playing)
+    @passengers[id].after_minute(@planner, @now, to, is_playing, @promise_of(id))
   })
 
   prove if playing is some(tune) and @can_finish_tune() {
@@ -394,6 +469,7 @@ pub fn Game.pass_minute(edit self, to: Spot) {
   @performance = playing
   @fiddler = to
   @now += 1
+  if @booking?.offer.gig.at == @now { @booking = none }
 }
 
 // This is only here for its claim, which follows a tune from its first note to its end: if the

@@ -2,7 +2,7 @@
 import ./music { Instrument, Tune, tunes_for_medley }
 import ./routes { Planner }
 import ./timetable { Minute, closing }
-import ./travel { Travel }
+import ./travel { Promise, Travel }
 import ./walking { Spot }
 
 pub data Passenger {
@@ -46,17 +46,22 @@ proof fn counts_one_more(book: [Tune], known: [Tune], heard: Tune) {
 }
 
 // Returns the passenger a minute later, when the fiddler will be at `fiddler`. Followers and
-// players keep with the fiddler if they can.
+// players keep with the fiddler if they can, and whoever meets the fiddler at a gig starts to
+// follow.
 pub fn Passenger.after_minute(
   self,
   planner: Planner,
   now: Minute,
   fiddler: Spot,
   is_playing: Bool,
+  promise: Promise?,
 ) -> Passenger {
   proved require now < closing and @travel.is_on_course(planner.timetable, now)
+  proved require @travel.can_keep(promise, planner, now)
 
   asked = if @is_following or is_playing { some(fiddler) } else { none }
-  travel = @travel.after_minute(planner, now, asked)
-  Passenger { ..self, travel, is_following: @is_following and travel.spot() == fiddler }
+  travel = @travel.after_minute(planner, now, asked, promise)
+  is_joining = promise?.gig.at == now + 1 and travel.can_afford(planner, now + 1, fiddler)
+  is_following = (@is_following or is_joining) and travel.spot() == fiddler
+  Passenger { ..self, travel, is_following }
 }

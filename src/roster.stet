@@ -32,7 +32,7 @@ pub fn draw(app: App, rows: Size) -> Frame {
   first = max(0, min(nearest - room / 2, people.size - room))
   for index, (seat, id) in people[first..].first_items(room) {
     if seat == app.seat { frame.put(0, index + 1, "▸", Style { color: palette.gold }) }
-    draw_row(edit frame, index + 1, app.game, app.game.passengers[id])
+    draw_row(edit frame, index + 1, app.game, id)
   }
 
   frame
@@ -57,7 +57,8 @@ fn tune_column(tune: Tune) -> Int {
   tunes_column + Tune.all[..Int(tune)].sum(earlier => earlier.short_title.size + 1)
 }
 
-fn draw_row(edit frame: Frame, row: Int, game: Game, passenger: Passenger) {
+fn draw_row(edit frame: Frame, row: Int, game: Game, id: Size) {
+  passenger = game.passengers[id]
   if not passenger.is_met {
     if passenger.instrument is some(instrument) {
       style = palette.instrument_style(instrument)
@@ -68,7 +69,7 @@ fn draw_row(edit frame: Frame, row: Int, game: Game, passenger: Passenger) {
   }
 
   draw_known(edit frame, row, passenger)
-  spare = passenger.travel.minutes_to_spare(game.planner, game.now)
+  spare = game.spare(id)
   status = if passenger.is_following { "{duration(spare)} with you" } else { duration(spare) }
   frame.put(last_column, row, status, if spare < 5 { palette.warning } else { plain })
 }

@@ -1,5 +1,5 @@
 // One passenger's journeys, and the rule that keeps them on time.
-import ./gig { Directions, Gig, can_reach }
+import ./gig { Directions, Gig, can_reach, can_wait_for_gig }
 import ./routes { Planner, can_wait_for_way, has_way }
 import ./timetable { Minute, Slot, Station, Timetable, closing }
 import ./walking { Spot, can_step }
@@ -30,29 +30,65 @@ pub spec fn Travel.is_on_course(self, timetable: Timetable, now: Minute) -> Bool
   }
 }
 
-// Says whether the passenger could be at `next` in a minute, and still arrive on time.
-pub fn Travel.can_afford(self, planner: Planner, now: Minute, next: Spot) -> Bool {
+// A promise to be at a gig, with the way there. Everyone who has made it shares one copy.
+pub type Promise = Frozen<Directions>
+
+// Someone who is at this spot until that minute can still keep their promise, if they've made one.
+pub spec fn allows(promise: Promise?, spot: Spot, until: Int) -> Bool {
+  if promise is some(made) and until >= 0 {
+    can_reach(made.timetable, spot, min(until, made.gig.at), made.gig)
+  }
+}
+
+pub proof fn allows_sooner(promise: Promise?, spot: Spot, sooner: Minute, later: Minute) {
+  require sooner <= later and allows(promise, spot, later)
+  claim allows(promise, spot, sooner)
+
+  if promise is some(made) {
+    at = made.gig.at
+    can_wait_for_gig(made.timetable, spot, min(sooner, at), min(later, at), made.gig)
+  }
+}
+
+// Says whether the passenger could be at `next` in a minute, and still keep their promise and
+// arrive on time.
+pub fn Travel.can_afford(
+  self,
+  planner: Planner,
+  now: Minute,
+  next: Spot,
+  promise: Promise? = none,
+) -> Bool {
   claim result
     == (@whereabouts is :traveling(spot, journey)
       and now < closing
       and can_step(planner.timetable, now, spot, next)
-      and has_way(planner.timetable, next, now + 1, journey.to, journey.due))
+      and has_way(planner.timetable, next, now + 1, journey.to, journey.due)
+      and allows(promise, next, now + 1))
 
   :traveling(spot, journey) = @whereabouts else return false
   now < closing
     and can_step(planner.timetable, now, spot, next)
     and planner.soonest(next, now + 1, journey.to) <= journey.due
+    and (promise is not some(made) or made.lead_from(next, min(now + 1, made.gig.at)))
 }
 
 // Returns how many minutes the passenger could stay where they are.
-pub fn Travel.minutes_to_spare(self, planner: Planner, now: Minute) -> Int {
+pub fn Travel.minutes_to_spare(
+  self,
+  planner: Planner,
+  now: Minute,
+  promise: Promise? = none,
+) -> Int {
   claim 0 <= result <= closing - now
 
   // They could set off from here at any minute up to then and be on time, and at none after it.
   claim if @whereabouts is :traveling(spot, journey) {
     every later: Minute {
       if later > now {
-        (later <= now + result) == has_way(planner.timetable, spot, later, journey.to, journey.due)
+        (later <= now + result)
+          == (has_way(planner.timetable, spot, later, journey.to, journey.due)
+            and allows(promise, spot, later))
       }
     }
   }
@@ -60,18 +96,24 @@ pub fn Travel.minutes_to_spare(self, planner: Planner, now: Minute) -> Int {
   spot = @spot() else return 0
   for minute in now..closing {
     invariant every later: Minute {
-      if now < later <= minute { @is_on_course(planner.timetable, later) }
+      if now < later <= minute {
+        @is_on_course(planner.timetable, later) and allows(promise, spot, later)
+      }
     }
 
-    if not @can_afford(planner, minute, spot) {
+    if not @can_afford(planner, minute, spot, promise) {
       prove every later: Minute {
-        if later > minute and @is_on_course(planner.timetable, later) {
-          @is_on_course(planner.timetable, minute + 1)
+        if later > minute
+            and @is_on_course(planner.timetable, later)
+            and allows(promise, spot, later) {
+          @is_on_course(planner.timetable, minute + 1) and allows(promise, spot, minute + 1)
         }
       } by {
         if @whereabouts is :traveling(_, journey) {
           can_wait_for_way(planner.timetable, spot, minute + 1, later, journey.to, journey.due)
         }
+
+        allows_sooner(promise, spot, minute + 1, later)
       }
 
       return minute - now
@@ -127,6 +169,14 @@ pub spec fn Travel.has_way_through(
       journey.to,
       journey.due,
     )
+}
+
+pub spec fn Travel.can_keep(self, promise: Promise?, planner: Planner, now: Minute) -> Bool {
+  if promise is some(made) {
+    made.timetable == planner.timetable
+      and now < made.gig.at
+      and @has_way_through(planner, now, made.gig, 0)
+  }
 }
 
 pub fn Travel.can_attend(
@@ -203,24 +253,42 @@ pub spec fn loses_no_time(
 
 // Returns the state a minute later. The passenger goes to `asked` if they can afford to, and
 // otherwise goes their own way.
-pub fn Travel.after_minute(self, planner: Planner, now: Minute, asked: Spot?) -> Travel {
+pub fn Travel.after_minute(
+  self,
+  planner: Planner,
+  now: Minute,
+  asked: Spot?,
+  promise: Promise? = none,
+) -> Travel {
   proved require now < closing and @is_on_course(planner.timetable, now)
+  proved require @can_keep(promise, planner, now)
   claim result.is_on_course(planner.timetable, now + 1)
   claim is_fair_minute(self, result, planner.timetable, now)
   claim keeps_word(self, now, result, now + 1, planner)
   claim if asked is some(next) and @spot() is not none {
-    (result.spot() == next) == @can_afford(planner, now, next)
+    (result.spot() == next) == @can_afford(planner, now, next, promise)
   }
 
-  claim if asked is none or result.spot() != asked {
+  claim if promise is none and (asked is none or result.spot() != asked) {
     loses_no_time(self, result, planner.timetable, now)
+  }
+
+  // They stay on their way to the gig, and lose none of the time that they'll have there.
+  claim if promise is some(made) {
+    every minutes: Size {
+      result.has_way_through(planner, now + 1, made.gig, minutes)
+        == @has_way_through(planner, now, made.gig, minutes)
+    }
   }
 
   match @whereabouts {
     :in_town(town) => @after_minute_in(town, planner, now)
     :traveling(spot, journey) => {
-      whereabouts: Whereabouts = if asked is some(next) and @can_afford(planner, now, next) {
+      whereabouts: Whereabouts = if asked is some(next)
+          and @can_afford(planner, now, next, promise) {
         :traveling(next, journey)
+      } else if promise is some(made) {
+        :traveling(made.step(spot, now), journey)
       } else if spot == :platform(journey.to) {
         :in_town(journey.to)
       } else {
