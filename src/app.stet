@@ -1,5 +1,7 @@
 // The state of the interface, and what the player can do to it.
+import ./board { Arrow }
 import ./game { Game }
+import ./gig { Gig }
 import ./music { Tune }
 import ./news
 import ./seating { Seating, carriage_seats, door_seat, seat_count }
@@ -14,7 +16,7 @@ pub table Direction | step: Int {
 // Something costly, which takes a second press of its key. A move has the followers it would lose.
 type Risk = move(Spot, List<Size>) | play(Tune) | quit
 
-pub type Page = railway | map | musicians | tunes | help
+pub type Page = railway | map | musicians | tunes | gigs | help
 
 pub type App {
   pub readonly day: u32,
@@ -25,6 +27,8 @@ pub type App {
   // What has happened since the last key. A warning isn't one of these, since it can lapse.
   pub readonly messages: List<Text>,
   pub readonly page: Page = :railway,
+  // The gig that's chosen, while that page is open.
+  pub readonly choice: Gig? = none,
   // What the player was warned about at the last key.
   warned: Risk? = none,
 }
@@ -136,6 +140,12 @@ fn App.begin_turn(edit self) -> Risk? {
 pub fn App.turn_to(edit self, page: Page) {
   @warned = none
   @page = if page == @page { :railway } else { page }
+  @choice = if @page is :gigs { board.first_choice(@game) } else { none }
+}
+
+pub fn App.choose(edit self, arrow: Arrow) {
+  chosen = @choice else return
+  @choice = board.next_choice(@game, chosen, arrow) else chosen
 }
 
 // Says whether to quit now. A day isn't saved, so leaving in the middle takes a second press.

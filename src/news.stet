@@ -1,5 +1,6 @@
 // Puts what happens into words.
 import ./game { Game, Obstacle, Refusal }
+import ./gig { Gig }
 import ./music { Tune }
 import ./passenger { Passenger }
 import ./score
@@ -41,6 +42,8 @@ fn deadline(passenger: Passenger) -> Text {
   :traveling(_, journey) = passenger.travel.whereabouts else panic("only travelers are spoken to")
   "{journey.to.title} by {clock(journey.due)}"
 }
+
+pub fn gig_name(gig: Gig) -> Text { "{gig.carriage.letter()} at {clock(gig.at)}" }
 
 pub fn agreement(passenger: Passenger) -> Text {
   "{passenger.name}: “Lead on, as long as I can make {deadline(passenger)}.”"

@@ -141,7 +141,7 @@ test "the warning about quitting isn't shown once a tune has played out the day"
 
 // Every key of the game but q, and one that does nothing.
 const other_keys =
-  "{up},{down},{left},{right},\r, ,w,1,2,3,4,5,6,7,t,m,n,?,\x1b,x".split(',').list()
+  "{up},{down},{left},{right},\r, ,w,1,2,3,4,5,6,7,t,m,n,g,?,\x1b,x,z".split(',').list()
 
 type KeyIndex = Int where 0 <= it < other_keys.size
 

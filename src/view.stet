@@ -2,6 +2,7 @@
 import extra/term_ui as ui
 import extra/tui { Frame, Key, Run, Style }
 import ./app { App, Page }
+import ./board
 import ./covers
 import ./map
 import ./music { Tune }
@@ -19,10 +20,11 @@ const beat_time = 120ms
 // How long a minute of music takes to go by. At any other time, the clock waits for a key.
 const music_minute = 450ms
 
-const page_shortcuts: [(Char, Page); 4] = [
+const page_shortcuts: [(Char, Page); 5] = [
   ('t', :tunes),
   ('m', :map),
   ('n', :musicians),
+  ('g', :gigs),
   ('?', :help),
 ]
 
@@ -57,7 +59,21 @@ fn day_keys(edit app: App) {
     if ui.is_pressed(:char(tune.key())) { app.play(tune) }
   }
 
-  if app.page is :railway { play_keys(edit app) } else { page_keys(edit app) }
+  match app.page {
+    :railway => play_keys(edit app)
+    :gigs => gig_keys(edit app)
+    else => page_keys(edit app)
+  }
+}
+
+fn gig_keys(edit app: App) {
+  if ui.is_pressed(:left) { app.choose(:left) }
+  if ui.is_pressed(:right) { app.choose(:right) }
+  if ui.is_pressed(:up) { app.choose(:up) }
+  if ui.is_pressed(:down) { app.choose(:down) }
+  for key in [Key.escape, :char(' ')] {
+    if ui.is_pressed(key) { app.turn_to(:railway) }
+  }
 }
 
 fn page_keys(edit app: App) {
@@ -98,6 +114,7 @@ fn draw(edit frame: Frame, app: App, beat: Int) {
     :map => map.draw(edit page, app.game)
     :musicians => notebook.draw_musicians(edit page, app.game)
     :tunes => notebook.draw_tunes(edit page, app.game)
+    :gigs => board.draw(edit page, app.game, app.choice)
   }
 
   page.put_row(0, page.rows - 1, key_help(app))
@@ -112,6 +129,10 @@ fn key_help(app: App) -> List<Run> {
 
 fn keys_shown(app: App) -> List<(Str, Str)> {
   if app.game.is_over() { return [("Enter", "next day"), ("q", "quit")] }
+  if app.page is :gigs {
+    return [("←→↑↓", "choose"), ("Esc", "back"), ("1-7", "play"), ("q", "quit")]
+  }
+
   if app.page is not :railway {
     return [
       ("Esc", "back"),
@@ -119,6 +140,7 @@ fn keys_shown(app: App) -> List<(Str, Str)> {
       ("t", "tunes"),
       ("m", "map"),
       ("n", "notebook"),
+      ("g", "gigs"),
       ("q", "quit"),
     ]
   }
@@ -130,6 +152,7 @@ fn keys_shown(app: App) -> List<(Str, Str)> {
     ("t", "tunes"),
     ("m", "map"),
     ("n", "notes"),
+    ("g", "gigs"),
     ("?", "help"),
   ]
 }

@@ -42,7 +42,7 @@ test "the scenery moves while the train does, and the clock waits for the player
 test "a screen of any size can be drawn" (columns: u8, rows: u8) {
   size = (Int(columns), Int(rows))
   var app = App.new(1), session = ui.Session.new(size)
-  session.send_keys(each("", "\r", "m", "n", "t"))
+  session.send_keys(each("", "\r", "m", "n", "t", "g"))
   expect render(edit session, edit app, size).contains("08:55") == (columns >= 80 and rows >= 24)
 }
 
