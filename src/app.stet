@@ -1,6 +1,6 @@
 // The state of the interface, and what the player can do to it.
 import ./board { Arrow }
-import ./game { Game }
+import ./game { Game, Snag }
 import ./gig { Gig }
 import ./music { Tune }
 import ./news
@@ -27,8 +27,9 @@ pub type App {
   // What has happened since the last key. A warning isn't one of these, since it can lapse.
   pub readonly messages: List<Text>,
   pub readonly page: Page = :railway,
-  // The gig that's chosen, while that page is open.
+  // The gig that's chosen while that page is open, and why the last key there was refused.
   pub readonly choice: Gig? = none,
+  pub readonly snag: Snag? = none,
   // What the player was warned about at the last key.
   warned: Risk? = none,
 }
@@ -141,11 +142,30 @@ pub fn App.turn_to(edit self, page: Page) {
   @warned = none
   @page = if page == @page { :railway } else { page }
   @choice = if @page is :gigs { board.first_choice(@game) } else { none }
+  @snag = none
 }
 
 pub fn App.choose(edit self, arrow: Arrow) {
+  @snag = none
   chosen = @choice else return
   @choice = board.next_choice(@game, chosen, arrow) else chosen
+}
+
+fn App.refuse(edit self, reason: Snag) { @snag = reason }
+
+// Books the chosen gig, and goes back to the railway.
+pub fn App.book(edit self) {
+  gig = @choice else return @refuse(:out_of_reach)
+  @game.book(gig) catch reason { return @refuse(reason) }
+  booked = @game.booking else panic("it was just booked")
+  @messages = [news.promises(@game, booked.offer)]
+  @turn_to(:railway)
+}
+
+pub fn App.call_off(edit self) {
+  @game.call_off() catch reason { return @refuse(reason) }
+  @messages = ["The gig is off, and everybody is free."]
+  @turn_to(:railway)
 }
 
 // Says whether to quit now. A day isn't saved, so leaving in the middle takes a second press.

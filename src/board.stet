@@ -1,7 +1,7 @@
 // The page for choosing a gig. It has a row for each carriage, and a column for each time.
 import extra/tui { Frame, Run, Style }
 import ./booking { Offer }
-import ./game { Game }
+import ./game { Game, Snag }
 import ./gig { Gig, gig_times }
 import ./music { Tune }
 import ./news
@@ -43,14 +43,28 @@ const times_row = 2
 const details_row = 13
 const margin = 2
 
-pub fn draw(edit frame: Frame, game: Game, choice: Gig?) {
+pub fn draw(edit frame: Frame, game: Game, choice: Gig?, snag: Snag?) {
   times = gig_times(game.now)
+  var runs = List<Run>()
   if times.is_empty() {
-    return frame.put(margin, times_row, "There are no more gigs today.", plain)
+    frame.put(margin, times_row, "There are no more gigs today.", plain)
+  } else {
+    draw_grid(edit frame, game, times, choice)
+    runs = details(game, choice)
   }
 
-  draw_grid(edit frame, game, times, choice)
-  for index, row in tui.wrap(details(game, choice), frame.columns - 2 * margin) {
+  // Those who have promised may not be those who could come if they were asked now.
+  if game.booking?.offer is some(booked) {
+    text = "Booked: {news.gig_name(booked.gig)}, with {news.names(game, booked.musicians)}, who"
+      + " could play {tunes(game, booked)}.\n"
+    runs.push(Run { text, style: Style { color: palette.gold } })
+  }
+
+  if snag is some(reason) {
+    runs.push(Run { text: news.snag(reason), style: palette.warning })
+  }
+
+  for index, row in tui.wrap(runs, frame.columns - 2 * margin) {
     frame.put_row(margin, details_row + index, row)
   }
 }

@@ -1,8 +1,10 @@
 // Books gigs by the keys, and reads back what the screen says.
 import extra/term_ui as ui
 import ./app { App }
-import ./game { everyone_met }
+import ./game { everyone_met, musician, staged }
 import ./gig { plain_moves }
+import ./music { Instrument }
+import ./passenger { Passenger }
 import ./view
 
 const up = "\x1b[A"
@@ -66,6 +68,21 @@ fn Player.choose(edit self, letter: Str, time: Str) {
   while not @chosen().starts_with(letter) { @press(up) }
 }
 
+fn Player.book(edit self, letter: Str, time: Str) {
+  @press("g")
+  @choose(letter, time)
+  @press("\r")
+}
+
+// Returns someone's row in the notebook.
+fn Player.note_on(edit self, name: Str) -> Text {
+  @press("n")
+  row = @screen.lines().first_where(line => line.contains(name)) else panic("they've been met")
+  words = row.words().list().join(" ")
+  @press("n")
+  words
+}
+
 test "the page shows who can come to each gig, and what they could play" {
   var player = opening()
   player.press("{right}\r{right}\rg")
@@ -126,9 +143,12 @@ test "nothing can be chosen if the last train has gone" {
   player.press("g{right}{down}")
   expect player.times() == "16:15 16:30 16:45" and player.sees("You can't reach any of these")
   expect not player.sees("[")
+  player.press("\r")
+  expect player.sees("There's no gig to book.")
 }
 
 test "the arrows lead to just the gigs that can be reached, and the page marks the same ones" {
+  set_time_limit(120s)
   day = u32(each(1, 2))
   var player = Player.new(App.of(day, everyone_met(day)), each(Text(""), "{up}www"))
   player.press("g")
@@ -144,4 +164,108 @@ test "the arrows lead to just the gigs that can be reached, and the page marks t
       expect (cell != '·') == reachable.has(carriage)
     }
   }
+}
+
+test "booking names those who promise, takes no time, and is marked in the notebook" {
+  var player = opening()
+  player.press("{right}\r{right}\r")
+  player.book("B", "09:30")
+  expect player.app.page is :railway and player.time() == "08:59"
+  expect player.sees("Ali and Ned promise to be in B at 09:30.")
+  expect player.note_on("Ned").starts_with("◆") and player.note_on("Joy").starts_with("Joy")
+
+  player.press("g")
+  expect player.chosen() == "B at 09:30, at Midford"
+  expect player.sees("Booked: B at 09:30, with Ali and Ned, who could play Air★.")
+
+  player.press("g")
+  player.book("F", "09:30")
+  expect player.note_on("Ali").starts_with("◆") and player.note_on("Ned").starts_with("Ned")
+}
+
+test "a musician who is met after the booking hasn't promised" {
+  var player = opening()
+  player.book("B", "09:15")
+  player.press("{right}\rg")
+  expect player.sees("Can come: Ali (cello) and Ned (whistle)")
+  expect player.sees("Booked: B at 09:15, with Ali, who")
+}
+
+test "a gig can't be booked or called off during a tune, and can be called off after it" {
+  var player = opening()
+  player.press("\r")
+  player.book("F", "09:30")
+  player.wait_until("09:23")
+  player.press("2")
+  expect player.sees("♫ The Heron's Air") and not player.sees("again")
+
+  before = copy player.app
+  for key in ["\r", "x"] {
+    player.press("g{right}{key}")
+    player.session.advance(5s)
+    player.press("")
+    expect player.sees("Not in the middle of a tune.")
+    player.press("g")
+    expect player.app == before
+  }
+
+  player.wait_until("09:28")
+  expect player.sees("♪ 1/7")
+  player.press("gx")
+  expect player.sees("The gig is off") and player.sees("2h+ with you") and player.time() == "09:28"
+  player.wait_until("09:30")
+  expect player.sees("with you") and player.note_on("Ali") == "Ali cello Air Crow Jn 11:46 in C"
+}
+
+test "someone who promises from town still comes back when the notebook says" {
+  var player = Player.new(App.new(3), "\r{up}\r")
+  player.wait_until("09:42")
+  player.book("H", "11:15")
+  expect player.note_on("Viv").starts_with("◆")
+  expect player.note_on("Viv").ends_with("in Crow Jn until 11:03")
+  player.wait_until("11:03")
+  expect player.note_on("Viv").ends_with("Saltby 12:06 at Crow Jn")
+  player.wait_until("11:15")
+  expect player.note_on("Viv").ends_with("in H")
+}
+
+test "a gig that nobody can come to is refused" {
+  var player = Player.new(App.new(2), "\rg")
+  expect player.column("09:00") == "CD"
+  player.press("\r")
+  expect player.sees("since nobody can come") and player.app.game.booking is none
+  player.press("x")
+  expect player.sees("There's no gig to call off.")
+  player.press(up)
+  expect not player.sees("no gig")
+}
+
+test "the last gig is at 16:45" {
+  var player = opening()
+  player.wait_until("16:44")
+  player.press("g")
+  expect player.times() == "16:45"
+  player.press("g g{left}{right}{up}{down}\rx")
+  expect player.sees("There are no more gigs today.") and player.time() == "16:45"
+  expect player.app.game.booking is none
+}
+
+test "sixteen musicians fit on the page and in the notebook" {
+  names = "Abe Ada Ali Ann Bao Bea Ben Cal Col Dev Dot Eli Eve Fay Fen Flo".words().list()
+  band = List.filled_by(names.size, id => {
+    Passenger {
+      ..musician(:c, :sandmouth, 200, Instrument.all[id % 4], copy Tune.all[..]),
+      name: names[id],
+    }
+  })
+
+  var player = Player.new(App.of(1, staged(20, :c, band)))
+  player.book("B", "10:00")
+  expect player.sees("{names[..15].join(", ")} and Flo promise to be in B at 10:00.")
+  player.press("n")
+  expect player.screen.count("◆") == 17 and player.sees("has promised to be in B at 10:00.")
+
+  player.press("1g\r")
+  expect names.all(name => player.screen.count(name) == 2) and player.screen.count("Medley★") == 2
+  expect player.sees("Not in the middle of a tune. ←→↑↓ choose") and player.sees("q quit")
 }

@@ -1,5 +1,6 @@
 // Puts what happens into words.
-import ./game { Game, Obstacle, Refusal }
+import ./booking { Offer }
+import ./game { Game, Obstacle, Refusal, Snag }
 import ./gig { Gig }
 import ./music { Tune }
 import ./passenger { Passenger }
@@ -44,6 +45,18 @@ fn deadline(passenger: Passenger) -> Text {
 }
 
 pub fn gig_name(gig: Gig) -> Text { "{gig.carriage.letter()} at {clock(gig.at)}" }
+
+pub fn promises(game: Game, offer: Offer) -> Text {
+  verb = if offer.musicians.size == 1 { "promises" } else { "promise" }
+  "{names(game, offer.musicians)} {verb} to be in {gig_name(offer.gig)}."
+}
+
+pub table snag(reason: Snag) -> Str {
+  :mid_tune     => "Not in the middle of a tune."
+  :out_of_reach => "There's no gig to book."
+  :nobody       => "That gig can't be booked, since nobody can come."
+  :no_gig       => "There's no gig to call off."
+}
 
 pub fn agreement(passenger: Passenger) -> Text {
   "{passenger.name}: “Lead on, as long as I can make {deadline(passenger)}.”"

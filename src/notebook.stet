@@ -2,6 +2,7 @@
 import extra/tui { Frame, Run, Style }
 import ./game { Game }
 import ./music { Instrument, Tune, tunes_for_medley }
+import ./news
 import ./palette { bold, faint, plain }
 import ./passenger { Passenger }
 import ./roster
@@ -9,8 +10,13 @@ import ./score
 import ./timetable { clock }
 
 // Returns the players of an instrument whom the fiddler has met.
-fn contacts(game: Game, instrument: Instrument) -> List<Passenger> {
-  game.passengers.filter(each => each.is_met and each.instrument == instrument)
+fn contacts(game: Game, instrument: Instrument) -> List<Size> {
+  var found = List<Size>()
+  for id, passenger in game.passengers {
+    if passenger.is_met and passenger.instrument == instrument { found.push(id) }
+  }
+
+  found
 }
 
 pub fn draw_musicians(edit frame: Frame, game: Game) {
@@ -22,9 +28,15 @@ pub fn draw_musicians(edit frame: Frame, game: Game) {
   frame.put(2, 2, "Musicians", faint)
   roster.draw_tune_keys(edit frame, 2, game)
   frame.put(roster.journey_column, 2, "Going to  by    Now", faint)
-  for index, musician in musicians {
+  for index, id in musicians {
+    musician = game.passengers[id]
     roster.draw_known(edit frame, 3 + index, musician)
     draw_whereabouts(edit frame, 3 + index, game, musician)
+    if game.promise_of(id) is not none { frame.put(0, 3 + index, "◆", palette.highlight) }
+  }
+
+  if game.booking?.offer.gig is some(gig) {
+    frame.put(0, 4 + musicians.size, "◆ has promised to be in {news.gig_name(gig)}.", faint)
   }
 }
 
@@ -70,7 +82,7 @@ pub fn draw_tunes(edit frame: Frame, game: Game) {
 
 fn candidates(game: Game, tune: Tune, part: Instrument) -> List<Run> {
   style = palette.instrument_style(part)
-  able = contacts(game, part).filter(each => each.knows(tune))
+  able = contacts(game, part).map(id => game.passengers[id]).filter(each => each.knows(tune))
   if able.is_empty() { return [Run { text: "???", style }] }
   able.flat_map(each => {
     [

@@ -71,6 +71,8 @@ fn gig_keys(edit app: App) {
   if ui.is_pressed(:right) { app.choose(:right) }
   if ui.is_pressed(:up) { app.choose(:up) }
   if ui.is_pressed(:down) { app.choose(:down) }
+  if ui.is_pressed(:enter) { app.book() }
+  if ui.is_pressed(:char('x')) { app.call_off() }
   for key in [Key.escape, :char(' ')] {
     if ui.is_pressed(key) { app.turn_to(:railway) }
   }
@@ -114,7 +116,7 @@ fn draw(edit frame: Frame, app: App, beat: Int) {
     :map => map.draw(edit page, app.game)
     :musicians => notebook.draw_musicians(edit page, app.game)
     :tunes => notebook.draw_tunes(edit page, app.game)
-    :gigs => board.draw(edit page, app.game, app.choice)
+    :gigs => board.draw(edit page, app.game, app.choice, app.snag)
   }
 
   page.put_row(0, page.rows - 1, key_help(app))
@@ -130,7 +132,14 @@ fn key_help(app: App) -> List<Run> {
 fn keys_shown(app: App) -> List<(Str, Str)> {
   if app.game.is_over() { return [("Enter", "next day"), ("q", "quit")] }
   if app.page is :gigs {
-    return [("←→↑↓", "choose"), ("Esc", "back"), ("1-7", "play"), ("q", "quit")]
+    return [
+      ("←→↑↓", "choose"),
+      ("Enter", "book"),
+      ("x", "call off"),
+      ("Esc", "back"),
+      ("1-7", "play"),
+      ("q", "quit"),
+    ]
   }
 
   if app.page is not :railway {
