@@ -128,6 +128,7 @@ fn App.pass_minute(edit self, to: Spot) {
   if news.review(before, @game) is some(message) { @say(message) }
   if news.medley_news(before, @game) is some(message) { @say(message) }
   @messages.append(news.farewells(before, @game))
+  if news.gig_news(before, @game) is some(message) { @say(message) }
   if news.announcement(@game) is some(message) { @say(message) }
 }
 
@@ -331,7 +332,8 @@ pub fn App.wait(edit self) {
 }
 
 // Waits until the fiddler's train stops or starts, or until one comes in to the platform. It also
-// stops a minute before a follower would have to go.
+// stops a minute before a follower would have to go, at the last minute for a move toward the gig,
+// and at the gig's own, which always brings a message.
 pub fn App.wait_for_train(edit self) {
   @wait()
   while not @game.is_over() and not @is_worth_waking() {
@@ -355,4 +357,5 @@ fn App.is_worth_waking(self) -> Bool {
   not @messages.is_empty()
     or (@game.now % leg_minutes == 0 and not @open_carriages().is_empty())
     or not @restless().is_empty()
+    or (@game.advice() is some(:move(_, last)) and last == @game.now)
 }

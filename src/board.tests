@@ -269,3 +269,66 @@ test "sixteen musicians fit on the page and in the notebook" {
   expect names.all(name => player.screen.count(name) == 2) and player.screen.count("Medley★") == 2
   expect player.sees("Not in the middle of a tune. ←→↑↓ choose") and player.sees("q quit")
 }
+
+// Presses w until it's that time or later, and returns the times at which it stopped.
+fn Player.long_waits(edit self, time: Str) -> Text {
+  var stops = List<Text>()
+  while @time() < time {
+    @press("w")
+    stops.push(@time())
+  }
+
+  stops.join(" ")
+}
+
+test "the railway page leads to the gig, where the tune that was offered begins" {
+  var player = opening()
+  player.book("F", "09:30")
+  expect player.sees("Ali promises") and player.note_on("Ali").starts_with("◆")
+  expect player.sees("Gig: F at 09:30, Midford. Get off at Midford by 09:28.")
+  expect player.long_waits("09:28") == "09:00 09:10 09:15 09:25 09:28"
+  expect player.sees("Get off at Midford by 09:28, which is now.")
+
+  player.press(down)
+  expect player.sees("Board F by 09:29")
+  while player.app.seat != 11 { player.press(left) }  // This is F's door.
+  player.press(down)
+  expect player.time() == "09:30" and player.app.game.fiddler == :carriage(:f)
+  expect player.sees("Ali has come as promised, and is following you.")
+  expect not player.screen.lower_ascii().contains("gig:")
+    and player.note_on("Ali").starts_with("Ali")
+
+  player.press("2")
+  expect player.sees("♫ The Heron's Air") and not player.sees("again")
+  player.wait_until("09:34")
+  expect player.sees("♪ 0/7")
+  player.press(" ")
+  expect player.sees("♪ 1/7")
+}
+
+test "nothing stops the fiddler from missing the gig, and w stops at its minute on a platform" {
+  var player = opening()
+  player.book("B", "09:15")
+  expect player.sees("Walk through to B by 09:14.")
+  player.press(down)
+  expect player.sees("Board C by 08:59.") and player.long_waits("09:15") == "08:59 09:15"
+  expect player.sees("You missed the gig in B at 09:15.") and not player.sees("Gig:")
+}
+
+test "booking again drops the old gig, and keeps a musician out of town for the new one" {
+  var player = opening()
+  player.book("F", "09:30")
+  player.book("C", "10:00")
+  while player.time() < "10:00" {
+    expect player.sees("Gig: C at 10:00, Eastwick. You need only stay here.")
+    expect not player.sees("missed") and not player.note_on("Ali").contains("in Crow Jn")
+    player.press(" ")
+  }
+
+  expect player.sees("Ali has come") and player.note_on("Ali").ends_with("in C")
+  expect player.app.game.followers().map(id => player.app.game.passengers[id].name) == ["Ali"]
+
+  var unbooked = opening()
+  unbooked.wait_until("09:42")
+  expect unbooked.note_on("Ali").contains("in Crow Jn")
+}

@@ -2,7 +2,7 @@
 import random
 import ./booking { Booking, Offer }
 import ./cast
-import ./gig { Directions, Gig, can_reach }
+import ./gig { Advice, Directions, Gig, can_reach }
 import ./music { Instrument, Tune }
 import ./passenger { Passenger }
 import ./performance { Performance, Played }
@@ -329,6 +329,9 @@ pub fn Game.call_off(edit self) {
   if @booking is none { fail Snag.no_gig }
   @booking = none
 }
+
+// Returns what the fiddler has to do next to be at the gig, if one is booked.
+pub fn Game.advice(self) -> Advice? { @booking?.promise.advice(@fiddler, @now) }
 
 pub spec fn Game.can_finish_tune(self) -> Bool {
   @performance is some(tune)

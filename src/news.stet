@@ -51,6 +51,42 @@ pub fn promises(game: Game, offer: Offer) -> Text {
   "{names(game, offer.musicians)} {verb} to be in {gig_name(offer.gig)}."
 }
 
+// Says which gig is booked, and what the fiddler has to do next to be there.
+pub fn way_to_gig(game: Game) -> Text? {
+  gig = try game.booking?.offer.gig
+  next = match try game.advice() {
+    :stay => "You need only stay here."
+    :too_late => "You can no longer make it."
+    :move(to, last) => {
+      urgency = if last == game.now { ", which is now" } else { "" }
+      "{move_name(game.fiddler, to)} by {clock(last)}{urgency}."
+    }
+  }
+
+  "Gig: {gig_name(gig)}, {gig.station(game.timetable()).title}. {next}"
+}
+
+fn move_name(from: Spot, to: Spot) -> Text {
+  match (from, to) {
+    (_, :platform(station)) => "Get off at {station.title}"
+    (:platform(_), :carriage(carriage)) => "Board {carriage.letter()}"
+    (:carriage(_), :carriage(carriage)) => "Walk through to {carriage.letter()}"
+  }
+}
+
+// Says how the gig turned out, if the last minute brought it.
+pub fn gig_news(before: Game, after: Game) -> Text? {
+  offer = try before.booking?.offer
+  if after.booking is not none { return none }
+  if after.fiddler != offer.gig.spot() { return "You missed the gig in {gig_name(offer.gig)}." }
+
+  // In a crowd, the list may have no room to show that they're following.
+  (has, are) = if offer.musicians.size == 1 { ("has", "is") } else { ("have", "are") }
+  are_following = offer.musicians.all(id => after.passengers[id].is_following)
+  ending = if are_following { ", and {are} following you" } else { "" }
+  "{names(after, offer.musicians)} {has} come as promised{ending}."
+}
+
 pub table snag(reason: Snag) -> Str {
   :mid_tune     => "Not in the middle of a tune."
   :out_of_reach => "There's no gig to book."

@@ -181,17 +181,24 @@ fn draw_header(edit page: Frame, app: App) {
   page.put(scene.width - tui.display_width(tally), 0, tally, Style { color: palette.gold })
 }
 
-// The messages end just above the keys. If they need more than two rows, the roster gives way, and
-// once it's down to a heading and one person, they cover it and then the picture.
+// The messages end just above the keys, or above the gig's row if one is booked. If they need more
+// than two rows, the roster gives way, and once it's down to a heading and one person, they cover
+// it and then the picture.
 fn draw_below_scene(edit page: Frame, app: App) {
   top = 1 + scene.height
-  room = page.rows - 1 - top
+  var bottom = page.rows - 1
+  if news.way_to_gig(app.game) is some(way) {
+    bottom -= 1
+    page.put(0, bottom, way, palette.highlight)
+  }
+
+  room = bottom - top
   messages = tui.wrap(message_runs(app), scene.width)
   page.put_frame(0, top, roster.draw(app, (room - messages.size).clamp(2, room - 2)))
 
   var said = Frame.new((scene.width, messages.size))
   for index, row in messages { said.put_row(0, index, row) }
-  page.put_frame(0, page.rows - 1 - messages.size, said)
+  page.put_frame(0, bottom - messages.size, said)
 }
 
 fn message_runs(app: App) -> List<Run> {
