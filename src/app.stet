@@ -79,9 +79,10 @@ pub fn App.warning(self) -> Text? {
     :quit => @quit_warning()
     :play(tune) => news.short_of_time(@game, tune, try @game.early_leaver(tune))
     :move(to, named) => {
-      // A tune may have played on since, while doors closed and followers left.
+      // A tune may have played on since, while doors closed, followers left and promises ended.
       if not @game.can_go_to(to) { return none }
-      news.cost_of_move(@game, @game.followers().filter(id => named.has(id)))
+      left_behind = @game.followers().filter(id => named.has(id) and not @game.can_come(id, to))
+      news.cost_of_move(@game, to, left_behind)
     }
   }
 }
@@ -283,8 +284,8 @@ pub fn App.talk(edit self) {
     @say("{passenger.name}: “See you down the line.”")
     @game.dismiss(id)
   } else {
-    @game.invite(id) catch refusal { return @say(news.refusal(passenger, refusal)) }
-    @say(news.agreement(passenger))
+    @game.invite(id) catch refusal { return @say(news.refusal(@game, id, refusal)) }
+    @say(news.agreement(@game, id))
   }
 }
 
@@ -343,9 +344,7 @@ pub fn App.wait_for_train(edit self) {
     @pass_minute(@game.fiddler)
   }
 
-  if not @restless().is_empty() {
-    @say("{news.names(@game, @restless())} can't stay here any longer.")
-  }
+  @messages.append(news.last_call(@game, @restless()))
 }
 
 // Returns the followers who will leave in the next minute if the fiddler stays.

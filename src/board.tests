@@ -332,3 +332,61 @@ test "booking again drops the old gig, and keeps a musician out of town for the 
   unbooked.wait_until("09:42")
   expect unbooked.note_on("Ali").contains("in Crow Jn")
 }
+
+test "a follower's time, the warnings and the goodbye all count the promise, and say so" {
+  var player = opening()
+  player.press("\r")
+  expect player.sees("2h+ with you")
+  player.book("F", "09:30")
+  expect player.sees("31m with you")
+
+  player.wait_until("09:14")
+  player.press(down)
+  expect player.sees("Ali would miss the gig from there. Press again to go anyway.")
+  player.wait_until("09:24")
+  player.press("2")
+  expect player.sees("Ali can stay 4 minutes before leaving for the gig, and the Air takes 5.")
+  expect player.long_waits("09:28") == "09:25 09:28"
+  expect player.sees("Ali can't stay here any longer without missing the gig.")
+
+  player.press(" ")
+  expect player.sees("Ali: “I must go, to make the gig in F at 09:30.”")
+  expect player.time() == "09:29" and player.sees("You can no longer make it.")
+  player.press(" ")
+  expect player.sees("You missed the gig") and player.note_on("Ali").ends_with("in F")
+}
+
+test "an invitation is accepted or refused in the gig's name" {
+  var player = opening()
+  player.book("F", "09:30")
+  player.wait_until("09:27")
+  player.press("\r")
+  expect player.sees("“Lead on, as long as I can make the gig, and Crow Jn by 11:46.”")
+  player.press("\r \r")
+  expect player.sees("Ali: “Sorry, I can't stop. I'd miss the gig in F at 09:30.”")
+}
+
+test "the gig isn't blamed for a follower whose deadline alone would part them from the fiddler" {
+  band = [("Ada", 61), ("Bea", 200)].map(((name, due)) => {
+    Passenger { ..musician(:c, :eastwick, Minute(due)), name, is_following: true }
+  })
+
+  var player = Player.new(App.of(1, staged(34, :c, band)))
+  player.book("C", "09:30")
+  expect player.sees("Ada and Bea promise")
+  player.press(down)
+  expect player.sees("Ada would be late from there. Bea would miss the gig from there.")
+  player.press(down)
+  expect player.sees("Ada: “I must go, to make Eastwick by 09:56.”")
+  expect player.sees("Bea: “I must go, to make the gig in C at 09:30.” You missed the gig")
+}
+
+test "sixteen goodbyes can all be read, above the way to the gig" {
+  names = "Abe Ada Ali Ann Bao Bea Ben Cal Col Dev Dot Eli Eve Fay Fen Flo".words().list()
+  band = names.map(name => Passenger { ..musician(:b, :sandmouth, 200), name, is_following: true })
+  var player = Player.new(App.of(1, staged(34, :b, band)))
+  player.book("B", "09:45")
+  player.press(down + down)
+  expect names.all(name => player.sees("{name}: “I must go, to make the gig in B at 09:45.”"))
+  expect player.time() == "09:30" and player.sees("Gig: B at 09:45, Crow Jn. You can no longer")
+}

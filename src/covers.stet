@@ -24,19 +24,22 @@ const keys = [
   ("1 to 7", "Play a tune. New tunes and new listeners put coins in the hat."),
   ("Space w", "Wait a minute, or until something happens."),
   ("t m n", "Look at the tunes, the map and timetable, or your notebook."),
+  ("g", "Book a gig, which is a carriage at a departure time. Everyone in"),
+  ("", "your notebook who can come promises to, and you're shown the way."),
+  ("", "On its page, arrows choose, Enter books and x calls the gig off."),
   ("? q", "See this page again, or quit."),
 ]
 
 pub fn draw_help(edit frame: Frame, day: u32) {
-  frame.put(2, 2, "♫ THE BAND ON THE TRAIN", highlight)
+  frame.put(2, 1, "♫ THE BAND ON THE TRAIN", highlight)
   frame.append("   Day {day}", faint)
-  for index, line in story.lines() { frame.put(2, 4 + index, line, plain) }
+  for index, line in story.lines() { frame.put(2, 3 + index, line, plain) }
   for index, (key, meaning) in keys {
-    frame.put(4, 12 + index, key, bold)
-    frame.put(13, 12 + index, meaning, plain)
+    frame.put(4, 11 + index, key, bold)
+    frame.put(13, 11 + index, meaning, plain)
   }
 
-  frame.put(2, 20, "The clock only moves when you do. Press Enter to play.", highlight)
+  frame.put(2, 22, "The clock only moves when you do. Press Enter to play.", highlight)
 }
 
 table verdict(tune_count: Int) -> Str {

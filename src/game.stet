@@ -204,6 +204,11 @@ pub fn Game.can_come(self, id: Size, to: Spot) -> Bool {
   @passengers[id].travel.can_afford(@planner, @now, to, @promise_of(id))
 }
 
+// Says whether it's only their promise that stops a passenger from coming.
+pub fn Game.is_held_by_gig(self, id: Size, to: Spot) -> Bool {
+  not @can_come(id, to) and @passengers[id].travel.can_afford(@planner, @now, to)
+}
+
 fn Game.can_play(self, id: Size, tune: Tune, part: Instrument) -> Bool {
   @is_here(id)
     and @passengers[id].is_met

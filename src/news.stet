@@ -94,13 +94,23 @@ pub table snag(reason: Snag) -> Str {
   :no_gig       => "There's no gig to call off."
 }
 
-pub fn agreement(passenger: Passenger) -> Text {
-  "{passenger.name}: “Lead on, as long as I can make {deadline(passenger)}.”"
+// Returns the booked gig, as in "the gig in F at 09:30".
+fn the_gig(game: Game) -> Text {
+  "the gig in {gig_name(game.booking?.offer.gig else panic("there's no promise without a gig"))}"
 }
 
-pub fn refusal(passenger: Passenger, reason: Refusal) -> Text {
+pub fn agreement(game: Game, id: Size) -> Text {
+  passenger = game.passengers[id]
+  gig = if game.promise_of(id) is none { "" } else { "the gig, and " }
+  "{passenger.name}: “Lead on, as long as I can make {gig}{deadline(passenger)}.”"
+}
+
+pub fn refusal(game: Game, id: Size, reason: Refusal) -> Text {
+  passenger = game.passengers[id]
   match reason {
     :not_a_musician => "{passenger.name}: “I can't play a note, but I'd love to listen.”"
+    :no_time if game.is_held_by_gig(id, game.fiddler) =>
+      "{passenger.name}: “Sorry, I can't stop. I'd miss {the_gig(game)}.”"
     :no_time => "{passenger.name}: “Sorry, I can't stop. I need {deadline(passenger)}.”"
   }
 }
@@ -110,10 +120,33 @@ pub fn farewells(before: Game, after: Game) -> List<Text> {
   before.followers().filter(id => not after.passengers[id].is_following).map(id => {
     passenger = after.passengers[id]
     match passenger.travel.whereabouts {
+      _ if before.is_held_by_gig(id, after.fiddler) =>
+        "{passenger.name}: “I must go, to make {the_gig(before)}.”"
       :traveling(_, _) => "{passenger.name}: “I must go, to make {deadline(passenger)}.”"
       :in_town(_) => "{passenger.name}: “I must go. This is my stop.”"
     }
   })
+}
+
+// Splits those who can't come to a spot into those who'd be late, and those who'd only miss the
+// gig.
+fn by_cause(game: Game, ids: [Size], to: Spot) -> (List<Size>, List<Size>) {
+  (ids.filter(id => not game.is_held_by_gig(id, to)), ids.filter(id => game.is_held_by_gig(id, to)))
+}
+
+// Warns that these followers will leave in the next minute if the fiddler stays.
+pub fn last_call(game: Game, restless: [Size]) -> List<Text> {
+  (late, held) = by_cause(game, restless, game.fiddler)
+  var words = List<Text>()
+  if not late.is_empty() {
+    words.push("{names(game, late)} can't stay here any longer.")
+  }
+
+  if not held.is_empty() {
+    words.push("{names(game, held)} can't stay here any longer without missing the gig.")
+  }
+
+  words
 }
 
 pub fn obstacle(game: Game, tune: Tune, reason: Obstacle) -> Text {
@@ -128,17 +161,24 @@ pub fn obstacle(game: Game, tune: Tune, reason: Obstacle) -> Text {
 }
 
 pub fn short_of_time(game: Game, tune: Tune, id: Size) -> Text {
-  spare = game.spare(id).with_noun("minute", "minutes")
-  "{game.passengers[id].name} can stay {spare}, and the {tune.short_title} takes {tune.minutes}."
+  passenger = game.passengers[id]
+  var spare = game.spare(id).with_noun("minute", "minutes")
+  if game.spare(id) < passenger.travel.minutes_to_spare(game.planner, game.now) {
+    spare.add(" before leaving for the gig")
+  }
+
+  "{passenger.name} can stay {spare}, and the {tune.short_title} takes {tune.minutes}."
     + " Press again to play anyway."
 }
 
 // Warns of a move that would end a tune or lose these followers. One that costs neither has none.
-pub fn cost_of_move(game: Game, left_behind: [Size]) -> Text? {
+pub fn cost_of_move(game: Game, to: Spot, left_behind: [Size]) -> Text? {
   var words = ""
   if game.performance is not none { words.add("Walking out would end the tune. ") }
-  if not left_behind.is_empty() {
-    words.add("{names(game, left_behind)} would be late from there. ")
+  (late, held) = by_cause(game, left_behind, to)
+  if not late.is_empty() { words.add("{names(game, late)} would be late from there. ") }
+  if not held.is_empty() {
+    words.add("{names(game, held)} would miss the gig from there. ")
   }
 
   if words.is_empty() { none } else { words + "Press again to go anyway." }

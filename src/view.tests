@@ -191,6 +191,12 @@ test "the game opens with its instructions, and ? brings them back" {
   expect not screen_after("").contains("THE BAND") and screen_after("?").contains("THE BAND")
 }
 
+test "the instructions explain gigs" {
+  screen = screen_after("?")
+  expect screen.contains("g        Book a gig") and screen.contains("x calls the gig off.")
+  expect screen.contains("Press Enter to play.")
+}
+
 test "the day ends with the set list, and Enter begins the next" {
   var app = polka_app(16, 31), session = ui.Session.new((80, 24))
   session.send_keys("1" + "w".repeat(100))

@@ -3,6 +3,7 @@
 import extra/term_ui as ui
 import ./app { App, polka_app }
 import ./game { musician, staged }
+import ./gig { Gig }
 import ./passenger { Passenger }
 import ./timetable { Minute }
 import ./view
@@ -33,6 +34,13 @@ fn with_follower(now: Minute, take bea: Passenger) -> App {
   App.of(1, staged(now, :c, [ada, Passenger { ..bea, name: "Bea", is_following: true }]))
 }
 
+// The same, but both have promised to be in their carriage as it leaves Midford.
+fn with_gig(now: Minute, take bea: Passenger) -> App {
+  var game = with_follower(now, bea).game
+  game.book(Gig { carriage: :c, at: 35 })
+  App.of(1, game)
+}
+
 test "a second press costs just what the screen says" (interludes: List<Interlude>) {
   set_time_limit(120s)
 
@@ -46,6 +54,8 @@ test "a second press costs just what the screen says" (interludes: List<Interlud
     (polka_app(42, 200), "1{left}", left),
     (with_follower(34, musician(:c, :eastwick, 61)), "", down),
     (with_follower(30, musician(:c, :midford, 31)), "1{left}", left),
+    (with_gig(34, musician(:c, :eastwick, 200)), "", down),
+    (with_gig(34, musician(:c, :eastwick, 200)), "1{left}", left),
   )
   var app = start, session = ui.Session.new((80, 24))
   session.send_keys(lead_in + key)
@@ -69,5 +79,7 @@ test "a second press costs just what the screen says" (interludes: List<Interlud
   expect screen.contains("Press again to play anyway.") == has_begun
   expect screen.contains("Press again to go anyway.") == (has_walked_out or has_lost_bea)
   expect screen.contains("Walking out would end the tune.") == has_walked_out
-  expect screen.contains("Bea would be late from there.") == has_lost_bea
+  is_for_gig = before.booking is not none
+  expect screen.contains("Bea would be late from there.") == (has_lost_bea and not is_for_gig)
+  expect screen.contains("Bea would miss the gig from there.") == (has_lost_bea and is_for_gig)
 }
