@@ -3,13 +3,15 @@
 import random
 import extra/term_ui as ui
 import ./app { App }
-import ./game { Game, counts_if_played_out, seasoned }
+import ./game { Game, counts_if_played_out, everyone_met, seasoned }
+import ./gig { plain_moves }
 import ./music { Tune }
 import ./passenger { Passenger }
 import ./scene
-import ./timetable { Carriage, Track, clock }
+import ./seating { carriage_seats }
+import ./timetable { Carriage, Minute, Track, clock }
 import ./view
-import ./walking { Spot }
+import ./walking { Spot, all_spots }
 
 table Press | text: Str {
   up        | "\x1b[A"
@@ -22,6 +24,8 @@ table Press | text: Str {
   m         | "m"
   n         | "n"
   t         | "t"
+  g         | "g"
+  x         | "x"
   help      | "?"
 }
 
@@ -38,10 +42,14 @@ type Event =
   | own_stop
   | medley
 
+type GigEvent = kept | missed | called_off | rebooked | lost_follower | offer_played
+
 type Referee {
   app: App,
   events: Set<Event> = Set(),
+  gig_events: Set<GigEvent> = Set(),
   session: ui.Session,
+  screen: Text = "",
   coins: Int = 0,
   // The last key, and what was said in answer to it.
   last_input: Input = :pause,
@@ -61,6 +69,7 @@ fn Referee.give_all(edit self, inputs: [Input]) {
 
 fn Referee.give(edit self, input: Input) {
   before = copy @app
+  shown = @move_shown()
   match input {
     :key(press) => @session.send_keys(press.text)
     :play(tune) => @session.send_keys("{Int(tune) + 1}")
@@ -68,29 +77,35 @@ fn Referee.give(edit self, input: Input) {
   }
 
   edit app = @app
-  screen = @session
+  @screen = @session
     .render((edit provider) => with ui.View = edit provider { view.show(edit app, (80, 24)) })
     .text()
 
+  if before.page is :gigs and input is :key(:enter | :x) { return @check_booking(before, input) }
+
   // Messages stay up through a pause or a change of page, so only the new ones count.
   is_page_key =
-    input is :key(:m | :n | :t | :help) or (before.page is not :railway and input is :key(_))
+    input is :key(:m | :n | :t | :g | :help) or (before.page is not :railway and input is :key(_))
   messages =
     copy @app.messages[if input is :pause or is_page_key { before.messages.size } else { 0 }..]
   warning = if input is :pause { "" } else { @app.warning() else "" }
   said = messages.join(" ") + warning
   if is_page_key {
     expect @app.game.now == before.game.now and said == ""
-    expect @app.game.passengers == before.game.passengers
+    expect @app.game == before.game
   } else {
     check_move(before, @app, input, said)
     @check_followers(before, input, said)
     @check_start(before.game, input, said)
     @check_end(before.game, said)
     check_medley_news(before.game, @app.game, messages)
+    @check_gig(before.game, said)
+
+    // No wait runs past the last minute for a move.
+    if shown is some((_, last)) and before.game.now < last { expect @app.game.now <= last }
   }
 
-  @check_screen(screen)
+  @check_screen(@screen)
   if input is not :pause {
     @last_input = input
     @last_answer = said
@@ -156,8 +171,10 @@ fn Referee.check_followers(edit self, before: App, input: Input, said: Str) {
     (now, is_spoken_to) = (game.passengers[id], input == :key(:enter) and before.beside() == id)
     if now.is_met != was.is_met { expect is_spoken_to and said.contains("I'm {now.name}.") }
     has_joined = now.is_following and not was.is_following
-    expect has_joined == said.contains("{now.name}: “Lead on")
-    if has_joined { expect is_spoken_to and was.is_met }
+    has_agreed = said.contains("{now.name}: “Lead on")
+    has_come = before.game.promise_of(id)?.gig.at == game.now and game.is_here(id)
+    expect has_joined == (has_agreed or (has_come and not was.is_following))
+    if has_agreed { expect is_spoken_to and was.is_met }
 
     is_let_go = is_spoken_to and was.is_following and before.game.performance is none
     if is_let_go { expect not now.is_following }
@@ -165,8 +182,15 @@ fn Referee.check_followers(edit self, before: App, input: Input, said: Str) {
     expect has_left == said.contains("{now.name}: “I must go")
     if not has_left { continue }
 
-    // A goodbye only gives a deadline that's still ahead, at a place that's still to be reached.
-    if now.travel.whereabouts is :traveling(_, journey) {
+    // A goodbye names the gig if their deadline would have let them come. Otherwise it only gives a
+    // deadline that's still ahead, at a place that's still to be reached.
+    is_for_gig = was.travel.can_afford(game.planner, game.now - 1, game.fiddler)
+    if is_for_gig {
+      gig = before.game.promise_of(id)?.gig else panic("only a promise could have stopped them")
+      where_and_when = "{gig.carriage.letter()} at {clock(gig.at)}"
+      expect said.contains("{now.name}: “I must go, to make the gig in {where_and_when}")
+      _ = @gig_events.add(:lost_follower)
+    } else if now.travel.whereabouts is :traveling(_, journey) {
       deadline = "{journey.to.title} by {clock(journey.due)}"
       expect game.now <= journey.due and said.contains("{now.name}: “I must go, to make {deadline}")
     } else {
@@ -179,9 +203,87 @@ fn Referee.check_followers(edit self, before: App, input: Input, said: Str) {
       expect before.game.spare(id) == 0
       _ = @events.add(:goodbye)
     } else {
-      expect @last_answer.contains(now.name) and @last_answer.contains("would be late from there.")
+      cost = if is_for_gig { "would miss the gig" } else { "would be late" }
+      expect @last_answer.contains(now.name) and @last_answer.contains("{cost} from there.")
       _ = @events.add(:left_behind)
     }
+  }
+}
+
+// Enter and x on the gig page either say what they did, or say why not and change nothing.
+fn Referee.check_booking(edit self, before: App, input: Input) {
+  game = @app.game
+  expect game.now == before.game.now and game.passengers == before.game.passengers
+  if @app.page is :gigs {
+    expect game == before.game and @app.messages == before.messages and @app.snag is not none
+  } else if input == :key(:x) {
+    expect game.booking is none and before.game.performance is none
+    _ = @gig_events.add(:called_off)
+  } else {
+    expect game.booking?.offer.gig == before.choice and before.game.performance is none
+    for id, passenger in game.passengers {
+      expect @app.messages[0].contains(passenger.name) == (game.promise_of(id) is not none)
+    }
+
+    if before.game.booking is not none { _ = @gig_events.add(:rebooked) }
+  }
+
+  @check_screen(@screen)
+  @last_input = input
+}
+
+// No wait runs past a gig. All who promised are there, and the screen says whether the fiddler is.
+fn Referee.check_gig(edit self, before: Game, said: Str) {
+  game = @app.game
+  ended = before.booking?.offer.gig.at == game.now
+  is_there = ended and before.booking?.offer.gig.spot() == game.fiddler
+  expect (game.booking is none) == (ended or before.booking is none)
+  expect said.contains("come as promised") == is_there
+  expect said.contains("You missed the gig") == (ended and not is_there)
+  offer = before.booking?.offer else return
+  if not ended { return }
+
+  for id in offer.musicians {
+    musician = game.passengers[id]
+    expect musician.is_at(offer.gig.spot()) and musician.is_following == is_there
+    if is_there { expect said.contains(musician.name) }
+  }
+
+  _ = @gig_events.add(if is_there { :kept } else { :missed })
+}
+
+// Returns the gig's row on the screen, or nothing if it has none.
+fn Referee.gig_row(self) -> Text {
+  @screen.lines().first_where(line => line.starts_with("Gig: ")) else ""
+}
+
+// Reads the next move, and the last minute for it, from the screen.
+fn Referee.move_shown(self) -> (Spot, Minute)? {
+  row = @gig_row()
+  to = try all_spots.first_where(spot => match spot {
+    :platform(station) => row.contains("Get off at {station.title} by")
+    :carriage(carriage) if @app.game.fiddler is :platform(_) =>
+      row.contains("Board {carriage.letter()} by")
+    :carriage(carriage) => row.contains("Walk through to {carriage.letter()} by")
+  })
+
+  var last = @app.game.now
+  while not row.contains(" by {clock(last)}") { last += 1 }
+  (to, last)
+}
+
+// The way that's shown is one that a plain search finds to have the fewest moves.
+fn Referee.check_way(self) {
+  (game, row) = (@app.game, @gig_row())
+  expect row.is_empty() == (game.booking is none)
+  gig = game.booking?.offer.gig else return
+  fewest = plain_moves(game.timetable(), game.fiddler, game.now, gig)
+  expect row.starts_with("Gig: {gig.carriage.letter()} at {clock(gig.at)}")
+  expect row.contains("no longer") == (fewest is none)
+    and row.contains("only stay") == (fewest == 0)
+  if fewest is some(moves) and moves > 0 {
+    (to, last) = @move_shown() else panic("no move is shown")
+    expect plain_moves(game.timetable(), to, last + 1, gig) == moves - 1
   }
 }
 
@@ -247,6 +349,8 @@ fn Referee.check_screen(self, screen: Str) {
   expect lines[0].contains(clock(game.now)) and lines[0].ends_with("♪ {tunes}/7  {@coins} coins")
   if @app.beside() is some(id) { expect game.is_here(id) }
   if game.is_over() or @app.page is not :railway { return }
+
+  @check_way()
 
   // Every message can be read, however it's wrapped.
   words = screen.words().list().join(" ")
@@ -368,4 +472,82 @@ test "among seasoned musicians, a keen player gets as far as the Medley" {
   // It seldom gathers all four instruments, but it does on these days.
   day = u32(each(9, 10))
   expect keen_day(day, seasoned(day)).has(:medley)
+}
+
+// Returns the next key on the way to a spot that's a step away.
+fn key_toward(app: App, to: Spot) -> Press {
+  :carriage(carriage) = to else return :down
+  (timetable, now) = (app.game.timetable(), app.game.now)
+  goal = timetable.working(carriage, now)
+  slot = match app.game.fiddler {
+    :carriage(own) => timetable.working(own, now).slot
+    :platform(_) => app.seat / carriage_seats
+  }
+
+  if slot != goal.slot {
+    return if slot < goal.slot { :right } else { :left }
+  }
+
+  if goal.track is :upper { :up } else { :down }
+}
+
+// Opens the gig page, and books whichever gig a few arrows lead to. It may be refused.
+fn Referee.book_any(edit self, edit rng: random.Rng) {
+  arrows = List.filled_by(rng.below(6), _ => Input.key([Press.right, :up, :down][rng.below(3)]))
+  @give_all([Input.key(:g)] + arrows + [Input.key(:enter)])
+  if @app.page is :gigs { @give(:key(:space)) }
+}
+
+// Makes each move by the minute shown, and in between recruits, plays and waits as it likes.
+fn Referee.go_to_gig(edit self, edit rng: random.Rng) {
+  offer = @app.game.booking?.offer else return
+
+  // If a new booking was refused, the old gig may already be out of reach.
+  if @gig_row().contains("no longer") { return }
+  while @app.game.booking is not none {
+    game = @app.game
+    if @move_shown() is some((to, last))
+        and game.can_go_to(to)
+        and (game.now == last or rng.chance(0.2)) {
+      while @app.game.fiddler != to { @give(:key(key_toward(@app, to))) }
+    } else {
+      choices: List<Input> = [
+        :key(:enter),
+        :key(:space),
+        :key(:w),
+        :pause,
+        :play(:polka),
+        :play(:air),
+      ]
+      @give(choices[rng.below(choices.size)])
+    }
+  }
+
+  expect @app.game.fiddler == offer.gig.spot()
+  if @app.game.performance is none and rng.choice(offer.tunes) is some(tune) {
+    @give(:play(tune))
+    expect @app.game.performance?.tune == tune and @last_answer == ""
+    _ = @gig_events.add(:offer_played)
+  }
+}
+
+// Books gigs all day. It goes to some of them, and otherwise carries on as the keen player does.
+fn gigging_day(day: u32) -> Set<GigEvent> {
+  var referee = Referee.new(App.of(day, everyone_met(day))), rng = random.new(day)
+  while not referee.app.game.is_over() {
+    if referee.app.page is not :railway { referee.give(:key(:space)) }
+    referee.book_any(edit rng)
+    if rng.chance(0.5) { referee.go_to_gig(edit rng) }
+    for _ in 0..rng.below(60) { referee.give_all(keen_inputs(referee.app, edit rng)) }
+    if rng.chance(0.3) { referee.give_all([:key(:g), :key(:x)]) }
+  }
+
+  referee.gig_events
+}
+
+test "whoever promises comes, and a player who goes by the screen can play what was offered" {
+  set_time_limit(120s)
+  var events = Set<GigEvent>()
+  for day in 1..=3 { events.add_all(gigging_day(u32(day))) }
+  expect GigEvent.all.all(event => events.has(event))
 }
