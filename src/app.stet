@@ -81,8 +81,7 @@ pub fn App.warning(self) -> Text? {
     :move(to, named) => {
       // A tune may have played on since, while doors closed, followers left and promises ended.
       if not @game.can_go_to(to) { return none }
-      left_behind = @game.followers().filter(id => named.has(id) and not @game.can_come(id, to))
-      news.cost_of_move(@game, to, left_behind)
+      news.cost_of_move(@game, to, @game.left_behind(to).filter(id => named.has(id)))
     }
   }
 }
@@ -198,7 +197,7 @@ fn App.try_move(edit self, to: Spot, warned: Risk?) -> Bool {
     before.is_following and not (old @game).can_come(id, to)
   }
 
-  left_behind = @game.followers().filter(id => not @game.can_come(id, to))
+  left_behind = @game.left_behind(to)
   prove every id, passenger in @game.passengers {
     if passenger.is_following and not @game.can_come(id, to) { left_behind.has(id) }
   }
@@ -348,9 +347,7 @@ pub fn App.wait_for_train(edit self) {
 }
 
 // Returns the followers who will leave in the next minute if the fiddler stays.
-fn App.restless(self) -> List<Size> {
-  @game.followers().filter(id => not @game.can_come(id, @game.fiddler))
-}
+fn App.restless(self) -> List<Size> { @game.left_behind(@game.fiddler) }
 
 fn App.is_worth_waking(self) -> Bool {
   not @messages.is_empty()

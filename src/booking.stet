@@ -1,7 +1,7 @@
 // Who can come to a gig, and what they could play. People are named by their positions in the list
 // of passengers.
 import ./gig { Directions, Gig }
-import ./music { Tune }
+import ./music { Instrument, Tune }
 import ./passenger { Passenger }
 import ./routes { Planner }
 import ./timetable { Minute }
@@ -9,7 +9,20 @@ import ./travel { Promise }
 
 pub data Offer { gig: Gig, musicians: List<Size>, tunes: List<Tune> }
 
-// Each part has one of these musicians, who knows the tune and could stay to its last note.
+// The passenger plays this part, knows the tune, and could be at the gig until its last note.
+pub spec fn could_play(
+  passenger: Passenger,
+  tune: Tune,
+  part: Instrument,
+  planner: Planner,
+  now: Minute,
+  gig: Gig,
+) -> Bool {
+  passenger.instrument == part
+    and passenger.knows(tune)
+    and passenger.travel.has_way_through(planner, now, gig, tune.minutes)
+}
+
 pub spec fn Offer.has_band_for(
   self,
   tune: Tune,
@@ -19,10 +32,7 @@ pub spec fn Offer.has_band_for(
 ) -> Bool {
   every part in tune.parts() {
     any id in @musicians {
-      id < passengers.size
-        and passengers[id].instrument == part
-        and passengers[id].knows(tune)
-        and passengers[id].travel.has_way_through(planner, now, @gig, tune.minutes)
+      id < passengers.size and could_play(passengers[id], tune, part, planner, now, @gig)
     }
   }
 }
@@ -58,17 +68,35 @@ pub fn Offer.new(
     }
   }
 
-  tunes = Tune.all.filter(tune => {
-    tune.parts().all(part => {
-      musicians.any(id => {
-        passengers[id].instrument == part
-          and passengers[id].knows(tune)
-          and passengers[id].travel.can_attend(planner, now, directions, tune.minutes)
-      })
-    })
-  })
+  band = Offer { gig: directions.gig, musicians, tunes: [] }
+  Offer {
+    ..band,
+    tunes: Tune.all.filter(tune => band.can_cast(tune, passengers, planner, now, directions)),
+  }
+}
 
-  Offer { gig: directions.gig, musicians, tunes }
+fn Offer.can_cast(
+  self,
+  tune: Tune,
+  passengers: [Passenger],
+  planner: Planner,
+  now: Minute,
+  directions: Directions,
+) -> Bool {
+  proved require directions.timetable == planner.timetable and directions.gig == @gig
+  claim result == @has_band_for(tune, passengers, planner, now)
+
+  for part in tune.parts() {
+    has_player = @musicians.any(id => {
+      passengers[id].instrument == part
+        and passengers[id].knows(tune)
+        and passengers[id].travel.can_attend(planner, now, directions, tune.minutes)
+    })
+
+    if not has_player { return false }
+  }
+
+  true
 }
 
 // An offer that was taken up. All its musicians have made the promise.

@@ -8,7 +8,7 @@ import ./passenger { Passenger }
 import ./performance { Performance, Played }
 import ./routes { Planner, can_wait_for_way, has_way }
 import ./timetable { Minute, Timetable, closing }
-import ./travel { Promise, allows, is_fair_minute, keeps_word, loses_no_time }
+import ./travel { Promise, allows, allows_sooner, is_fair_minute, keeps_word, loses_no_time }
 import ./walking { Spot, can_step }
 
 pub type Game {
@@ -204,6 +204,16 @@ pub fn Game.can_come(self, id: Size, to: Spot) -> Bool {
   @passengers[id].travel.can_afford(@planner, @now, to, @promise_of(id))
 }
 
+// Returns the followers who can't come.
+pub fn Game.left_behind(self, to: Spot) -> List<Size> {
+  claim every id: Size {
+    result.has(id)
+      == (id < @passengers.size and @passengers[id].is_following and not @can_come(id, to))
+  }
+
+  @followers().filter(id => not @can_come(id, to))
+}
+
 // Says whether it's only their promise that stops a passenger from coming.
 pub fn Game.is_held_by_gig(self, id: Size, to: Spot) -> Bool {
   not @can_come(id, to) and @passengers[id].travel.can_afford(@planner, @now, to)
@@ -252,6 +262,14 @@ pub fn Game.spare(self, id: Size) -> Int {
   claim never panics
 
   @passengers[id].travel.minutes_to_spare(@planner, @now, @promise_of(id))
+}
+
+// Says whether a passenger could stay longer if they hadn't promised.
+pub fn Game.is_hurried_by_gig(self, id: Size) -> Bool {
+  require id < @passengers.size
+  claim never panics
+
+  @spare(id) < @passengers[id].travel.minutes_to_spare(@planner, @now)
 }
 
 pub spec fn Game.can_strike_up(self, tune: Tune) -> Bool {
@@ -392,12 +410,10 @@ pub fn Game.pass_minute(edit self, to: Spot) {
       == ((before.is_following or is_joining) and @passengers[id].is_at(to))
   }
 
-  // If the fiddler is at the gig, each tune that was offered has its players, with time to finish.
-  claim if old @booking is some(booked)
-      and booked.offer.gig.at == @now
-      and to == booked.offer.gig.spot() {
+  // At the gig, each tune that was offered still has its band. See `offered_tune_is_ready`.
+  claim if old @booking is some(booked) {
     every tune in booked.offer.tunes {
-      @can_strike_up(tune) == (@performance is none) and @early_leaver(tune) is none
+      booked.offer.has_band_for(tune, @passengers, @planner, @now)
     }
   }
 
@@ -460,6 +476,7 @@ pub fn Game.pass_minute(edit self, to: Spot) {
       prove every id in tune.players { passengers[id].is_at(to) } by {
         if @passengers[id].travel.whereabouts is :traveling(spot, journey) {
           can_wait_for_way(@planner.timetable, spot, @now + 1, tune.ends(), journey.to, journey.due)
+          allows_sooner(@promise_of(id), spot, @now + 1, tune.ends())
         }
       }
     }
@@ -496,4 +513,35 @@ pub fn counts_if_played_out(take game: Game, tune: Tune) -> Bool {
   }
 
   game.set_list.size > count
+}
+
+proof fn band_is_ready(game: Game, offer: Offer, tune: Tune) {
+  require game.now == offer.gig.at and game.fiddler == offer.gig.spot() and game.booking is none
+  require offer.has_band_for(tune, game.passengers, game.planner, game.now)
+  require every id in offer.musicians { id < game.passengers.size and game.passengers[id].is_met }
+  claim every part in tune.parts() {
+    any id in 0..game.passengers.size {
+      game.can_play(id, tune, part) and game.spare(id) >= tune.minutes
+    }
+  }
+}
+
+// This too is only here for its claim. A fiddler who is at the gig as its minute comes can begin
+// any tune that was offered, unless one is playing, and no player will have to leave before its
+// end.
+pub fn offered_tune_is_ready(take game: Game, tune: Tune) -> Bool {
+  require game.booking is some(booked)
+    and booked.offer.tunes.has(tune)
+    and booked.offer.gig.at == game.now + 1
+    and game.can_go_to(booked.offer.gig.spot())
+  claim succeeds and result
+
+  offer = copy game.booking?.offer else panic("a gig is booked")
+  game.pass_minute(offer.gig.spot())
+  if game.performance is not none { return true }
+
+  proof band_is_ready(game, offer, tune)
+  has_time = game.early_leaver(tune) is none
+  game.strike_up(tune)
+  has_time
 }

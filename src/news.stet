@@ -161,13 +161,9 @@ pub fn obstacle(game: Game, tune: Tune, reason: Obstacle) -> Text {
 }
 
 pub fn short_of_time(game: Game, tune: Tune, id: Size) -> Text {
-  passenger = game.passengers[id]
-  var spare = game.spare(id).with_noun("minute", "minutes")
-  if game.spare(id) < passenger.travel.minutes_to_spare(game.planner, game.now) {
-    spare.add(" before leaving for the gig")
-  }
-
-  "{passenger.name} can stay {spare}, and the {tune.short_title} takes {tune.minutes}."
+  spare = game.spare(id).with_noun("minute", "minutes")
+  cause = if game.is_hurried_by_gig(id) { " before leaving for the gig" } else { "" }
+  "{game.passengers[id].name} can stay {spare}{cause}, and the {tune.short_title} takes {tune.minutes}."
     + " Press again to play anyway."
 }
 

@@ -2,7 +2,7 @@
 import ./gig { Directions, Gig, can_reach, can_wait_for_gig }
 import ./routes { Planner, can_wait_for_way, has_way }
 import ./timetable { Minute, Slot, Station, Timetable, closing }
-import ./walking { Spot, can_step }
+import ./walking { Spot, all_spots, can_step }
 
 pub data Journey { to: Station, due: Minute, favorite_slot: Slot = 0 }
 
@@ -139,6 +139,12 @@ data Outset { spot: Spot, at: Minute, journey: Journey }
 
 // Someone in town counts from their return. This is none if they're there for the day.
 fn Travel.outset(self, planner: Planner, now: Minute) -> Outset? {
+  claim match @whereabouts {
+    :traveling(spot, journey) => result == Outset { spot, at: now, journey }
+    :in_town(town) => result?.at == @back_at(planner, now)
+      and if result is some(outset) { outset.spot == :platform(town) }
+  }
+
   match @whereabouts {
     :traveling(spot, journey) => Outset { spot, at: now, journey }
     :in_town(town) => {
@@ -176,6 +182,24 @@ pub spec fn Travel.can_keep(self, promise: Promise?, planner: Planner, now: Minu
     made.timetable == planner.timetable
       and now < made.gig.at
       and @has_way_through(planner, now, made.gig, 0)
+  }
+}
+
+// A way to the gig and a way on from there make a way to the destination.
+proof fn has_way_by_gig(timetable: Timetable, from: Spot, now: Minute, gig: Gig, journey: Journey) {
+  require can_reach(timetable, from, now, gig)
+  require has_way(timetable, :carriage(gig.carriage), gig.at, journey.to, journey.due)
+  decreases closing - now
+  claim has_way(timetable, from, now, journey.to, journey.due)
+
+  if now < gig.at {
+    prove every next in all_spots {
+      if can_reach(timetable, next, now + 1, gig) {
+        has_way(timetable, next, now + 1, journey.to, journey.due)
+      }
+    } by {
+      has_way_by_gig(timetable, next, now + 1, gig, journey)
+    }
   }
 }
 
@@ -288,7 +312,9 @@ pub fn Travel.after_minute(
           and @can_afford(planner, now, next, promise) {
         :traveling(next, journey)
       } else if promise is some(made) {
-        :traveling(made.step(spot, now), journey)
+        onward = made.step(spot, now)
+        proof has_way_by_gig(planner.timetable, onward, now + 1, made.gig, journey)
+        :traveling(onward, journey)
       } else if spot == :platform(journey.to) {
         :in_town(journey.to)
       } else {
