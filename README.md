@@ -4,6 +4,7 @@ A game for the terminal. You have a fiddle, a day pass and seven tunes, on a rai
 split, join and swap carriages. Meet the passengers, gather musicians who share a tune in one
 carriage, and play it before their journeys take them apart. Whoever hears a tune learns it, and a
 musician with five tunes can play the last one, the Medley. Try to play all seven by 17:00.
+If the players you need are on different trains, book a gig, and they'll meet you in a carriage.
 
 ```
  09:12  At Alder Jn, leaving 09:15 for Midford                   ♪ 2/7  28 coins
@@ -34,7 +35,16 @@ Ctrl-C work.
 | 1 to 7 | Play a tune. It runs by itself, but otherwise the clock waits for you. |
 | Space, w | Wait a minute, or until something happens. |
 | t, m, n | See the tunes and their parts, the map and timetable, or the musicians you've met. |
+| g | See the gigs. There, the arrows choose one, Enter books it and x calls it off. |
 | ?, q | See the instructions, or quit. |
+
+A gig is a carriage at one of the next eight departures. Its page shows who in your notebook can come
+to each, with a ★ if they could play a tune that you haven't. When you book, they promise to be
+there, and the notebook marks them with a ◆. The railway page then shows your next move:
+
+```
+Gig: F at 09:30, Midford. Get off at Midford by 09:28.
+```
 
 ## What's proved
 For every day, and whatever the player does:
@@ -49,11 +59,11 @@ For every day, and whatever the player does:
 
 **The passengers**
 - A follower comes with you, and a player stays for a tune, exactly when the timetable still offers
-  a way to arrive on time from there. A follower only leaves for that reason, or if you let them go.
-  Everyone else takes a quickest way.
+  a way from there to keep any promise and arrive on time. A follower only leaves for that reason,
+  or if you let them go. Everyone else takes a quickest way, unless they've promised.
 - Nobody is late. A journey keeps its destination and its deadline, and only ends there, in time.
 - The minutes that are worked out for "Can stay" are exact: the passenger could stay that long and
-  be on time, and no longer.
+  still keep any promise and be on time, and no longer.
 - The time that's worked out for someone's return from town is exact: they stay there until that
   minute, and are then on its platform with a journey. If there's no such time, they stay all day.
 
@@ -68,6 +78,21 @@ For every day, and whatever the player does:
 - A tune that counts is learned by those who were there throughout. Nobody else learns it, except
   that five different tunes give a musician the Medley, and nobody forgets one.
 
+**Gigs**
+- A gig can be booked exactly when no tune is playing, it's later than now, you could reach it, and
+  someone can come. Booking and calling off change nothing but the booking, and a refusal not even
+  that.
+- Those who promise are just the musicians you've met who have a way to be there, and from there to
+  arrive on time. Someone in town counts from their return. A tune is offered exactly when each part
+  has one of them who knows it and could stay to its last note.
+- Unless you call it off or book again, everyone who promised is in that carriage at that minute,
+  and the promises then end. If you're there, each who can stay another minute follows you.
+- If you're there and no tune is playing, any tune that was offered when you booked can begin, and
+  none of its players is short of time.
+- The move that's worked out for you is on a way with the fewest moves, and its minute is the last
+  for such a way. Making it at any minute up to then keeps the gig in reach. You're found to be too
+  late exactly when there's no way, and to need only stay exactly when you're in the carriage.
+
 **Quitting**
 - Asking to quit changes nothing in the game. It's granted at once at 08:55 or 17:00, and in between
   exactly when the warning about quitting holds. Otherwise it gives that warning.
@@ -81,6 +106,9 @@ panic, and indexes and the like are checked as the game runs.
   where the arrows led, the rows of the list with their "Can stay" times, the tunes on offer, the
   warnings and goodbyes, the news of the Medley and the coins. The picture, the map, the guard's
   calls and the other pages have fixed cases.
+- The gig page: its eight times, where the arrows lead, its stars, and that sixteen musicians fit.
+- The words about a gig, and where w stops for one. A player books gigs all day and goes by the moves
+  on the screen, which are compared with a plain search. That player is always there in time.
 - That a second press does just what the warning on the screen says, and that every message can be
   read with a band of any size.
 - The pause in a small terminal. Under random keys, waits and resizes, a game is compared with one

@@ -44,6 +44,11 @@ fn main() {
   resize(terminal, edit screen, 80, 24)
   wait_for(terminal, edit screen, "08:56  At Saltby")
 
+  // Nobody has been met, so no gig can be booked.
+  terminal.add("g\x1b[C\r".bytes)
+  wait_for(terminal, edit screen, "since nobody can come")
+  terminal.add("g".bytes)
+
   // Wait out the whole day.
   terminal.add("w".repeat(100).bytes)
   wait_for(terminal, edit screen, "END OF THE LINE")
