@@ -1,12 +1,9 @@
 # Notes
 
 ## Open questions
-- **Should a musician join a gig that's already booked,** if they're met afterwards or only then
-  become able to come? They don't, until it's booked again. So "any tune that the page offered" is
-  taken to mean when Enter was pressed. The page lists those promises and tunes apart from what
-  asking afresh would give.
-- **Should a gig that I can't reach stand out for its new tune?** It doesn't. It's a dot on the
-  page, since it can't be chosen.
+- **Should a listener stay for a tune even if that makes them late, or miss a gig?** The ticket says
+  that everyone stays, but rules 1, 2 and 11 come first. So they stay for as long as they can, even
+  if that's short of the last note, and then go without a word and without the tune.
 
 ## Rules that must always hold
 1. **A musician only comes with me, or stays for me, while the timetable still offers a way to
@@ -28,6 +25,9 @@
 12. **If I make each move by the minute shown, I'm at the gig too.** Unless a tune is already
     playing, any tune that the page offered then begins with no warning.
 13. **Only booking a gig changes the day.** Looking at the page doesn't, and nor does a refusal.
+14. **A tune only holds those who heard its first note and don't know it,** and only while it's
+    playing. Its players stay under rule 1.
+15. **Until I play my first tune, a day goes exactly as it would if listeners never stayed.**
 
 ## Other rules
 - Trains stand for 5 minutes and run for 10. They're split, joined or exchanged as they arrive.
@@ -35,7 +35,7 @@
 - Passengers walk as fast as the fiddler. Arriving means being on the destination's platform by the
   deadline.
 - Left alone, a passenger who hasn't promised takes a quickest way. "Can stay" is how long they
-  could stay if they were following or playing, and listeners don't wait for the end of a tune.
+  could stay if they were following, playing or listening.
 - A musician refuses an invitation if they can't stay where they are for one more minute, even if
   the fiddler is about to go their way. A follower will ride past their stop if they can get back in
   time, and once they leave, has to be invited again.
@@ -44,6 +44,11 @@
 - A part goes to whoever can stay longest. They needn't be following. Tunes can't be played on a
   platform, and one that's unfinished at 17:00 doesn't count.
 - The players who start a tune have to finish it, with no substitutes.
+- Whoever is in the carriage at a tune's first note and doesn't know it stays to its last note, past
+  their stop or their change, whether or not they're a musician or have been met. Someone who has to
+  leave isn't held again if they come back. A musician with five tunes knows the Medley.
+- Listeners go their own way from the last note, or from the minute when the tune is found to have
+  lost a player. If I walk out, they're free to move as I do. They don't follow, or say goodbye.
 - The fiddler knows every tune, and leads every one.
 - Each part other than the fiddle earns a coin for each listener who didn't know the tune, and ten
   more the first time that the tune is played.
@@ -67,6 +72,7 @@
 ### Gigs
 - A gig is a carriage at one of the next eight departure times later than now, up to 16:45. Only
   one that I could reach in time can be chosen, and those that offer an unplayed tune have a star.
+  One that I can't reach is a dot, and never has a star.
 - The page opens on the booked gig if I can still reach it, and otherwise on the earliest that I can.
 - A musician in the notebook can come exactly when there's a way to be in that carriage at that
   minute, and from there to finish their present journey on time. Someone in town counts from their
@@ -74,12 +80,16 @@
 - A tune is offered if each part has someone who can come, knows it, and can stay to its last note.
 - Booking takes a promise from everyone who can come, and drops any earlier ones. Calling off frees
   everybody. Both take no time, and return to the railway.
+- Someone who is met after a booking, or only then becomes able to come, joins only if I book again.
+  So rule 12 is about the tunes that were offered when Enter was pressed. The page lists those
+  promises and tunes apart from what asking afresh would give.
 - Booking is refused if nobody can come, and both are refused during a tune. The gig page stays
   open and says why.
 - Left alone, a musician who has promised goes there in the fewest moves, each as late as it can be.
   They ride past their stop if they must, and don't go into town on the way.
-- Following, invitations, tunes, "Can stay", the warnings and w all count a promise. A refusal,
-  warning or goodbye names the gig if the deadline alone would have let them come, or stay longer.
+- Following, invitations, playing, listening, "Can stay", the warnings and w all count a promise. A
+  refusal, warning or goodbye names the gig if the deadline alone would have let them come, or stay
+  longer.
 - The railway page shows my next move on a way with the fewest moves, and the last minute for such a
   way. After that minute it shows a longer way if there is one. w stops at that minute and at the
   gig's, and another w goes on past it.
