@@ -379,6 +379,17 @@ spec fn Game.has_counted(self, tune: Performance, earlier: [Played]) -> Bool {
     and @set_list == earlier + [played]
 }
 
+// A follower is asked to keep with the fiddler. If the fiddler stays with a tune, so are its
+// players, and those who've heard it from the first note and don't know it.
+spec fn Game.is_asked(self, id: Size, to: Spot) -> Bool {
+  id < @passengers.size
+    and (@passengers[id].is_following
+      or (to == @fiddler
+        and @performance is some(tune)
+        and (tune.players.has(id)
+          or (tune.audience.has(id) and not @passengers[id].knows(tune.tune)))))
+}
+
 // Lets a minute pass, in which the fiddler walks to `to`, or stays there. Nothing else moves the
 // clock or a person.
 pub fn Game.pass_minute(edit self, to: Spot) {
@@ -390,11 +401,10 @@ pub fn Game.pass_minute(edit self, to: Spot) {
     is_fair_minute(before.travel, @passengers[id].travel, old @planner.timetable, old @now)
   }
 
-  // A follower comes along, and a player stays for the tune, if the timetable still offers a way
-  // from there that keeps both their deadline and any promise, and only then.
+  // A follower comes along, and a player or a listener stays for the tune, if the timetable still
+  // offers a way from there that keeps both their deadline and any promise, and only then.
   claim every id, before in old @passengers {
-    is_playing = to == old @fiddler and old @performance is some(tune) and tune.players.has(id)
-    if (before.is_following or is_playing) and before.travel.whereabouts is :traveling(_, journey) {
+    if (old self).is_asked(id, to) and before.travel.whereabouts is :traveling(_, journey) {
       @passengers[id].is_at(to)
         == (has_way(old @planner.timetable, to, @now, journey.to, journey.due)
           and if old @booking is some(booked) and booked.offer.musicians.has(id) {
@@ -420,8 +430,7 @@ pub fn Game.pass_minute(edit self, to: Spot) {
   // Anyone else who hasn't promised takes a quickest way, so nobody is led off or held up without
   // being asked.
   claim every id, before in old @passengers {
-    is_playing = to == old @fiddler and old @performance is some(tune) and tune.players.has(id)
-    is_led = (before.is_following or is_playing) and @passengers[id].is_at(to)
+    is_led = (old self).is_asked(id, to) and @passengers[id].is_at(to)
     if not is_led and (old self).promise_of(id) is none {
       loses_no_time(before.travel, @passengers[id].travel, old @planner.timetable, old @now)
     }
@@ -462,11 +471,11 @@ pub fn Game.pass_minute(edit self, to: Spot) {
       }
   }
 
-  // Walking out ends a tune at once, so its players don't come along for it.
+  // Walking out ends a tune at once, so its players and listeners don't come along for it.
   var playing = if to == @fiddler { @performance } else { none }
   var passengers = List.filled_by(@passengers.size, id => {
-    is_playing = playing is some(tune) and tune.players.has(id)
-    @passengers[id].after_minute(@planner, @now, to, is_playing, @promise_of(id))
+    is_held = playing is some(tune) and tune.holds(@passengers, id)
+    @passengers[id].after_minute(@planner, @now, to, is_held, @promise_of(id))
   })
 
   prove if playing is some(tune) and @can_finish_tune() {

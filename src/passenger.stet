@@ -45,21 +45,21 @@ proof fn counts_one_more(book: [Tune], known: [Tune], heard: Tune) {
     == book.count(tune => known.has(tune)) + book.count(tune => tune == heard)
 }
 
-// Returns the passenger a minute later, when the fiddler will be at `fiddler`. Followers and
-// players keep with the fiddler if they can, and whoever meets the fiddler at a gig starts to
-// follow.
+// Returns the passenger a minute later, when the fiddler will be at `fiddler`. Followers, and
+// those held by a tune, keep with the fiddler if they can. Whoever meets the fiddler at a gig
+// starts to follow.
 pub fn Passenger.after_minute(
   self,
   planner: Planner,
   now: Minute,
   fiddler: Spot,
-  is_playing: Bool,
+  is_held: Bool,
   promise: Promise?,
 ) -> Passenger {
   proved require now < closing and @travel.is_on_course(planner.timetable, now)
   proved require @travel.can_keep(promise, planner, now)
 
-  asked = if @is_following or is_playing { some(fiddler) } else { none }
+  asked = if @is_following or is_held { some(fiddler) } else { none }
   travel = @travel.after_minute(planner, now, asked, promise)
   is_joining = promise?.gig.at == now + 1 and travel.can_afford(planner, now + 1, fiddler)
   is_following = (@is_following or is_joining) and travel.spot() == fiddler

@@ -44,6 +44,11 @@ pub fn Performance.is_together(self, passengers: [Passenger], fiddler: Spot) -> 
   fiddler == :carriage(@carriage) and @players.all(id => is_at(passengers, id, fiddler))
 }
 
+// Says whether the tune asks a passenger to stay, either to play it or to learn it.
+pub fn Performance.holds(self, passengers: [Passenger], id: Size) -> Bool {
+  @players.has(id) or (@audience.has(id) and not passengers[id].knows(@tune))
+}
+
 // Returns the performance after people have moved, or none if it has lost a part.
 pub fn Performance.carried_on(self, passengers: [Passenger], fiddler: Spot) -> Performance? {
   if not @is_together(passengers, fiddler) { return none }
