@@ -2,8 +2,10 @@
 import random
 import extra/term_ui as ui
 import ./app { App }
-import ./game { Game, everyone_met }
+import ./game { Game, everyone_met, musician, staged }
 import ./gig { Gig, gig_times }
+import ./music { Instrument }
+import ./travel { Journey, Travel }
 import ./view
 import ./walking { all_spots }
 
@@ -115,6 +117,82 @@ test "of two cellists with a change to make, only the one who doesn't know the A
 
   expect player.person("Eve").knows(:air)
   expect player.sees("4 listeners have learned it, and the hat takes 14 coins.")
+}
+
+// On day 1, C stands at Midford from minute 30 to 35. This Polka runs from 29 to 33.
+fn polka_for(take listener: Passenger, guitarist_due: Minute = 200) -> Game {
+  guitarist = musician(:c, :midford, guitarist_due, :guitar, [:polka])
+  var game = staged(29, :c, [guitarist, listener])
+  game.strike_up(:polka)
+  game
+}
+
+// Waits for the listener to leave the fiddler's carriage, and returns their last minute in it.
+fn Game.see_off(edit self) -> Int {
+  while @is_here(1) { @pass_minute(@fiddler) }
+  @now - 1
+}
+
+test "anyone stays to the last note, unless they'd be late, and then for as long as they can" {
+  (due, last) = each((31, 30), (32, 31), (33, 32), (34, 33), (200, 33))
+  var listener = musician(:c, :midford, Minute(due))
+  listener.is_met = each(true, false)
+  listener.instrument = each(none, some(Instrument.drum))
+  var game = polka_for(listener)
+  expect game.see_off() == last and game.passengers[1].is_at(:platform(:midford))
+  while game.performance is not none { game.pass_minute(game.fiddler) }
+  expect game.passengers[1].knows(:polka) == (last == 33)
+}
+
+test "a listener leaves a tune to keep a promise" {
+  now = each(29, 30)
+  guitarist = musician(:c, :eastwick, 61, :guitar, [:polka])
+  var game = staged(Minute(now), :c, [guitarist, musician(:c, :midford, 200)])
+  gig = Gig { carriage: :f, at: 35 }
+  game.book(gig)
+  game.strike_up(:polka)
+  expect game.see_off() == 33
+  game.pass_minute(game.fiddler)
+  expect game.passengers[1].is_at(gig.spot()) and game.set_list.size == 1
+  expect game.passengers[1].knows(:polka) == (now == 29)
+}
+
+test "listeners are free once a tune has lost its player" {
+  var game = polka_for(musician(:c, :midford, 200), guitarist_due: 32)
+  expect game.see_off() == 32 and game.set_list.is_empty()
+}
+
+test "listeners don't come through the gangway with a fiddler who walks out" {
+  var game = polka_for(musician(:c, :eastwick, 200))
+  game.pass_minute(:carriage(each(Carriage.b, Carriage.d)))
+  expect game.passengers[1].is_at(:carriage(:c)) and game.performance is none
+}
+
+const five_tunes: List<Tune> = [:polka, :air, :jig, :waltz, :reel]
+
+fn medley_for(take listener: Passenger, now: Minute) -> Game {
+  band = Instrument.all.map(instrument => musician(:c, :eastwick, 61, instrument, five_tunes))
+  var game = staged(now, :c, [band[0], listener] + band[1..])
+  game.strike_up(:medley)
+  game
+}
+
+test "someone who comes in after the first note isn't held" {
+  // C reaches Crow at minute 45, and the Medley ends at 46.
+  (start, last) = each((Spot.platform(:midford), 45), (Spot.carriage(:c), 46))
+  journey = Journey { to: :crow, due: 200, favorite_slot: 2 }
+  travel = Travel { whereabouts: :traveling(start, journey) }
+  var game = medley_for(Passenger { name: "Bea", travel }, 34)
+  game.pass_minute(game.fiddler)
+  expect game.see_off() == last
+}
+
+test "the Medley doesn't hold a musician who has it from five tunes" {
+  (count, instrument, last) =
+    each((5, some(Instrument.drum), 30), (4, some(Instrument.drum), 33), (5, none, 33))
+  listener = Passenger { ..musician(:c, :midford, 40), instrument, tunes: five_tunes[..count] }
+  var game = medley_for(listener, 21)
+  expect game.see_off() == last
 }
 
 // Wanders, invites and books gigs all day, but plays nothing. Returns a checksum of where everyone
