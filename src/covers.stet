@@ -10,9 +10,9 @@ import ./timetable { clock }
 const story = """
   You have a fiddle, a day pass and seven tunes, and every tune needs a band.
   Find the musicians (♪), and gather those who share a tune in one carriage.
-
   They'll follow you anywhere, as long as they can still arrive on time.
   A tune counts if all its parts stay in the carriage to the last note.
+  Listeners who don't know it stay to the end, if they can spare the time.
   Whoever hears it all learns it, and {tunes_for_medley} tunes give a musician the Medley.
   Trains split, join and swap carriages, so read the signs on the roofs.
   """

@@ -197,6 +197,14 @@ test "the instructions explain gigs" {
   expect screen.contains("Press Enter to play.")
 }
 
+test "the instructions say that listeners stay, and none of them is cut off at 80 by 24" {
+  lines = screen_after("?").lines().map(line => Text(line.trim()))
+  expect lines.has("Listeners who don't know it stay to the end, if they can spare the time.")
+  expect lines[9..11]
+    == ["Trains split, join and swap carriages, so read the signs on the roofs.", ""]
+  expect lines[20].ends_with("See this page again, or quit.") and lines[23].ends_with("q quit")
+}
+
 test "the day ends with the set list, and Enter begins the next" {
   var app = polka_app(16, 31), session = ui.Session.new((80, 24))
   session.send_keys("1" + "w".repeat(100))
