@@ -2,8 +2,9 @@
 
 A game for the terminal. You have a fiddle, a day pass and seven tunes, on a railway whose trains
 split, join and swap carriages. Meet the passengers, gather musicians who share a tune in one
-carriage, and play it before their journeys take them apart. Whoever hears a tune learns it, and a
-musician with five tunes can play the last one, the Medley. Try to play all seven by 17:00.
+carriage, and play it before their journeys take them apart. Those who don't know a tune stay to
+hear it out, if they can spare the time. Whoever hears it all learns it, and a musician with five
+tunes can play the last one, the Medley. Try to play all seven by 17:00.
 If the players you need are on different trains, book a gig, and they'll meet you in a carriage.
 
 ```
@@ -58,9 +59,9 @@ For every day, and whatever the player does:
   the only way to another station is to ride there.
 
 **The passengers**
-- A follower comes with you, and a player stays for a tune, exactly when the timetable still offers
-  a way from there to keep any promise and arrive on time. A follower only leaves for that reason,
-  or if you let them go. Everyone else takes a quickest way, unless they've promised.
+- A follower comes with you, and a player or a listener stays for a tune, exactly when the timetable
+  still offers a way from there to keep any promise and arrive on time. A follower only leaves for
+  that reason, or if you let them go. Everyone else takes a quickest way, unless they've promised.
 - Nobody is late. A journey keeps its destination and its deadline, and only ends there, in time.
 - The minutes that are worked out for "Can stay" are exact: the passenger could stay that long and
   still keep any promise and be on time, and no longer.
@@ -75,6 +76,10 @@ For every day, and whatever the player does:
   a second press never does.
 - A move that would end a tune or lose a follower is only made after a warning about that move,
   which was for each of the followers that it loses.
+- Besides its players, a tune only holds those who have been there since its first note and don't
+  know it, and only while it's playing and you stay. Anyone else who isn't following you moves just
+  as they would with no tune. Listening makes nobody a follower.
+- If a tune counts, it's learned by each listener who at its first note could stay for all of it.
 - A tune that counts is learned by those who were there throughout. Nobody else learns it, except
   that five different tunes give a musician the Medley, and nobody forgets one.
 
@@ -115,6 +120,8 @@ panic, and indexes and the like are checked as the game runs.
   that stays at full size, and gets only q from the time that the other was small.
 - How the notebook words a return from town, as "until" a time or "for the day". Over whole days,
   each musician's row is compared with what they go on to do.
+- That a day with no tune goes as it did before listeners stayed. Five days of random moves,
+  invitations and gigs are compared with a record of where everyone was at each minute.
 - That trains do split, join and trade carriages, and how long people's visits and deadlines are.
 - The difficulty. On days 1 to 30, a player who never plans ahead gets at least four tunes, and
   seldom all seven. Nothing shows that all seven can be played on every day.

@@ -39,6 +39,11 @@ pub type Game {
       and tune.started <= @now < tune.ends()
   }
 
+  // So is its audience, so a tune never draws anyone in from elsewhere.
+  claim if @performance is some(tune) {
+    every id in tune.audience { id < @passengers.size and @passengers[id].is_at(@fiddler) }
+  }
+
   claim if @booking is some(booked) { booked.holds(@passengers, @planner, @now) }
 
   // Unless the fiddler drops it, a booking lasts until its minute, when all who promised are there.
@@ -362,6 +367,14 @@ pub spec fn Game.can_finish_tune(self) -> Bool {
     and every id in tune.players { allows(@promise_of(id), @fiddler, tune.ends()) }
 }
 
+// The passenger could stay with the fiddler until then, and still keep any promise and be on time.
+spec fn Game.can_stay_until(self, id: Size, until: Int) -> Bool {
+  id < @passengers.size
+    and 0 <= until <= closing
+    and @passengers[id].travel.is_on_course(@planner.timetable, until)
+    and allows(@promise_of(id), @fiddler, until)
+}
+
 // The same players are playing the same tune, to those of its audience who haven't left.
 spec fn Game.is_going_on(self, tune: Performance) -> Bool {
   @performance is some(going_on)
@@ -433,6 +446,14 @@ pub fn Game.pass_minute(edit self, to: Spot) {
     is_led = (old self).is_asked(id, to) and @passengers[id].is_at(to)
     if not is_led and (old self).promise_of(id) is none {
       loses_no_time(before.travel, @passengers[id].travel, old @planner.timetable, old @now)
+    }
+  }
+
+  // Even with a promise to keep, whoever isn't asked does just what they'd do with no tune playing.
+  claim every id, before in old @passengers {
+    if not (old self).is_asked(id, to) {
+      @passengers[id].travel
+        == before.travel.after_minute(old @planner, old @now, none, (old self).promise_of(id))
     }
   }
 
@@ -522,6 +543,47 @@ pub fn counts_if_played_out(take game: Game, tune: Tune) -> Bool {
   }
 
   game.set_list.size > count
+}
+
+proof fn can_stay_a_minute(game: Game, id: Size, until: Minute) {
+  require game.is_here(id) and game.now < until and game.can_stay_until(id, until)
+  claim game.can_come(id, game.fiddler)
+
+  if game.passengers[id].travel.whereabouts is :traveling(spot, journey) {
+    can_wait_for_way(game.planner.timetable, spot, game.now + 1, until, journey.to, journey.due)
+    allows_sooner(game.promise_of(id), spot, game.now + 1, until)
+  }
+}
+
+// This too is only here for its claim, which follows a listener in the same way. Someone who is
+// there at the first note, and can stay for as long as the tune takes, learns it if it counts.
+pub fn teaches_if_played_out(take game: Game, tune: Tune, id: Size) -> Bool {
+  require game.is_here(id)
+    and not game.passengers[id].knows(tune)
+    and game.spare(id) >= tune.minutes
+  claim if succeeds { result }
+
+  count = game.set_list.size
+  game.strike_up(tune)
+  while game.performance is some(playing) and not game.is_over() {
+    invariant id < game.passengers.size
+    invariant game.set_list.size == count or game.passengers[id].tunes.has(tune)
+    invariant if game.performance is some(going_on) {
+      going_on.tune == tune and game.set_list.size == count
+    }
+
+    invariant if game.performance is some(going_on) { going_on.audience.has(id) }
+    invariant if game.performance is not none { not game.passengers[id].knows(tune) }
+    invariant if game.performance is some(going_on) { game.can_stay_until(id, going_on.ends()) }
+    decreases closing - game.now
+
+    proof can_stay_a_minute(game, id, playing.ends())
+    prove game.is_asked(id, game.fiddler)
+    game.pass_minute(game.fiddler)
+    prove game.is_here(id)
+  }
+
+  game.set_list.size == count or game.passengers[id].tunes.has(tune)
 }
 
 proof fn band_is_ready(game: Game, offer: Offer, tune: Tune) {
