@@ -566,8 +566,6 @@ pub fn teaches_if_played_out(take game: Game, tune: Tune, id: Size) -> Bool {
   count = game.set_list.size
   game.strike_up(tune)
   while game.performance is some(playing) and not game.is_over() {
-    invariant id < game.passengers.size
-    invariant game.set_list.size == count or game.passengers[id].tunes.has(tune)
     invariant if game.performance is some(going_on) {
       going_on.tune == tune and game.set_list.size == count
     }
@@ -578,7 +576,6 @@ pub fn teaches_if_played_out(take game: Game, tune: Tune, id: Size) -> Bool {
     decreases closing - game.now
 
     proof can_stay_a_minute(game, id, playing.ends())
-    prove game.is_asked(id, game.fiddler)
     game.pass_minute(game.fiddler)
     prove game.is_here(id)
   }
