@@ -195,6 +195,17 @@ test "the Medley doesn't hold a musician who has it from five tunes" {
   expect game.see_off() == last
 }
 
+test "everyone else on the railway can ride past their stop for the longest tune" {
+  band = Instrument.all.map(instrument => musician(:c, :eastwick, 61, instrument, five_tunes))
+  crowd = List.filled(36, Passenger { ..musician(:c, :midford, 200), instrument: none })
+  app = App.of(1, staged(29, :c, band + crowd))
+  var player = Player { app, session: ui.Session.new((80, 24)) }
+  player.press("7")
+  player.wait_until("09:36")
+  expect player.sees("40 here") and player.app.game.followers().is_empty()
+  expect player.sees("36 listeners have learned it, and the hat takes 184 coins.")
+}
+
 // Wanders, invites and books gigs all day, but plays nothing. Returns a checksum of where everyone
 // was at each minute, and of who was following.
 fn silent_day(day: u32) -> Int {
