@@ -59,14 +59,16 @@ For every day, and whatever the player does:
   the only way to another station is to ride there.
 
 **The passengers**
-- A follower comes with you, and a player or a listener stays for a tune, exactly when the timetable
-  still offers a way from there to keep any promise and arrive on time. A follower only leaves for
-  that reason, or if you let them go. Everyone else takes a quickest way, unless they've promised.
+- A follower comes with you exactly when they could still arrive on time from there, and keep any
+  promise to be at a gig. They only leave if they couldn't, or if you let them go.
+- While you play a tune, its players and listeners stay by the same rule, a minute at a time. A
+  listener is anyone who has been there since the first note and doesn't know the tune.
+- Everyone else takes a quickest way, unless they've promised to be at a gig.
 - Nobody is late. A journey keeps its destination and its deadline, and only ends there, in time.
-- The minutes that are worked out for "Can stay" are exact: the passenger could stay that long and
-  still keep any promise and be on time, and no longer.
-- The time that's worked out for someone's return from town is exact: they stay there until that
-  minute, and are then on its platform with a journey. If there's no such time, they stay all day.
+- The minutes under "Can stay" are exact: the passenger could stay that long, and no longer, and
+  still keep any promise and be on time. They may go sooner unless following, playing or listening.
+- The time of someone's return from town is exact: they stay there until that minute, and are then
+  on its platform with a journey. If there's no such time, they stay all day.
 
 **The tunes**
 - A tune can start exactly when you're aboard, aren't playing, and have met someone there for each
@@ -74,37 +76,38 @@ For every day, and whatever the player does:
   those players are in that carriage for every minute of it.
 - A tune that begins at the first press counts, so long as you stay in the carriage. One that needed
   a second press never does.
-- A move that would end a tune or lose a follower is only made after a warning about that move,
-  which was for each of the followers that it loses.
-- Besides its players, a tune only holds those who have been there since its first note and don't
-  know it, and only while it's playing and you stay. Anyone else who isn't following you moves just
-  as they would with no tune. Listening makes nobody a follower.
+- You're warned before a step through a door or a gangway ends a tune or loses a follower, and the
+  warning covers each follower you'd lose. Waiting or meeting someone can lose one with no warning.
+- A tune only holds its players and listeners, and only while it's playing and you stay. Anyone else
+  who isn't following you moves just as they would with no tune. Listening makes nobody a follower.
 - If a tune counts, it's learned by each listener who at its first note could stay for all of it.
 - A tune that counts is learned by those who were there throughout. Nobody else learns it, except
   that five different tunes give a musician the Medley, and nobody forgets one.
 
 **Gigs**
-- A gig can be booked exactly when no tune is playing, it's later than now, you could reach it, and
-  someone can come. Booking and calling off change nothing but the booking, and a refusal not even
-  that.
+- A gig on the page can be booked exactly when no tune is playing, you could reach it, and someone
+  can come. Booking and calling off change nothing but the booking. A refusal changes nothing.
 - Those who promise are just the musicians you've met who have a way to be there, and from there to
   arrive on time. Someone in town counts from their return. A tune is offered exactly when each part
   has one of them who knows it and could stay to its last note.
 - Unless you call it off or book again, everyone who promised is in that carriage at that minute,
   and the promises then end. If you're there, each who can stay another minute follows you.
-- If you're there and no tune is playing, any tune that was offered when you booked can begin, and
-  none of its players is short of time.
-- The move that's worked out for you is on a way with the fewest moves, and its minute is the last
-  for such a way. Making it at any minute up to then keeps the gig in reach. You're found to be too
-  late exactly when there's no way, and to need only stay exactly when you're in the carriage.
+- If you're there at that minute and no tune is playing, you can begin any one of the tunes that
+  were offered when you booked, and its players have time to finish it. There may be no time for a
+  second tune, or for a late start.
+- Your next move to the gig is on a way with the fewest moves, and its time is the last minute for
+  such a way. Making it by then keeps the gig in reach. "You can no longer make it" applies exactly
+  when there's no way, and "You need only stay here" exactly when you're in the gig's carriage.
 
 **Quitting**
-- Asking to quit changes nothing in the game. It's granted at once at 08:55 or 17:00, and in between
-  exactly when the warning about quitting holds. Otherwise it gives that warning.
+- q quits at once at 08:55 or 17:00. In between, it quits if you've been warned about quitting, and
+  otherwise warns you and changes nothing in the game. That the two presses have to come in a row is
+  only tested. Ctrl-C quits with no warning.
 
-The proofs stop at the game's state and the player's actions. They don't cover which key makes which
-action, or any of the words and pictures. They're about calls that return, so they don't rule out a
-panic, and indexes and the like are checked as the game runs.
+The proofs cover the rules, and not the keys, the screen or the score. So for "Can stay", a return
+from town, your next move and the warnings, it's proved that they're worked out correctly, and only
+tested that the screen shows that answer. The proofs don't rule out a crash either: indexes and the
+like are checked as the game runs.
 
 ## What's only tested
 - The keys and the screen. After each key of whole days of play, both random and keen, a test checks
