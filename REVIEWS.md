@@ -46,3 +46,38 @@ One small bug. I found no panic, and no case that breaks NOTES.md's rules that m
   seasoned musicians, and by random keys mixed with bookings. It found nothing.
 - A second press of ← or → after a tune has played on, which found the bug above.
 - Reading the code that isn't proved, and each rule that README.md calls proved beside its claims.
+
+## 2027-01-09, second review, at ff6d3f9
+No new bug. The one above is still there, and its first input still shows it.
+
+### For the owner to decide
+1. **On some days, nobody could play all seven tunes.** This goes further than point 4 above. On day
+   1597, only Ned, Lev and Pip can play the March, and nobody can learn it until they have. However
+   they're led, they can never share a carriage for its nine minutes. The game doesn't say so.
+   - I listed every place that each musician could be at each minute, from when the fiddler could
+     first reach them, for all 9,999 days that the game picks from. The March is impossible on days
+     1597, 1762, 3367 and 8382, and the Reel on 2059, 5315, 7672, 7804 and 9406.
+   - There may be more, since that lets the fiddler lead everyone at once, and leaves out the Medley.
+     A search that books gigs played all seven on 198 of days 1 to 200. It failed on day 4 again, and
+     on day 67, which the last review's search won.
+2. **The wrong door loses a gig, with no warning.** On day 2, press Enter, ↑, Enter, to meet Ali. Book
+   F at 09:30, press w until 09:28, and ↓ to get off. The screen says "Board F by 09:29, which is now".
+   Press ↓ again, toward F's train. That boards G, which is nearer, and "You missed the gig". You had to
+   walk along the platform first. A move that loses a tune or a follower takes a second press, but
+   one that loses the gig doesn't.
+3. **A tune can lose a follower, with no warning.** README.md only names waiting and meeting. After
+   the trio, invite Joy and wait until 09:26. The screen says "Press 2 for the Air". Press it, and Joy
+   has gone within two seconds, while the clock runs by itself. Her row did say "3m with you".
+
+### What I tried
+- The pages that the tests' referee leaves to fixed cases. A separate checker, with its own route
+  search, read the screen after each of 1.1 million keys and ticks, on days 300 to 899, at 80x24, 81x25
+  and 133x50. It checked the header, the picture's seats, signs and gangways, the guard's calls, the
+  map and its stops, the notebook, the tune book, the gig page's numbers, dots and stars, and the
+  closing page. Nothing was wrong, and nothing panicked. For musicians in town, it only put bounds on
+  the gig page's numbers.
+- 157 early gigs that offer two or more new tunes, since README.md says that there may be no time for a
+  second. In each there was time for them all, in some order.
+- The built program in a real terminal: function, keypad, control and non-ASCII keys; a paste; a key
+  held through a tune; Ctrl-Z, `bg` and `fg` during one; NO_COLOR, `LC_ALL=C`, and dumb, vt100 and
+  linux terminals; and redirected input and output. Left on the gig page, it takes 3% of a core and 4 MB.
