@@ -390,3 +390,65 @@ test "sixteen goodbyes can all be read, above the way to the gig" {
   expect names.all(name => player.sees("{name}: “I must go, to make the gig in B at 09:45.”"))
   expect player.time() == "09:30" and player.sees("Gig: B at 09:45, Crow Jn. You can no longer")
 }
+
+// Ali has then promised to be in F at 09:30, which is in the other train at Midford.
+fn booking() -> Player {
+  var player = opening()
+  player.book("F", "09:30")
+  player
+}
+
+fn Player.is_in(self, carriage: Carriage) -> Bool { @app.game.fiddler == :carriage(carriage) }
+
+test "boarding by a door that would lose the gig takes a second press" {
+  var player = booking()
+  player.wait_until("09:28")
+  player.press(down + down)
+  expect player.time() == "09:29" and player.app.game.fiddler == :platform(:midford)
+  expect player.sees("You would miss the gig from there. Press again to go anyway.")
+
+  var heedless = copy player
+  heedless.press(down)
+  expect heedless.time() == "09:30" and heedless.is_in(:g) and heedless.sees("You missed the gig")
+
+  player.press(left + left + down)
+  expect player.is_in(:f) and player.sees("Ali has come as promised") and not player.sees("again")
+}
+
+test "a step that only makes the way to the gig longer has no warning" {
+  var player = booking()
+  player.wait_until("09:25")
+  player.press(down + down)
+  expect player.time() == "09:27" and player.is_in(:g) and not player.sees("again")
+  expect player.sees("Walk through to F by 09:29.")
+}
+
+test "a gig that's already out of reach holds up no step" {
+  var player = booking()
+  player.wait_until("09:29")
+  expect player.sees("You can no longer make it.")
+  player.press(down)
+  expect player.app.game.fiddler == :platform(:midford) and not player.sees("again")
+}
+
+test "one warning names the fiddler and a follower, and going anyway leaves the promise" {
+  var player = booking()
+  player.press("\r")
+  player.wait_until("09:28")
+  player.press(left + left)
+  expect player.is_in(:c)
+  expect player.sees("You and Ali would miss the gig from there. Press again to go anyway.")
+  player.press(left)
+  expect player.is_in(:b) and player.sees("Gig: F at 09:30, Midford. You can no longer make it.")
+  player.wait_until("09:30")
+  expect player.note_on("Ali").ends_with("in F")
+}
+
+test "the fiddler comes first in a list of those who would miss the gig" {
+  var player = opening()
+  player.press("\r{right}\r\r")
+  player.book("B", "09:30")
+  player.wait_until("09:14")
+  player.press(down)
+  expect player.sees("You, Ali and Ned would miss the gig from there. Press again to go anyway.")
+}
