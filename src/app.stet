@@ -50,9 +50,16 @@ pub type App {
     if @game.fiddler != old @game.fiddler { was_warned(old @game, @game, old @warned) }
   }
 
-// A move loses no follower unless the warning named them, and ends no tune without a warning.
+// A move loses no follower unless the warning named them, and ends no tune and loses no gig without
+// a warning.
 spec fn was_warned(before: Game, after: Game, warned: Risk?) -> Bool {
-  (before.performance is none or (warned is some(:move(to, _)) and to == after.fiddler))
+  is_gig_lost =
+    before.can_make_gig(before.fiddler, before.now)
+      and not before.can_make_gig(after.fiddler, before.now + 1)
+  (
+    (before.performance is none and not is_gig_lost)
+      or (warned is some(:move(to, _)) and to == after.fiddler)
+  )
     and after.passengers.size == before.passengers.size
     and every id, passenger in before.passengers {
       if passenger.is_following and not after.passengers[id].is_following {

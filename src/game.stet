@@ -361,6 +361,13 @@ pub fn Game.call_off(edit self) {
 // Returns what the fiddler has to do next to be at the gig, if one is booked.
 pub fn Game.advice(self) -> Advice? { @booking?.promise.advice(@fiddler, @now) }
 
+// A gig is booked, and someone who is at this spot at that minute has a way to be there in time.
+pub spec fn Game.can_make_gig(self, spot: Spot, at: Int) -> Bool {
+  @booking is some(booked)
+    and 0 <= at <= closing
+    and can_reach(@planner.timetable, spot, at, booked.offer.gig)
+}
+
 pub spec fn Game.can_finish_tune(self) -> Bool {
   @performance is some(tune)
     and tune.can_finish(@passengers, @planner.timetable)

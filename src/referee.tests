@@ -44,10 +44,14 @@ type Event =
 
 type GigEvent = kept | missed | called_off | rebooked | lost_follower | offer_played
 
+// What a player can be warned of, and then accept.
+type Rashness = step_lost_gig
+
 type Referee {
   app: App,
   events: Set<Event> = Set(),
   gig_events: Set<GigEvent> = Set(),
+  rashness: Set<Rashness> = Set(),
   session: ui.Session,
   screen: Text = "",
   coins: Int = 0,
@@ -70,6 +74,7 @@ fn Referee.give_all(edit self, inputs: [Input]) {
 fn Referee.give(edit self, input: Input) {
   before = copy @app
   shown = @move_shown()
+  heeded = if @is_same_key(input) { @words() } else { "" }
   match input {
     :key(press) => @session.send_keys(press.text)
     :play(tune) => @session.send_keys("{Int(tune) + 1}")
@@ -95,6 +100,7 @@ fn Referee.give(edit self, input: Input) {
     expect @app.game == before.game
   } else {
     check_move(before, @app, input, said)
+    @check_step(before.game, heeded)
     @check_followers(before, input, said)
     @check_start(before.game, input, said)
     @check_end(before.game, said)
@@ -110,6 +116,35 @@ fn Referee.give(edit self, input: Input) {
     @last_input = input
     @last_answer = said
   }
+}
+
+// Returns what the screen says, however it's wrapped.
+fn Referee.words(self) -> Text { @screen.words().list().join(" ") }
+
+// Says whether this is the last key again. In a carriage, ↑ and ↓ both lead to the one platform.
+fn Referee.is_same_key(self, input: Input) -> Bool {
+  are_doors = input is :key(:up | :down) and @last_input is :key(:up | :down)
+  input is not :pause
+    and (input == @last_input or (are_doors and @app.game.fiddler is :carriage(_)))
+}
+
+// Says whether a plain search finds a way to the booked gig, from this spot at that minute.
+fn has_way_to_gig(game: Game, from: Spot, at: Minute) -> Bool {
+  game.booking?.offer.gig is some(gig) and plain_moves(game.timetable(), from, at, gig) is not none
+}
+
+// A step loses the gig just when the screen said that it would. `heeded` is what the screen said
+// before a key was pressed again.
+fn Referee.check_step(edit self, before: Game, heeded: Str) {
+  game = @app.game
+  if game.fiddler == before.fiddler { return }
+
+  is_lost = has_way_to_gig(before, before.fiddler, before.now)
+    and not has_way_to_gig(before, game.fiddler, game.now)
+  is_named = ["You would miss", "You and ", "You, "].any(words => heeded.contains(words))
+  expect is_lost == is_named
+  expect is_lost == heeded.contains("would miss the gig from there. Press again to go anyway.")
+  if is_lost { _ = @rashness.add(:step_lost_gig) }
 }
 
 // Each arrow leads where it points, and nothing else moves the fiddler.
@@ -353,7 +388,7 @@ fn Referee.check_screen(self, screen: Str) {
   @check_way()
 
   // Every message can be read, however it's wrapped.
-  words = screen.words().list().join(" ")
+  words = @words()
   for message in @app.messages { expect words.contains(message) }
   if @app.warning() is some(warning) { expect words.contains(warning) }
 
@@ -550,4 +585,52 @@ test "whoever promises comes, and a player who goes by the screen can play what 
   var events = Set<GigEvent>()
   for day in 1..=3 { events.add_all(gigging_day(u32(day))) }
   expect GigEvent.all.all(event => events.has(event))
+}
+
+// Presses an arrow until it leads somewhere or brings a warning, and then often presses it again.
+fn Referee.try_step(edit self, edit rng: random.Rng) {
+  arrow = Input.key([Press.left, :right, :up, :down][rng.below(4)])
+  start = @app.game.fiddler
+  for _ in 0..carriage_seats + 1 {
+    if @app.game.fiddler == start and @app.warning() is none { @give_all([arrow]) }
+  }
+
+  if @app.warning() is not none and rng.chance(0.7) { @give_all([arrow]) }
+}
+
+// Makes for a gig, but recruits, plays and wanders on the way, until it's there or can't be.
+fn Referee.stray_to_gig(edit self, edit rng: random.Rng) {
+  while @app.game.booking is not none and not @gig_row().contains("no longer") {
+    game = @app.game
+    tunes = Tune.all.filter(tune => game.missing_parts(tune).is_empty())
+    if rng.chance(0.3) {
+      @try_step(edit rng)
+    } else if @app.beside() is some(id) and is_recruit(game, id) and game.performance is none {
+      @give(:key(:enter))
+    } else if rng.chance(0.4) and rng.choice(tunes) is some(tune) {
+      @give_all(List.filled(1 + rng.below(2), Input.play(tune)))
+    } else if @move_shown() is some((to, _)) and game.can_go_to(to) and game.performance is none {
+      while @app.game.fiddler != to { @give(:key(key_toward(@app, to))) }
+    } else {
+      @give(:key(if rng.chance(0.5) { :space } else { :w }))
+    }
+  }
+}
+
+fn rash_day(day: u32) -> Set<Rashness> {
+  var referee = Referee.new(App.of(day, everyone_met(day))), rng = random.new(day)
+  while not referee.app.game.is_over() {
+    referee.book_any(edit rng)
+    referee.stray_to_gig(edit rng)
+    referee.give_all([:key(:space)])
+  }
+
+  referee.rashness
+}
+
+test "a player who strays on the way to a gig is told truly what each step would cost" {
+  set_time_limit(120s)
+  var rashness = Set<Rashness>()
+  for day in 1..=3 { rashness.add_all(rash_day(u32(day))) }
+  expect Rashness.all.all(each => rashness.has(each))
 }
