@@ -28,6 +28,9 @@
 14. **A tune only holds those who heard its first note and don't know it,** and only while it's
     playing. Its players stay under rule 1.
 15. **Until I play my first tune, a day goes exactly as it would if listeners never stayed.**
+16. **A step never costs me a gig that I could have reached,** unless I was warned of that and
+    pressed again.
+17. **What a warning says of the gig is true.**
 
 ## Other rules
 - Trains stand for 5 minutes and run for 10. They're split, joined or exchanged as they arrive.
@@ -54,9 +57,10 @@
   more the first time that the tune is played.
 - It takes a second press to walk out on a tune, to go where a follower can't, to start a tune that
   a player can't finish, or to quit during a day. Nothing is saved.
+- One warning gives all the costs, and one second press accepts them.
 - A warning is on the screen for as long as it holds. Opening another page cancels it.
-- If a tune has played on since the first press, and the move would now lose a follower who wasn't
-  named, the warning is given again.
+- If a tune has played on since the first press, and the move would now lose the gig or a follower
+  that wasn't mentioned, the warning is given again.
 - Messages are never cut off. A long run of them covers the list and then the picture.
 - A tune pauses while another page is open.
 - With fewer than 80 columns or 24 rows, the screen says "Please enlarge to 80x24. The day is
@@ -93,5 +97,9 @@
 - The railway page shows my next move on a way with the fewest moves, and the last minute for such a
   way. After that minute it shows a longer way if there is one. w stops at that minute and at the
   gig's, and another w goes on past it.
+- A step through a door or a gangway takes a second press if I could reach the gig before it, and
+  couldn't after it: "You would miss the gig from there." Followers who would miss it too are named
+  after "You". A step that only makes the way longer has no warning, and nor do waiting and meeting.
+- Going anyway leaves the booking and its promises as they are.
 - The promises end at the gig's minute. If I'm in the carriage, those who promised are named, and
   each who can stay another minute follows me. Otherwise I'm told that I missed it.

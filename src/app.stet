@@ -1,5 +1,6 @@
 // The state of the interface, and what the player can do to it.
 import ./board { Arrow }
+import ./cost { Cost }
 import ./game { Game, Snag }
 import ./gig { Gig }
 import ./music { Tune }
@@ -13,8 +14,8 @@ pub table Direction | step: Int {
   east              | 1
 }
 
-// Something costly, which takes a second press of its key. A move has the followers it would lose.
-type Risk = move(Spot, List<Size>) | play(Tune) | quit
+// Something costly, which takes a second press of its key. A move has the cost that was given.
+type Risk = move(Spot, Cost) | play(Tune) | quit
 
 pub type Page = railway | map | musicians | tunes | gigs | help
 
@@ -50,20 +51,17 @@ pub type App {
     if @game.fiddler != old @game.fiddler { was_warned(old @game, @game, old @warned) }
   }
 
-// A move loses no follower unless the warning named them, and ends no tune and loses no gig without
-// a warning.
+// A move ends no tune, and loses no gig and no follower, unless a warning of that move said so.
 spec fn was_warned(before: Game, after: Game, warned: Risk?) -> Bool {
-  is_gig_lost =
-    before.can_make_gig(before.fiddler, before.now)
-      and not before.can_make_gig(after.fiddler, before.now + 1)
-  (
-    (before.performance is none and not is_gig_lost)
-      or (warned is some(:move(to, _)) and to == after.fiddler)
-  )
+  told = if warned is some(:move(to, cost)) and to == after.fiddler { some(cost) } else { none }
+  is_gig_lost = before.can_make_gig(before.fiddler, before.now)
+    and not before.can_make_gig(after.fiddler, before.now + 1)
+  (before.performance is none or told?.ends_tune == true)
+    and (not is_gig_lost or told?.loses_gig == true)
     and after.passengers.size == before.passengers.size
     and every id, passenger in before.passengers {
       if passenger.is_following and not after.passengers[id].is_following {
-        warned is some(:move(to, named)) and to == after.fiddler and named.has(id)
+        told?.left_behind.has(id) == true
       }
     }
 }
@@ -85,10 +83,10 @@ pub fn App.warning(self) -> Text? {
   match try @warned {
     :quit => @quit_warning()
     :play(tune) => news.short_of_time(@game, tune, try @game.early_leaver(tune))
-    :move(to, named) => {
+    :move(to, told) => {
       // A tune may have played on since, while doors closed, followers left and promises ended.
       if not @game.can_go_to(to) { return none }
-      news.cost_of_move(@game, to, @game.left_behind(to).filter(id => named.has(id)))
+      news.cost_of_move(@game, to, @game.cost_of(to).shared_with(told))
     }
   }
 }
@@ -191,8 +189,8 @@ pub fn App.confirm_quit(edit self) -> Bool {
 // After the last number, the days start again from 0.
 pub fn App.next_day(self) -> App { App.of(@day +% 1, Game.new(@day +% 1)) }
 
-// Walks to another spot, unless that would lose a tune or a follower, and the player hasn't been
-// told.
+// Walks to another spot, unless that would lose a tune, a follower or the gig, and the player
+// hasn't been told.
 fn App.try_move(edit self, to: Spot, warned: Risk?) -> Bool {
   proved require @game.can_go_to(to)
   claim if result { @game.fiddler == to } else { @game.fiddler == old @game.fiddler }
@@ -200,20 +198,23 @@ fn App.try_move(edit self, to: Spot, warned: Risk?) -> Bool {
 
   // A move is never held up without a word, or if it costs nothing.
   claim result or @warning() is not none
-  claim result or (old self).is_playing() or any id, before in old @game.passengers {
-    before.is_following and not (old @game).can_come(id, to)
-  }
+  claim result
+    or (old self).is_playing()
+    or ((old @game).can_make_gig(old @game.fiddler, old @game.now)
+      and not (old @game).can_make_gig(to, old @game.now + 1))
+    or any id, before in old @game.passengers {
+      before.is_following and not (old @game).can_come(id, to)
+    }
 
-  left_behind = @game.left_behind(to)
+  cost = @game.cost_of(to)
   prove every id, passenger in @game.passengers {
-    if passenger.is_following and not @game.can_come(id, to) { left_behind.has(id) }
+    if passenger.is_following and not @game.can_come(id, to) { cost.left_behind.has(id) }
   }
 
   // A tune plays on between the two presses, so by now the move may cost more than was said.
-  is_told =
-    warned is some(:move(spot, named)) and spot == to and left_behind.all(id => named.has(id))
-  if (@is_playing() or not left_behind.is_empty()) and not is_told {
-    @warned = Risk.move(to, left_behind)
+  is_told = warned is some(:move(spot, told)) and spot == to and cost.is_within(told)
+  if not cost.is_free() and not is_told {
+    @warned = Risk.move(to, cost)
     return false
   }
 

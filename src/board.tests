@@ -342,7 +342,7 @@ test "a follower's time, the warnings and the goodbye all count the promise, and
 
   player.wait_until("09:14")
   player.press(down)
-  expect player.sees("Ali would miss the gig from there. Press again to go anyway.")
+  expect player.sees("You and Ali would miss the gig from there. Press again to go anyway.")
   player.wait_until("09:24")
   player.press("2")
   expect player.sees("Ali can stay 4 minutes before leaving for the gig, and the Air takes 5.")
@@ -375,7 +375,7 @@ test "the gig isn't blamed for a follower whose deadline alone would part them f
   player.book("C", "09:30")
   expect player.sees("Ada and Bea promise")
   player.press(down)
-  expect player.sees("Ada would be late from there. Bea would miss the gig from there.")
+  expect player.sees("Ada would be late from there. You and Bea would miss the gig from there.")
   player.press(down)
   expect player.sees("Ada: “I must go, to make Eastwick by 09:56.”")
   expect player.sees("Bea: “I must go, to make the gig in C at 09:30.” You missed the gig")
@@ -447,8 +447,10 @@ test "one warning names the fiddler and a follower, and going anyway leaves the 
 test "the fiddler comes first in a list of those who would miss the gig" {
   var player = opening()
   player.press("\r{right}\r\r")
-  player.book("B", "09:30")
+  player.book("B", "09:15")
   player.wait_until("09:14")
   player.press(down)
+  expect player.sees("Ned would be late from there. You and Ali would miss the gig from there.")
+  player.press(right.repeat(3))
   expect player.sees("You, Ali and Ned would miss the gig from there. Press again to go anyway.")
 }

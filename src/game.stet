@@ -2,6 +2,7 @@
 import random
 import ./booking { Booking, Offer }
 import ./cast
+import ./cost { Cost }
 import ./gig { Advice, Directions, Gig, can_reach }
 import ./music { Instrument, Tune }
 import ./passenger { Passenger }
@@ -366,6 +367,17 @@ pub spec fn Game.can_make_gig(self, spot: Spot, at: Int) -> Bool {
   @booking is some(booked)
     and 0 <= at <= closing
     and can_reach(@planner.timetable, spot, at, booked.offer.gig)
+}
+
+// Returns what the fiddler would lose by stepping to another spot now.
+pub fn Game.cost_of(self, to: Spot) -> Cost {
+  claim result.ends_tune == (@performance is not none) and result.left_behind == @left_behind(to)
+  claim result.loses_gig == (@can_make_gig(@fiddler, @now) and not @can_make_gig(to, @now + 1))
+
+  loses_gig = @booking?.promise is some(ways)
+    and ways.lead_from(@fiddler, @now)
+    and not ways.lead_from(to, @now + 1)
+  Cost { ends_tune: @performance is not none, left_behind: @left_behind(to), loses_gig }
 }
 
 pub spec fn Game.can_finish_tune(self) -> Bool {

@@ -1,5 +1,6 @@
 // Puts what happens into words.
 import ./booking { Offer }
+import ./cost { Cost }
 import ./game { Game, Obstacle, Refusal, Snag }
 import ./gig { Gig }
 import ./music { Tune }
@@ -167,17 +168,20 @@ pub fn short_of_time(game: Game, tune: Tune, id: Size) -> Text {
     + " Press again to play anyway."
 }
 
-// Warns of a move that would end a tune or lose these followers. One that costs neither has none.
-pub fn cost_of_move(game: Game, to: Spot, left_behind: [Size]) -> Text? {
+// Warns of what a move would cost. One that's free has no warning.
+pub fn cost_of_move(game: Game, to: Spot, cost: Cost) -> Text? {
   var words = ""
-  if game.performance is not none { words.add("Walking out would end the tune. ") }
-  (late, held) = by_cause(game, left_behind, to)
+  if cost.ends_tune { words.add("Walking out would end the tune. ") }
+  (late, held) = by_cause(game, cost.left_behind, to)
   if not late.is_empty() { words.add("{names(game, late)} would be late from there. ") }
-  if not held.is_empty() {
-    words.add("{names(game, held)} would miss the gig from there. ")
+
+  var missing = held.map(id => game.passengers[id].name)
+  if cost.loses_gig { missing.insert(0, "You") }
+  if not missing.is_empty() {
+    words.add("{listed(missing)} would miss the gig from there. ")
   }
 
-  if words.is_empty() { none } else { words + "Press again to go anyway." }
+  if cost.is_free() { none } else { words + "Press again to go anyway." }
 }
 
 // Says how a tune ended, if one did in the last minute.

@@ -81,5 +81,6 @@ test "a second press costs just what the screen says" (interludes: List<Interlud
   expect screen.contains("Walking out would end the tune.") == has_walked_out
   is_for_gig = before.booking is not none
   expect screen.contains("Bea would be late from there.") == (has_lost_bea and not is_for_gig)
-  expect screen.contains("Bea would miss the gig from there.") == (has_lost_bea and is_for_gig)
+  expect screen.contains("You and Bea would miss the gig from there.")
+    == (has_lost_bea and is_for_gig)
 }
