@@ -5,6 +5,7 @@ import ./game { everyone_met, musician, staged }
 import ./gig { plain_moves }
 import ./music { Instrument }
 import ./passenger { Passenger }
+import ./roster
 import ./view
 
 const up = "\x1b[A"
@@ -453,4 +454,98 @@ test "the fiddler comes first in a list of those who would miss the gig" {
   expect player.sees("Ned would be late from there. You and Ali would miss the gig from there.")
   player.press(right.repeat(3))
   expect player.sees("You, Ali and Ned would miss the gig from there. Press again to go anyway.")
+}
+
+// The same, with Ned and Joy met afterward. Joy can play the Polka.
+fn trio() -> Player {
+  var player = booking()
+  player.press("{right}\r{right}\r")
+  player
+}
+
+// Returns the tunes' numbers that are lit above the list of people.
+fn Player.lit(self) -> Text {
+  roster.draw(@app, 2).runs()[0].filter(run => run.style.reverse).map(run => run.text).join(" ")
+}
+
+test "a tune that ends at the last minute for the gig is suggested, and begins at once" {
+  var player = trio()
+  player.wait_until("09:24")
+  expect player.sees("Press 1 for the Polka.") and player.lit() == "1"
+  player.press("1")
+  player.wait_until("09:28")
+  expect player.sees("♪ 1/7") and player.sees("Get off at Midford by 09:28, which is now.")
+}
+
+test "a tune that would lose the gig isn't suggested, takes a second press, and then counts" {
+  var player = trio()
+  player.wait_until("09:25")
+  expect not player.sees("Press") and player.lit() == ""
+  player.press("1")
+  expect player.sees("The Polka would make you miss the gig. Press again to play anyway.")
+  expect not player.app.is_playing()
+  player.press("1")
+  player.wait_until("09:29")
+  expect player.sees("♪ 1/7 14 coins") and player.sees("You can no longer make it.")
+}
+
+test "one warning gives both a player who can't finish and the gig" {
+  var player = trio()
+  player.wait_until("09:25")
+  player.press("2")
+  expect player.sees(
+    "Ali can stay 3 minutes before leaving for the gig, and the Air takes 5."
+      + " The Air would make you miss the gig. Press again to play anyway."
+  )
+  player.press("2")
+  expect player.sees("♫ The Heron's Air")
+}
+
+test "in the gig's carriage, a tune takes a second press if it would run past the gig's minute" {
+  var player = opening()
+  player.book("C", "09:30")
+  player.wait_until("09:25")
+  var prompt = copy player
+  expect prompt.sees("Press 2 for the Air.")
+  prompt.press("2")
+  expect prompt.sees("♫ The Heron's Air")
+
+  player.wait_until("09:26")
+  expect not player.sees("Press") and player.lit() == ""
+  player.press("2")
+  expect player.sees("The Air would still be playing at the gig. Press again to play anyway.")
+  player.press("2")
+  player.wait_until("09:30")
+  expect player.sees("Ali has come as promised") and player.sees("♪ 0/7")
+  player.wait_until("09:31")
+  expect player.sees("♪ 1/7")
+}
+
+test "a gig that's already out of reach holds up no tune" {
+  ada = Passenger { ..musician(:c, :eastwick, 61, :guitar, [:polka]), is_met: false }
+  var player = Player.new(App.of(1, staged(33, :c, [ada, musician(:f, :saltby, 200)])))
+  player.book("F", "09:30")
+  player.press("{left}\r")
+  expect player.sees("You can no longer make it.") and player.sees("Press 1 for the Polka.")
+  player.press("1")
+  expect player.app.is_playing()
+}
+
+test "a step is warned about again if the tune has played on until it would lose the gig" {
+  var player = trio()
+  player.wait_until("09:25")
+  player.press("11")
+  player.wait_until("09:27")
+  player.press(left.repeat(5))
+  expect player.sees("Walking out would end the tune. Press again to go anyway.")
+  player.session.advance(450ms)
+  player.press("")
+  expect player.time() == "09:28"
+  player.press(left)
+  expect player.is_in(:c)
+  expect player.sees(
+    "Walking out would end the tune. You would miss the gig from there. Press again to go anyway."
+  )
+  player.press(left)
+  expect player.is_in(:b)
 }
