@@ -302,6 +302,13 @@ pub fn App.play(edit self, tune: Tune) {
     @game.can_finish_tune() or old @warned == Risk.play(tune)
   }
 
+  // Nor does it put the gig out of reach, or run past its minute.
+  claim if old @game.performance is none and @game.performance is some(begun) {
+    not @game.can_make_gig(@game.fiddler, @game.now)
+      or @game.can_make_gig(@game.fiddler, begun.ends())
+      or old @warned == Risk.play(tune)
+  }
+
   // There's a warning for just those tunes that can't be, and any other press begins the tune.
   claim if (old @game).can_strike_up(tune) {
     if (old @game).early_leaver(tune) is not none and old @warned != Risk.play(tune) {

@@ -45,7 +45,7 @@ type Event =
 type GigEvent = kept | missed | called_off | rebooked | lost_follower | offer_played
 
 // What a player can be warned of, and then accept.
-type Rashness = step_lost_gig
+type Rashness = step_lost_gig | tune_lost_gig | tune_overran
 
 type Referee {
   app: App,
@@ -58,8 +58,9 @@ type Referee {
   // The last key, and what was said in answer to it.
   last_input: Input = :pause,
   last_answer: Text = "",
-  // Whether the tune that's being played began in spite of a warning.
+  // Whether the tune that's being played began in spite of a warning about a player, or the gig.
   is_doomed: Bool = false,
+  is_gig_risked: Bool = false,
 }
 
 fn Referee.new(take app: App) -> Referee { Referee { app, session: ui.Session.new((80, 24)) } }
@@ -104,6 +105,7 @@ fn Referee.give(edit self, input: Input) {
     @check_followers(before, input, said)
     @check_start(before.game, input, said)
     @check_end(before.game, said)
+    @check_gig_in_tune(before.game)
     check_medley_news(before.game, @app.game, messages)
     @check_gig(before.game, said)
 
@@ -328,9 +330,50 @@ fn Referee.check_start(edit self, before: Game, input: Input, said: Str) {
   is_overriding = input == @last_input and @last_answer.ends_with("Press again to play anyway.")
   if before.performance is none and @app.game.performance is some(begun) {
     expect input == :play(begun.tune) and said == ""
-    @is_doomed = is_overriding
-  } else if input is :play(_) {
+    @is_doomed = is_overriding and @last_answer.contains(" can stay ")
+    @is_gig_risked = is_overriding and @last_answer.contains("The {begun.tune.short_title} would")
+    expect is_overriding == (@is_doomed or @is_gig_risked)
+    expect @is_gig_risked == (clash_with_gig(before, begun.tune) != "")
+  } else if input is :play(tune) {
     expect said != "" and not is_overriding
+    if said.ends_with("Press again to play anyway.") {
+      clash = clash_with_gig(before, tune)
+      expect said.ends_with("{clash}Press again to play anyway.")
+      expect said.contains(" would ") == (clash != "")
+    }
+  }
+}
+
+// Returns what a warning has to say of the gig, if this tune were to begin now.
+fn clash_with_gig(game: Game, tune: Tune) -> Text {
+  gig = game.booking?.offer.gig else return ""
+  last_note = game.now + tune.minutes
+  if game.fiddler == gig.spot() {
+    if last_note > gig.at {
+      return "The {tune.short_title} would still be playing at the gig. "
+    }
+  } else if has_way_to_gig(game, game.fiddler, game.now) {
+    if last_note >= gig.at or not has_way_to_gig(game, game.fiddler, last_note) {
+      return "The {tune.short_title} would make you miss the gig. "
+    }
+  }
+
+  ""
+}
+
+// As a tune plays on, it only loses the gig or runs over it if the fiddler was told that it would.
+fn Referee.check_gig_in_tune(edit self, before: Game) {
+  game = @app.game
+  gig = before.booking?.offer.gig else return
+  if before.performance is none or game.fiddler != before.fiddler { return }
+
+  if has_way_to_gig(before, game.fiddler, before.now)
+      and not has_way_to_gig(before, game.fiddler, game.now) {
+    expect @is_gig_risked
+    _ = @rashness.add(:tune_lost_gig)
+  } else if game.now == gig.at and game.fiddler == gig.spot() and game.performance is not none {
+    expect @is_gig_risked
+    _ = @rashness.add(:tune_overran)
   }
 }
 
@@ -401,11 +444,12 @@ fn Referee.check_screen(self, screen: Str) {
     }
   }
 
-  // A tune is offered just when it's new, and would count if it began now.
+  // A tune is offered just when it's new, would count if it began now, and would spare the gig.
   for tune in Tune.all {
     is_new = not game.set_list.any(played => played.tune == tune)
     is_offered = words.contains(" {Int(tune) + 1} for the {tune.short_title}")
-    expect is_offered == (is_new and (counts_if_played_out(game, tune) catch _ { false }))
+    would_count = is_new and (counts_if_played_out(game, tune) catch _ { false })
+    expect is_offered == (would_count and clash_with_gig(game, tune) == "")
   }
 }
 
@@ -628,7 +672,7 @@ fn rash_day(day: u32) -> Set<Rashness> {
   referee.rashness
 }
 
-test "a player who strays on the way to a gig is told truly what each step would cost" {
+test "a player who strays on the way to a gig is told truly what each step and tune would cost" {
   set_time_limit(120s)
   var rashness = Set<Rashness>()
   for day in 1..=3 { rashness.add_all(rash_day(u32(day))) }
