@@ -28,9 +28,9 @@
 14. **A tune only holds those who heard its first note and don't know it,** and only while it's
     playing. Its players stay under rule 1.
 15. **Until I play my first tune, a day goes exactly as it would if listeners never stayed.**
-16. **A step never costs me a gig that I could have reached,** unless I was warned of that and
-    pressed again.
-17. **What a warning says of the gig is true.**
+16. **A step or a tune never costs me a gig that I could have reached,** unless I was warned of that
+    and pressed again.
+17. **What a warning says of the gig is true,** counting a tune at its full length.
 
 ## Other rules
 - Trains stand for 5 minutes and run for 10. They're split, joined or exchanged as they arrive.
@@ -100,6 +100,11 @@
 - A step through a door or a gangway takes a second press if I could reach the gig before it, and
   couldn't after it: "You would miss the gig from there." Followers who would miss it too are named
   after "You". A step that only makes the way longer has no warning, and nor do waiting and meeting.
-- Going anyway leaves the booking and its promises as they are.
+- While the gig is within my reach, a tune takes a second press if the gig would be out of reach or
+  missed at its last note: "The Polka would make you miss the gig." In the gig's carriage, it does if
+  its last note would come after the gig's minute: "The Air would still be playing at the gig."
+- Those words follow any about a player who can't finish. Such a tune isn't suggested, and its
+  number isn't lit, but once begun it counts like any other.
+- Going or playing anyway leaves the booking and its promises as they are.
 - The promises end at the gig's minute. If I'm in the carriage, those who promised are named, and
   each who can stay another minute follows me. Otherwise I'm told that I missed it.

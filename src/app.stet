@@ -82,7 +82,7 @@ fn App.say(edit self, message: Str) { @messages.push(message) }
 pub fn App.warning(self) -> Text? {
   match try @warned {
     :quit => @quit_warning()
-    :play(tune) => news.short_of_time(@game, tune, try @game.early_leaver(tune))
+    :play(tune) => news.cost_of_tune(@game, tune)
     :move(to, told) => {
       // A tune may have played on since, while doors closed, followers left and promises ended.
       if not @game.can_go_to(to) { return none }
@@ -309,9 +309,10 @@ pub fn App.play(edit self, tune: Tune) {
       or old @warned == Risk.play(tune)
   }
 
-  // There's a warning for just those tunes that can't be, and any other press begins the tune.
+  // There's a warning for just those tunes, and any other press begins the tune.
   claim if (old @game).can_strike_up(tune) {
-    if (old @game).early_leaver(tune) is not none and old @warned != Risk.play(tune) {
+    is_costly = (old @game).early_leaver(tune) is not none or (old @game).clash(tune) is not none
+    if is_costly and old @warned != Risk.play(tune) {
       @warned == Risk.play(tune) and @game.performance is none and @warning() is not none
     } else {
       @warned is none and @game.performance?.tune == tune
@@ -324,7 +325,7 @@ pub fn App.play(edit self, tune: Tune) {
   @page = :railway
   can_start =
     @game.fiddler is :carriage(_) and not @is_playing() and @game.missing_parts(tune).is_empty()
-  if can_start and @game.early_leaver(tune) is not none and warned != Risk.play(tune) {
+  if can_start and @game.is_risky(tune) and warned != Risk.play(tune) {
     @warned = Risk.play(tune)
     return
   }

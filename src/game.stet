@@ -3,7 +3,7 @@ import random
 import ./booking { Booking, Offer }
 import ./cast
 import ./cost { Cost }
-import ./gig { Advice, Directions, Gig, can_reach }
+import ./gig { Advice, Directions, Gig, can_reach, can_wait_for_gig }
 import ./music { Instrument, Tune }
 import ./passenger { Passenger }
 import ./performance { Performance, Played }
@@ -122,6 +122,7 @@ spec fn Game.has_same_followers(self, earlier: [Passenger], apart_from: Size?) -
 pub type Refusal = not_a_musician | no_time
 pub type Obstacle = on_platform | already_playing | missing_part
 pub type Snag = mid_tune | out_of_reach | nobody | no_gig
+pub type Clash = miss | overrun
 
 pub fn Game.new(day: u32) -> Game {
   var rng = random.new(day)
@@ -378,6 +379,29 @@ pub fn Game.cost_of(self, to: Spot) -> Cost {
     and ways.lead_from(@fiddler, @now)
     and not ways.lead_from(to, @now + 1)
   Cost { ends_tune: @performance is not none, left_behind: @left_behind(to), loses_gig }
+}
+
+// Returns what a tune would do to a gig that's within reach, if it began now and ran its length.
+pub fn Game.clash(self, tune: Tune) -> Clash? {
+  claim (result is not none)
+    == (@can_make_gig(@fiddler, @now) and not @can_make_gig(@fiddler, @now + tune.minutes))
+  claim (result == Clash.overrun)
+    == (@booking?.offer.gig is some(gig)
+      and @fiddler == gig.spot()
+      and @now + tune.minutes > gig.at)
+
+  ways = try @booking?.promise
+  (gig, last_note) = (ways.gig, @now + tune.minutes)
+  proof can_wait_for_gig(ways.timetable, gig.spot(), @now, gig.at, gig)
+  proof can_wait_for_gig(ways.timetable, gig.spot(), min(last_note, gig.at), gig.at, gig)
+  if not ways.lead_from(@fiddler, @now) { return none }
+  if last_note <= gig.at and ways.lead_from(@fiddler, last_note) { return none }
+  if @fiddler == gig.spot() { :overrun } else { :miss }
+}
+
+// Says whether a tune that began now would lose a player, or clash with the gig.
+pub fn Game.is_risky(self, tune: Tune) -> Bool {
+  @early_leaver(tune) is not none or @clash(tune) is not none
 }
 
 pub spec fn Game.can_finish_tune(self) -> Bool {

@@ -161,11 +161,23 @@ pub fn obstacle(game: Game, tune: Tune, reason: Obstacle) -> Text {
   }
 }
 
-pub fn short_of_time(game: Game, tune: Tune, id: Size) -> Text {
+fn short_of_time(game: Game, tune: Tune, id: Size) -> Text {
   spare = game.spare(id).with_noun("minute", "minutes")
   cause = if game.is_hurried_by_gig(id) { " before leaving for the gig" } else { "" }
   "{game.passengers[id].name} can stay {spare}{cause}, and the {tune.short_title} takes {tune.minutes}."
-    + " Press again to play anyway."
+}
+
+// Warns of what a tune would cost if it began now. One that's free has no warning.
+pub fn cost_of_tune(game: Game, tune: Tune) -> Text? {
+  var words = ""
+  if game.early_leaver(tune) is some(id) { words.add("{short_of_time(game, tune, id)} ") }
+  match game.clash(tune) {
+    some(:miss) => words.add("The {tune.short_title} would make you miss the gig. ")
+    some(:overrun) => words.add("The {tune.short_title} would still be playing at the gig. ")
+    none => {}
+  }
+
+  if words.is_empty() { none } else { words + "Press again to play anyway." }
 }
 
 // Warns of what a move would cost. One that's free has no warning.

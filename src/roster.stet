@@ -48,9 +48,7 @@ pub fn draw_tune_keys(edit frame: Frame, row: Int, game: Game) {
 }
 
 pub fn is_ready(game: Game, tune: Tune) -> Bool {
-  game.fiddler is :carriage(_)
-    and game.missing_parts(tune).is_empty()
-    and game.early_leaver(tune) is none
+  game.fiddler is :carriage(_) and game.missing_parts(tune).is_empty() and not game.is_risky(tune)
 }
 
 fn tune_column(tune: Tune) -> Int {
