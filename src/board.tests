@@ -540,7 +540,8 @@ test "a step is warned about again if the tune has played on until it would lose
   expect player.sees("Walking out would end the tune. Press again to go anyway.")
   player.session.advance(450ms)
   player.press("")
-  expect player.time() == "09:28"
+  expect player.time() == "09:28" and player.sees("Walking out would end the tune.")
+  expect not player.sees("Press again")
   player.press(left)
   expect player.is_in(:c)
   expect player.sees(

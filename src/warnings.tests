@@ -5,11 +5,15 @@ import ./app { App, polka_app }
 import ./game { musician, staged }
 import ./gig { Gig }
 import ./passenger { Passenger }
-import ./timetable { Minute }
+import ./timetable { Carriage, Minute }
 import ./view
 
-const left = "\x1b[D"
+const up = "\x1b[A"
 const down = "\x1b[B"
+const right = "\x1b[C"
+const left = "\x1b[D"
+
+const walking_out = "Walking out would end the tune. Press again to go anyway."
 
 // None of these is an answer to a warning.
 table Interlude | keys: Str {
@@ -83,4 +87,41 @@ test "a second press costs just what the screen says" (interludes: List<Interlud
   expect screen.contains("Bea would be late from there.") == (has_lost_bea and not is_for_gig)
   expect screen.contains("You and Bea would miss the gig from there.")
     == (has_lost_bea and is_for_gig)
+}
+
+// Meets the musician by the door, begins the Air at 09:10 and presses these keys. It then plays on
+// by itself for this many minutes. Returns what the screen says.
+fn air_at_alder(edit session: ui.Session, edit app: App, keys: Str, minutes: Size) -> Text {
+  session.send_keys("\r{up}\r{" ".repeat(13)}2{keys}")
+  var screen = render(edit session, edit app)
+  expect screen.starts_with("09:10") and screen.contains(walking_out)
+  for _ in 0..minutes {
+    session.advance(450ms)
+    screen = render(edit session, edit app)
+  }
+
+  screen
+}
+
+test "a second press goes through the gangway, past people who have boarded since the first" {
+  (day, key, presses, to) = each((4, left, 1, Carriage.b), (10, right, 3, Carriage.d))
+  var app = App.new(u32(day)), session = ui.Session.new((80, 24))
+  screen = air_at_alder(edit session, edit app, key.repeat(presses), 1)
+  expect screen.starts_with("09:11") and screen.contains(walking_out)
+
+  session.send_keys(key)
+  after = render(edit session, edit app)
+  expect app.game.fiddler == :carriage(to)
+  expect after.starts_with("09:12") and after.contains("falls apart without you")
+}
+
+test "once the tune has finished, the warning has gone, and its key only steps to the next person" {
+  var app = App.new(4), session = ui.Session.new((80, 24))
+  screen = air_at_alder(edit session, edit app, left, 5)
+  expect screen.starts_with("09:15") and not screen.contains("again")
+
+  session.send_keys(left)
+  after = render(edit session, edit app)
+  expect app.game.fiddler == :carriage(:c)
+  expect after.starts_with("09:15") and after.contains("▸ Someone with a guitar")
 }
