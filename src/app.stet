@@ -6,7 +6,7 @@ import ./gig { Gig }
 import ./music { Tune }
 import ./news
 import ./seating { Seating, carriage_seats, door_seat, seat_count }
-import ./timetable { Carriage, Track, Working, leg_minutes }
+import ./timetable { Carriage, Station, Track, Working, leg_minutes }
 import ./walking { Spot }
 
 pub table Direction | step: Int {
@@ -64,6 +64,15 @@ spec fn was_warned(before: Game, after: Game, warned: Risk?) -> Bool {
         told?.left_behind.has(id) == true
       }
     }
+}
+
+// The player has been warned of this step, and it still costs something, but no more than was said.
+spec fn App.offers_step(self, to: Spot) -> Bool {
+  @warned is some(:move(spot, told))
+    and spot == to
+    and @game.can_go_to(to)
+    and not @game.cost_of(to).is_free()
+    and @game.cost_of(to).is_within(told)
 }
 
 pub fn App.new(day: u32) -> App { App { ..App.of(day, Game.new(day)), page: :help } }
@@ -234,6 +243,11 @@ fn App.stops(self, direction: Direction) -> List<Int> {
 
 // Walks to the next person or door, or else through the gangway.
 pub fn App.walk(edit self, direction: Direction) {
+  // A second press goes, wherever anyone is sitting.
+  claim if (old self).neighbor(direction) is some(next) and (old self).offers_step(:carriage(next)) {
+    @game.fiddler == :carriage(next)
+  }
+
   warned = @begin_turn()
   if @stops(direction).first_where(seat => (seat - @seat) * direction.step > 0) is some(seat) {
     @seat = seat
@@ -256,6 +270,13 @@ fn App.neighbor(self, direction: Direction) -> Carriage? {
 
 // Steps off the train, or onto the nearest carriage on that track.
 pub fn App.use_door(edit self, track: Track) {
+  // A second press gets off.
+  claim every station: Station {
+    if old @game.fiddler is :carriage(_) and (old self).offers_step(:platform(station)) {
+      @game.fiddler == :platform(station)
+    }
+  }
+
   warned = @begin_turn()
   match @game.fiddler {
     :carriage(own) => {

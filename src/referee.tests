@@ -44,8 +44,8 @@ type Event =
 
 type GigEvent = kept | missed | called_off | rebooked | lost_follower | offer_played
 
-// What a player can be warned of, and then accept.
-type Rashness = step_lost_gig | tune_lost_gig | tune_overran
+// What can come of pressing a key again after its warning.
+type Rashness = step_lost_gig | tune_lost_gig | tune_overran | passed_newcomer | warned_again
 
 type Referee {
   app: App,
@@ -101,6 +101,7 @@ fn Referee.give(edit self, input: Input) {
     expect @app.game == before.game
   } else {
     check_move(before, @app, input, said)
+    @check_arrow(before, input, heeded, said)
     @check_step(before.game, heeded)
     @check_followers(before, input, said)
     @check_start(before.game, input, said)
@@ -133,6 +134,27 @@ fn Referee.is_same_key(self, input: Input) -> Bool {
 // Says whether a plain search finds a way to the booked gig, from this spot at that minute.
 fn has_way_to_gig(game: Game, from: Spot, at: Minute) -> Bool {
   game.booking?.offer.gig is some(gig) and plain_moves(game.timetable(), from, at, gig) is not none
+}
+
+// An arrow whose warning is on the screen goes just when that says it will, and otherwise warns of
+// a greater cost. With no such warning, it stops at the next person.
+fn Referee.check_arrow(edit self, before: App, input: Input, heeded: Str, said: Str) {
+  :key(:left | :right | :up | :down) = input else return
+  has_gone = @app.game.fiddler != before.game.fiddler
+  is_anyone_ahead = before.seating.taken(before.game.fiddler).any(((seat, _)) => {
+    (input == :key(:left) and seat < before.seat) or (input == :key(:right) and seat > before.seat)
+  })
+
+  if heeded.contains("Press again to go anyway.") {
+    expect has_gone
+    if is_anyone_ahead { _ = @rashness.add(:passed_newcomer) }
+  } else if heeded.contains("would end the tune.") or heeded.contains("from there.") {
+    expect not has_gone and @app.seat == before.seat
+    expect said.ends_with("Press again to go anyway.") and said != @last_answer
+    _ = @rashness.add(:warned_again)
+  } else if is_anyone_ahead {
+    expect not has_gone and @app.seat != before.seat and said == ""
+  }
 }
 
 // A step loses the gig just when the screen said that it would. `heeded` is what the screen said
@@ -632,6 +654,7 @@ test "whoever promises comes, and a player who goes by the screen can play what 
 }
 
 // Presses an arrow until it leads somewhere or brings a warning, and then often presses it again.
+// Any tune plays on in between.
 fn Referee.try_step(edit self, edit rng: random.Rng) {
   arrow = Input.key([Press.left, :right, :up, :down][rng.below(4)])
   start = @app.game.fiddler
@@ -639,7 +662,10 @@ fn Referee.try_step(edit self, edit rng: random.Rng) {
     if @app.game.fiddler == start and @app.warning() is none { @give_all([arrow]) }
   }
 
-  if @app.warning() is not none and rng.chance(0.7) { @give_all([arrow]) }
+  while @app.warning() is not none and rng.chance(0.7) {
+    if @app.is_playing() { @give_all(List.filled(rng.below(10), Input.pause)) }
+    @give_all([arrow])
+  }
 }
 
 // Makes for a gig, but recruits, plays and wanders on the way, until it's there or can't be.
