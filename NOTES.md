@@ -19,7 +19,8 @@
    the first minute of a stay.
 8. **A tune that begins with no warning is finished,** so long as I stay in its carriage.
 9. **While I can't see the game, nothing in my day changes,** unless I quit.
-10. **A second press only acts on a warning that's on the screen.**
+10. **A second press only acts on a warning that's on the screen,** and does just what that says,
+    whoever has come in since.
 11. **A musician who has promised is in that carriage at that minute,** whatever I do short of
     calling the gig off or booking again.
 12. **If I make each move by the minute shown, I'm at the gig too.** Unless a tune is already
@@ -60,7 +61,8 @@
 - One warning gives all the costs, and one second press accepts them.
 - A warning is on the screen for as long as it holds. Opening another page cancels it.
 - If a tune has played on since the first press, and the move would now lose the gig or a follower
-  that wasn't mentioned, the warning is given again.
+  that wasn't mentioned, the warning loses its "Press again to go anyway." The next press gives it
+  again, with all the costs.
 - Messages are never cut off. A long run of them covers the list and then the picture.
 - A tune pauses while another page is open.
 - With fewer than 80 columns or 24 rows, the screen says "Please enlarge to 80x24. The day is

@@ -95,9 +95,16 @@ pub fn App.warning(self) -> Text? {
     :move(to, told) => {
       // A tune may have played on since, while doors closed, followers left and promises ended.
       if not @game.can_go_to(to) { return none }
-      news.cost_of_move(@game, to, @game.cost_of(to).shared_with(told))
+      news.cost_of_move(@game, to, told)
     }
   }
+}
+
+// Says whether the screen has a warning about this step.
+fn App.is_warning_of(self, to: Spot) -> Bool {
+  claim if @offers_step(to) { result }
+
+  @warned is some(:move(spot, _)) and spot == to and @warning() is not none
 }
 
 // Returns the warning about quitting, if it holds. It lapses if a tune plays on to the day's end.
@@ -241,20 +248,25 @@ fn App.stops(self, direction: Direction) -> List<Int> {
   seats.sorted_by(seat => seat * direction.step)
 }
 
-// Walks to the next person or door, or else through the gangway.
+// Walks to the next person or door, or else through the gangway. While there's a warning about the
+// gangway, it passes anyone who has come in since.
 pub fn App.walk(edit self, direction: Direction) {
   // A second press goes, wherever anyone is sitting.
-  claim if (old self).neighbor(direction) is some(next) and (old self).offers_step(:carriage(next)) {
+  claim if (old self).neighbor(direction) is some(next)
+      and (old self).offers_step(:carriage(next)) {
     @game.fiddler == :carriage(next)
   }
 
+  neighbor = @neighbor(direction)
+  is_second_press = neighbor is some(next) and @is_warning_of(:carriage(next))
   warned = @begin_turn()
-  if @stops(direction).first_where(seat => (seat - @seat) * direction.step > 0) is some(seat) {
+  ahead = @stops(direction).first_where(seat => (seat - @seat) * direction.step > 0)
+  if ahead is some(seat) and not is_second_press {
     @seat = seat
     return
   }
 
-  if @neighbor(direction) is some(next) {
+  if neighbor is some(next) {
     if not @try_move(:carriage(next), warned) { return }
     @seat = @stops(direction).first() else door_seat
   } else if @game.fiddler is :carriage(_) {

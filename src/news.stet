@@ -180,8 +180,13 @@ pub fn cost_of_tune(game: Game, tune: Tune) -> Text? {
   if words.is_empty() { none } else { words + "Press again to play anyway." }
 }
 
-// Warns of what a move would cost. One that's free has no warning.
-pub fn cost_of_move(game: Game, to: Spot, cost: Cost) -> Text? {
+// Warns of as much of `told` as a move would still cost, if any. If it has come to cost more than
+// that, the next press will only warn again, so the words don't say that it goes.
+pub fn cost_of_move(game: Game, to: Spot, told: Cost) -> Text? {
+  whole = game.cost_of(to)
+  cost = whole.shared_with(told)
+  if cost.is_free() { return none }
+
   var words = ""
   if cost.ends_tune { words.add("Walking out would end the tune. ") }
   (late, held) = by_cause(game, cost.left_behind, to)
@@ -193,7 +198,7 @@ pub fn cost_of_move(game: Game, to: Spot, cost: Cost) -> Text? {
     words.add("{listed(missing)} would miss the gig from there. ")
   }
 
-  if cost.is_free() { none } else { words + "Press again to go anyway." }
+  if whole.is_within(told) { words + "Press again to go anyway." } else { words.trim_end() }
 }
 
 // Says how a tune ended, if one did in the last minute.

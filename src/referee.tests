@@ -701,6 +701,8 @@ fn rash_day(day: u32) -> Set<Rashness> {
 test "a player who strays on the way to a gig is told truly what each step and tune would cost" {
   set_time_limit(120s)
   var rashness = Set<Rashness>()
-  for day in 1..=3 { rashness.add_all(rash_day(u32(day))) }
+
+  // People seldom board between its two presses, but they do on day 40.
+  for day in [1, 2, 3, 40] { rashness.add_all(rash_day(u32(day))) }
   expect Rashness.all.all(each => rashness.has(each))
 }
