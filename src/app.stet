@@ -68,11 +68,14 @@ spec fn was_warned(before: Game, after: Game, warned: Risk?) -> Bool {
 
 // The player has been warned of this step, and it still costs something, but no more than was said.
 spec fn App.offers_step(self, to: Spot) -> Bool {
+  cost = @game.cost_of(to)
   @warned is some(:move(spot, told))
     and spot == to
     and @game.can_go_to(to)
-    and not @game.cost_of(to).is_free()
-    and @game.cost_of(to).is_within(told)
+    and (cost.ends_tune or cost.loses_gig or cost.left_behind.size > 0)
+    and (if cost.ends_tune { told.ends_tune })
+    and (if cost.loses_gig { told.loses_gig })
+    and every id in cost.left_behind { told.left_behind.has(id) }
 }
 
 pub fn App.new(day: u32) -> App { App { ..App.of(day, Game.new(day)), page: :help } }
