@@ -382,12 +382,16 @@ test "the gig isn't blamed for a follower whose deadline alone would part them f
   expect player.sees("Bea: “I must go, to make the gig in C at 09:30.” You missed the gig")
 }
 
-test "sixteen goodbyes can all be read, above the way to the gig" {
+test "a warning that names sixteen, and their goodbyes, can all be read above the way to the gig" {
   names = "Abe Ada Ali Ann Bao Bea Ben Cal Col Dev Dot Eli Eve Fay Fen Flo".words().list()
   band = names.map(name => Passenger { ..musician(:b, :sandmouth, 200), name, is_following: true })
   var player = Player.new(App.of(1, staged(34, :b, band)))
   player.book("B", "09:45")
-  player.press(down + down)
+  player.press(down)
+  expect player.sees(
+    "You, {names[..15].join(", ")} and Flo would miss the gig from there. Press again to go anyway."
+  )
+  player.press(down)
   expect names.all(name => player.sees("{name}: “I must go, to make the gig in B at 09:45.”"))
   expect player.time() == "09:30" and player.sees("Gig: B at 09:45, Crow Jn. You can no longer")
 }
