@@ -1,9 +1,7 @@
 # Notes
 
 ## Open questions
-- **Should a listener stay for a tune even if that makes them late, or miss a gig?** The ticket says
-  that everyone stays, but rules 1, 2 and 11 come first. So they stay for as long as they can, even
-  if that's short of the last note, and then go without a word and without the tune.
+None.
 
 ## Rules that must always hold
 1. **A musician only comes with me, or stays for me, while the timetable still offers a way to
@@ -51,6 +49,8 @@
 - Whoever is in the carriage at a tune's first note and doesn't know it stays to its last note, past
   their stop or their change, whether or not they're a musician or have been met. Someone who has to
   leave isn't held again if they come back. A musician with five tunes knows the Medley.
+- A listener leaves rather than be late or miss a gig. They stay for as long as they can, and then
+  go without a word and without the tune.
 - Listeners go their own way from the last note, or from the minute when the tune is found to have
   lost a player. If I walk out, they're free to move as I do. They don't follow, or say goodbye.
 - The fiddler knows every tune, and leads every one.
@@ -79,7 +79,8 @@
 - A gig is a carriage at one of the next eight departure times later than now, up to 16:45. Only
   one that I could reach in time can be chosen, and those that offer an unplayed tune have a star.
   One that I can't reach is a dot, and never has a star.
-- The page opens on the booked gig if I can still reach it, and otherwise on the earliest that I can.
+- The page opens on the booked gig if I can still reach it, and otherwise on the earliest that I
+  can.
 - A musician in the notebook can come exactly when there's a way to be in that carriage at that
   minute, and from there to finish their present journey on time. Someone in town counts from their
   return, with the journey that they then begin. Someone in town for the day can't come.
@@ -103,8 +104,8 @@
   couldn't after it: "You would miss the gig from there." Followers who would miss it too are named
   after "You". A step that only makes the way longer has no warning, and nor do waiting and meeting.
 - While the gig is within my reach, a tune takes a second press if the gig would be out of reach or
-  missed at its last note: "The Polka would make you miss the gig." In the gig's carriage, it does if
-  its last note would come after the gig's minute: "The Air would still be playing at the gig."
+  missed at its last note: "The Polka would make you miss the gig." In the gig's carriage, it does
+  if its last note would come after the gig's minute: "The Air would still be playing at the gig."
 - Those words follow any about a player who can't finish. Such a tune isn't suggested, and its
   number isn't lit, but once begun it counts like any other.
 - Going or playing anyway leaves the booking and its promises as they are.

@@ -4,8 +4,9 @@ A game for the terminal. You have a fiddle, a day pass and seven tunes, on a rai
 split, join and swap carriages. Meet the passengers, gather musicians who share a tune in one
 carriage, and play it before their journeys take them apart. Those who don't know a tune stay to
 hear it out, if they can spare the time. Whoever hears it all learns it, and a musician with five
-tunes can play the last one, the Medley. Try to play all seven by 17:00.
-If the players you need are on different trains, book a gig, and they'll meet you in a carriage.
+tunes can play the last one, the Medley. Try to play all seven by 17:00, though a few days, such as
+1597, don't allow all seven. If the players you need are on different trains, book a gig, and
+they'll meet you in a carriage.
 
 ```
  09:12  At Alder Jn, leaving 09:15 for Midford                   ♪ 2/7  28 coins
@@ -39,13 +40,18 @@ Ctrl-C work.
 | g | See the gigs. There, the arrows choose one, Enter books it and x calls it off. |
 | ?, q | See the instructions, or quit. |
 
-A gig is a carriage at one of the next eight departures. Its page shows who in your notebook can come
-to each, with a ★ if they could play a tune that you haven't. When you book, they promise to be
+A gig is a carriage at one of the next eight departures. Its page shows who in your notebook can
+come to each, with a ★ if they could play a tune that you haven't. When you book, they promise to be
 there, and the notebook marks them with a ◆. The railway page then shows your next move:
 
 ```
 Gig: F at 09:30, Midford. Get off at Midford by 09:28.
 ```
+
+A step or a tune that would cost you the gig gives a warning, and takes a second press. So does a
+tune that would still be playing at the gig. Waiting and meeting someone take one press, and can
+lose you the gig or a follower with no warning. A follower who isn't playing may also have to leave
+during a tune, with no warning, so keep an eye on "Can stay".
 
 ## What's proved
 For every day, and whatever the player does:
@@ -74,10 +80,9 @@ For every day, and whatever the player does:
 - A tune can start exactly when you're aboard, aren't playing, and have met someone there for each
   part who knows it. Each part goes to whoever can stay longest. It counts exactly when you and
   those players are in that carriage for every minute of it.
-- A tune that begins at the first press counts, so long as you stay in the carriage. One that needed
-  a second press never does.
-- You're warned before a step through a door or a gangway ends a tune or loses a follower, and the
-  warning covers each follower you'd lose. Waiting or meeting someone can lose one with no warning.
+- A tune that begins at the first press counts, so long as you stay in the carriage. One with a
+  player who can't stay to its end never does. It takes a second press exactly when it has such a
+  player, or would cost you the gig or run past the gig's minute.
 - A tune only holds its players and listeners, and only while it's playing and you stay. Anyone else
   who isn't following you moves just as they would with no tune. Listening makes nobody a follower.
 - If a tune counts, it's learned by each listener who at its first note could stay for all of it.
@@ -98,6 +103,16 @@ For every day, and whatever the player does:
 - Your next move to the gig is on a way with the fewest moves, and its time is the last minute for
   such a way. Making it by then keeps the gig in reach. "You can no longer make it" applies exactly
   when there's no way, and "You need only stay here" exactly when you're in the gig's carriage.
+- If the gig is within your reach and a tune begins at the first press, the gig is still within
+  reach at its last note, which comes no later than the gig's minute.
+
+**Steps through a door or a gangway**
+- A step only ends a tune, loses a follower or puts the gig out of reach after a warning about that
+  step, which covered each of those costs. A step that costs none of them is never held up.
+- A step counts as costing the gig exactly when you can reach it now, and couldn't afterward.
+- After a warning, the next press takes you through that gangway or off the train, wherever anyone
+  is sitting, so long as the step still costs something and no more than you were told. A second
+  press to board is only tested.
 
 **Quitting**
 - q quits at once at 08:55 or 17:00. In between, it quits if you've been warned about quitting, and
@@ -115,10 +130,13 @@ like are checked as the game runs.
   warnings and goodbyes, the news of the Medley and the coins. The picture, the map, the guard's
   calls and the other pages have fixed cases.
 - The gig page: its eight times, where the arrows lead, its stars, and that sixteen musicians fit.
-- The words about a gig, and where w stops for one. A player books gigs all day and goes by the moves
-  on the screen, which are compared with a plain search. That player is always there in time.
-- That a second press does just what the warning on the screen says, and that every message can be
-  read with a band of any size.
+- The words about a gig, and where w stops for one. A player books gigs all day and goes by the
+  moves on the screen, which are compared with a plain search. That player is always there in time.
+- That a second press does just what the warning on the screen says, even if a tune has played on,
+  and that every message can be read with a band of any size.
+- The words of a warning about the gig, and which tunes are suggested. Another player strays on the
+  way to each gig, and its steps, tunes and warnings are compared with a plain search. The lit
+  numbers have fixed cases.
 - The pause in a small terminal. Under random keys, waits and resizes, a game is compared with one
   that stays at full size, and gets only q from the time that the other was small.
 - How the notebook words a return from town, as "until" a time or "for the day". Over whole days,
@@ -127,4 +145,4 @@ like are checked as the game runs.
   invitations and gigs are compared with a record of where everyone was at each minute.
 - That trains do split, join and trade carriages, and how long people's visits and deadlines are.
 - The difficulty. On days 1 to 30, a player who never plans ahead gets at least four tunes, and
-  seldom all seven. Nothing shows that all seven can be played on every day.
+  seldom all seven. Nothing checks which days allow all seven.
