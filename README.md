@@ -23,7 +23,7 @@ they'll meet you in a carriage.
 
 ## Running it
 It needs a UTF-8 terminal of at least 80 by 24. In a smaller one the day is paused, and only q and
-Ctrl-C work.
+Ctrl-C work. A day isn't saved.
 
     stet build
     tmp/main            # a random day
