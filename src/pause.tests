@@ -1,71 +1,20 @@
 // Shrinks and enlarges the terminal in the middle of play.
-import extra/term_ui as ui
 import ./app { App, polka_app }
 import ./game { musician, staged }
+import ./testing/window { Window, down, left, right, up, words_of }
 import ./timetable { closing }
-import ./view
-
-const up = "\x1b[A"
-const down = "\x1b[B"
-const left = "\x1b[D"
-const right = "\x1b[C"
 
 const notice = "Please enlarge to 80x24. The day is paused."
 const quit_warning = "Press q again to give up the day."
 
-// A game on a terminal, with the text that was last drawn there.
-type Window { app: App, session: ui.Session, size: (Int, Int), screen: Text = "" }
-
-fn Window.new(take app: App, size: (Int, Int) = (80, 24)) -> Window {
-  var window = Window { app, session: ui.Session.new(size), size }
-  window.render()
-  window
-}
-
-fn Window.render(edit self) {
-  size = @size
-  edit app = @app
-  @screen = @session
-    .render((edit provider) => with ui.View = edit provider { view.show(edit app, size) })
-    .text()
-}
-
-fn Window.press(edit self, keys: Str) {
-  @session.send_keys(keys, uses_alt: false)
-  @render()
-}
-
-fn Window.resize(edit self, size: (Int, Int)) {
-  @resize_unnoticed(size)
-  @render()
-}
-
-// The screen isn't drawn again before the next key or timer.
-fn Window.resize_unnoticed(edit self, size: (Int, Int)) {
-  @size = size
-  @session.resize(size)
-}
-
-fn Window.wait(edit self, time: Duration) {
-  @session.advance(time)
-  @render()
-}
-
-// Returns what the screen says, however it's wrapped.
-fn Window.words(self) -> Text { @screen.words().list().join(" ") }
-
-fn day_two_after(keys: Str) -> Window {
-  var window = Window.new(App.new(2))
-  window.press(keys)
-  window
-}
+fn day_two_after(keys: Str) -> Window { Window.new(App.new(2), keys) }
 
 test "a game that starts in a small terminal waits on its instructions" {
-  var window = Window.new(App.new(2), (70, 20))
+  var window = Window.new(App.new(2), size: (70, 20))
   window.press("\r      ")
   small = window.words()
   window.resize((80, 24))
-  expect window.words().starts_with("08:55") and window.words().contains("THE BAND ON THE TRAIN")
+  expect window.words().starts_with("08:55") and window.shows("THE BAND ON THE TRAIN")
   expect small == notice
 }
 
@@ -76,31 +25,31 @@ test "keys are dropped if the terminal is one column or one row short" {
   window.resize((80, 24))
   expect window.words().starts_with("08:56") and window.app.page is :railway
   expect window.app.game.fiddler == :carriage(:c)
-  expect window.words().contains("▸ Someone with a cello")
+  expect window.shows("▸ Someone with a cello")
 }
 
 test "a tune waits while the terminal is small, and then goes on at its usual pace" {
   var window = day_two_after("\r{up}\r2")
   window.resize((70, 20))
-  for _ in 0..50 { window.wait(100ms) }
+  for _ in 0..50 { window.idle(100ms) }
   window.resize((80, 24))
   for time in ["08:57", "08:58", "08:59", "09:00", "09:01"] {
-    window.wait(449ms)
-    expect window.words().starts_with(time) and window.words().contains("♪ 0/7")
-    expect window.words().contains("♫ The Heron's Air")
-    window.wait(1ms)
+    window.idle(449ms)
+    expect window.words().starts_with(time) and window.shows("♪ 0/7")
+    expect window.shows("♫ The Heron's Air")
+    window.idle(1ms)
   }
 
-  expect window.words().starts_with("09:02") and window.words().contains("♪ 1/7 14 coins")
+  expect window.words().starts_with("09:02") and window.shows("♪ 1/7 14 coins")
 }
 
 test "a small terminal shows the warning about quitting, and a second q quits" {
   var window = day_two_after("\r{up}")
   window.resize((30, 10))
   window.press("q")
-  expect not window.session.has_quit() and window.words() == "{quit_warning} {notice}"
+  expect not window.has_quit() and window.words() == "{quit_warning} {notice}"
   window.press("q")
-  expect window.session.has_quit()
+  expect window.has_quit()
 }
 
 test "Enter doesn't throw away results that can't be seen" {
@@ -108,7 +57,7 @@ test "Enter doesn't throw away results that can't be seen" {
   window.resize((70, 20))
   window.press("\r")
   window.resize((80, 24))
-  expect window.words().starts_with("17:00") and window.words().contains("END OF THE LINE Day 2")
+  expect window.words().starts_with("17:00") and window.shows("END OF THE LINE Day 2")
 }
 
 test "a move that was warned about can't be confirmed unseen" {
@@ -116,14 +65,14 @@ test "a move that was warned about can't be confirmed unseen" {
   window.resize((70, 20))
   window.press(down)
   window.resize((80, 24))
-  expect window.app.game.fiddler == :carriage(:c) and window.words().contains("♫ The Heron's Air")
-  expect window.words().contains("Walking out would end the tune. Press again to go anyway.")
+  expect window.app.game.fiddler == :carriage(:c) and window.shows("♫ The Heron's Air")
+  expect window.shows("Walking out would end the tune. Press again to go anyway.")
 }
 
 test "a tune stops as soon as the terminal shrinks, even before it's redrawn" {
   var window = day_two_after("\r{up}\r2")
   window.resize_unnoticed((70, 20))
-  window.wait(5s)
+  window.idle(5s)
   window.resize((80, 24))
   expect window.words().starts_with("08:57")
 }
@@ -133,8 +82,8 @@ test "the warning about quitting isn't shown once a tune has played out the day"
   ada = musician(:c, terminus, closing, :guitar, [:polka])
   var window = Window.new(App.of(1, staged(closing - 1, :c, [ada])))
   window.press("11q")
-  expect window.words().contains(quit_warning)
-  window.wait(450ms)
+  expect window.shows(quit_warning)
+  window.idle(450ms)
   window.resize((70, 20))
   expect window.app.game.is_over() and window.words() == notice
 }
@@ -168,9 +117,7 @@ fn any_window() -> Window {
     (polka_app(28, 31), Text("1")),
     (App.of(1, staged(closing, :c, [])), Text("")),
   )
-  var window = Window.new(app)
-  window.press(lead_in)
-  window
+  Window.new(app, lead_in)
 }
 
 // The twin's terminal is never resized. Of what happens in a small one, it only gets the q.
@@ -186,8 +133,8 @@ test "the day goes just as if the time in a small terminal had never been" (step
         window.resize(shape.size)
       }
       :wait => {
-        window.wait(450ms)
-        if shape.is_big_enough { twin.wait(450ms) }
+        window.idle(450ms)
+        if shape.is_big_enough { twin.idle(450ms) }
       }
       :press(index) => {
         window.press(other_keys[index])
@@ -199,17 +146,17 @@ test "the day goes just as if the time in a small terminal had never been" (step
       }
     }
 
-    expect window.app == twin.app and window.session.has_quit() == twin.session.has_quit()
-    if window.session.has_quit() {
+    expect window.app == twin.app and window.has_quit() == twin.has_quit()
+    if window.has_quit() {
       is_in_mid_day = 0 < before.app.game.now < closing
-      expect before.words().contains(quit_warning) == is_in_mid_day
+      expect before.shows(quit_warning) == is_in_mid_day
       return
     }
 
     if shape.is_big_enough {
       expect window.screen.lines()[0].trim() == twin.screen.lines()[0].trim()
     } else {
-      is_warned = twin.words().contains(quit_warning)
+      is_warned = twin.shows(quit_warning)
       expect window.words() == if is_warned { "{quit_warning} {notice}" } else { notice }
       expect window.app.game == before.app.game and window.app.day == before.app.day
     }
@@ -230,5 +177,5 @@ test "at any size that's too small, the screen has as many rows of its words as 
   before = copy window.app
   window.resize((columns, rows))
   window.press("\r w{down}")
-  expect window.words() == whole.words().list().join(" ") and window.app == before
+  expect window.words() == words_of(whole) and window.app == before
 }

@@ -1,0 +1,73 @@
+// The one way that tests play the game by its keys, and read its screen.
+import extra/term_ui as ui
+import ../app { App }
+import ../view
+
+pub const up = "\x1b[A"
+pub const down = "\x1b[B"
+pub const right = "\x1b[C"
+pub const left = "\x1b[D"
+pub const escape = "\x1b"
+
+// A game on a pretend terminal, with the text that was last drawn there.
+pub type Window {
+  pub readonly app: App,
+  pub readonly screen: Text = "",
+  session: ui.Session,
+  size: (Int, Int),
+}
+
+pub fn Window.new(take app: App, keys: Str = "", size: (Int, Int) = (80, 24)) -> Window {
+  var window = Window { app, session: ui.Session.new(size), size }
+  window.press(keys)
+  window
+}
+
+fn Window.render(edit self) {
+  size = @size
+  edit app = @app
+  @screen = @session
+    .render((edit provider) => with ui.View = edit provider { view.show(edit app, size) })
+    .text()
+}
+
+pub fn Window.press(edit self, keys: Str) {
+  @session.send_keys(keys, uses_alt: false)
+  @render()
+}
+
+// Lets real time go by with no key pressed. A tune plays on by a minute in each 450ms.
+pub fn Window.idle(edit self, time: Duration) {
+  @session.advance(time)
+  @render()
+}
+
+// Presses Space until the clock shows that time.
+pub fn Window.wait_until(edit self, time: Str) {
+  while @time() < time { @press(" ") }
+  expect @time() == time
+}
+
+pub fn Window.resize(edit self, size: (Int, Int)) {
+  @resize_unnoticed(size)
+  @render()
+}
+
+// The screen isn't drawn again before the next key or timer.
+pub fn Window.resize_unnoticed(edit self, size: (Int, Int)) {
+  @size = size
+  @session.resize(size)
+}
+
+pub fn Window.has_quit(self) -> Bool { @session.has_quit() }
+
+// Returns the time on the screen's clock.
+pub fn Window.time(self) -> Text { @screen.lines()[0].trim()[..5] }
+
+// Returns what the screen says, however it's wrapped.
+pub fn Window.words(self) -> Text { words_of(@screen) }
+
+pub fn Window.shows(self, words: Str) -> Bool { @words().contains(words) }
+
+// Returns the text with a single space between its words.
+pub fn words_of(text: Str) -> Text { text.words().list().join(" ") }
