@@ -1,7 +1,6 @@
 // Plays the game by its keys, and after each one checks what happened, and what the screen says of
 // it. The game's rules are proved, so this looks at the keys and the words, which aren't.
 import random
-import extra/term_ui as ui
 import ./app { App }
 import ./game { Game, counts_if_played_out, everyone_met, seasoned }
 import ./gig { plain_moves }
@@ -9,15 +8,15 @@ import ./music { Tune }
 import ./passenger { Passenger }
 import ./scene
 import ./seating { carriage_seats }
+import ./testing/window { Window, down, left, right, up, words_of }
 import ./timetable { Carriage, Minute, Track, clock }
-import ./view
 import ./walking { Spot, all_spots }
 
 table Press | text: Str {
-  up        | "\x1b[A"
-  down      | "\x1b[B"
-  right     | "\x1b[C"
-  left      | "\x1b[D"
+  up        | up
+  down      | down
+  right     | right
+  left      | left
   enter     | "\r"
   space     | " "
   w         | "w"
@@ -48,12 +47,10 @@ type GigEvent = kept | missed | called_off | rebooked | lost_follower | offer_pl
 type Rashness = step_lost_gig | tune_lost_gig | tune_overran | passed_newcomer | warned_again
 
 type Referee {
-  app: App,
+  window: Window,
   events: Set<Event> = Set(),
   gig_events: Set<GigEvent> = Set(),
   rashness: Set<Rashness> = Set(),
-  session: ui.Session,
-  screen: Text = "",
   coins: Int = 0,
   // The last key, and what was said in answer to it.
   last_input: Input = :pause,
@@ -63,72 +60,65 @@ type Referee {
   is_gig_risked: Bool = false,
 }
 
-fn Referee.new(take app: App) -> Referee { Referee { app, session: ui.Session.new((80, 24)) } }
+fn Referee.new(take app: App) -> Referee { Referee { window: Window.new(app) } }
 
 // Stops at the end of the day, since Enter would then begin another.
 fn Referee.give_all(edit self, inputs: [Input]) {
   for input in inputs {
-    if not @app.game.is_over() { @give(input) }
+    if not @window.app.game.is_over() { @give(input) }
   }
 }
 
 fn Referee.give(edit self, input: Input) {
-  before = copy @app
+  before = copy @window.app
   shown = @move_shown()
-  heeded = if @is_same_key(input) { @words() } else { "" }
+  heeded = if @is_same_key(input) { @window.words() } else { "" }
   match input {
-    :key(press) => @session.send_keys(press.text)
-    :play(tune) => @session.send_keys("{Int(tune) + 1}")
-    :pause => @session.advance(200ms)
+    :key(press) => @window.press(press.text)
+    :play(tune) => @window.press("{Int(tune) + 1}")
+    :pause => @window.idle(200ms)
   }
-
-  edit app = @app
-  @screen = @session
-    .render((edit provider) => with ui.View = edit provider { view.show(edit app, (80, 24)) })
-    .text()
 
   if before.page is :gigs and input is :key(:enter | :x) { return @check_booking(before, input) }
 
   // Messages stay up through a pause or a change of page, so only the new ones count.
   is_page_key =
     input is :key(:m | :n | :t | :g | :help) or (before.page is not :railway and input is :key(_))
-  messages =
-    copy @app.messages[if input is :pause or is_page_key { before.messages.size } else { 0 }..]
-  warning = if input is :pause { "" } else { @app.warning() else "" }
+  messages = copy @window.app.messages[
+    if input is :pause or is_page_key { before.messages.size } else { 0 }..
+  ]
+  warning = if input is :pause { "" } else { @window.app.warning() else "" }
   said = messages.join(" ") + warning
   if is_page_key {
-    expect @app.game.now == before.game.now and said == ""
-    expect @app.game == before.game
+    expect @window.app.game.now == before.game.now and said == ""
+    expect @window.app.game == before.game
   } else {
-    check_move(before, @app, input, said)
+    check_move(before, @window.app, input, said)
     @check_arrow(before, input, heeded, said)
     @check_step(before.game, heeded)
     @check_followers(before, input, said)
     @check_start(before.game, input, said)
     @check_end(before.game, said)
     @check_gig_in_tune(before.game)
-    check_medley_news(before.game, @app.game, messages)
+    check_medley_news(before.game, @window.app.game, messages)
     @check_gig(before.game, said)
 
     // No wait runs past the last minute for a move.
-    if shown is some((_, last)) and before.game.now < last { expect @app.game.now <= last }
+    if shown is some((_, last)) and before.game.now < last { expect @window.app.game.now <= last }
   }
 
-  @check_screen(@screen)
+  @check_screen()
   if input is not :pause {
     @last_input = input
     @last_answer = said
   }
 }
 
-// Returns what the screen says, however it's wrapped.
-fn Referee.words(self) -> Text { @screen.words().list().join(" ") }
-
 // Says whether this is the last key again. In a carriage, ↑ and ↓ both lead to the one platform.
 fn Referee.is_same_key(self, input: Input) -> Bool {
   are_doors = input is :key(:up | :down) and @last_input is :key(:up | :down)
   input is not :pause
-    and (input == @last_input or (are_doors and @app.game.fiddler is :carriage(_)))
+    and (input == @last_input or (are_doors and @window.app.game.fiddler is :carriage(_)))
 }
 
 // Says whether a plain search finds a way to the booked gig, from this spot at that minute.
@@ -140,7 +130,7 @@ fn has_way_to_gig(game: Game, from: Spot, at: Minute) -> Bool {
 // a greater cost. With no such warning, it stops at the next person.
 fn Referee.check_arrow(edit self, before: App, input: Input, heeded: Str, said: Str) {
   :key(:left | :right | :up | :down) = input else return
-  has_gone = @app.game.fiddler != before.game.fiddler
+  has_gone = @window.app.game.fiddler != before.game.fiddler
   is_anyone_ahead = before.seating.taken(before.game.fiddler).any(((seat, _)) => {
     (input == :key(:left) and seat < before.seat) or (input == :key(:right) and seat > before.seat)
   })
@@ -149,18 +139,18 @@ fn Referee.check_arrow(edit self, before: App, input: Input, heeded: Str, said: 
     expect has_gone
     if is_anyone_ahead { _ = @rashness.add(:passed_newcomer) }
   } else if heeded.contains("would end the tune.") or heeded.contains("from there.") {
-    expect not has_gone and @app.seat == before.seat
+    expect not has_gone and @window.app.seat == before.seat
     expect said.ends_with("Press again to go anyway.") and said != @last_answer
     _ = @rashness.add(:warned_again)
   } else if is_anyone_ahead {
-    expect not has_gone and @app.seat != before.seat and said == ""
+    expect not has_gone and @window.app.seat != before.seat and said == ""
   }
 }
 
 // A step loses the gig just when the screen said that it would. `heeded` is what the screen said
 // before a key was pressed again.
 fn Referee.check_step(edit self, before: Game, heeded: Str) {
-  game = @app.game
+  game = @window.app.game
   if game.fiddler == before.fiddler { return }
 
   is_lost = has_way_to_gig(before, before.fiddler, before.now)
@@ -225,7 +215,7 @@ fn check_move(before: App, after: App, input: Input, said: Str) {
 
 // Nobody joins unasked or leaves unannounced, and a move only loses those whom its warning named.
 fn Referee.check_followers(edit self, before: App, input: Input, said: Str) {
-  game = @app.game
+  game = @window.app.game
   for id, was in before.game.passengers {
     (now, is_spoken_to) = (game.passengers[id], input == :key(:enter) and before.beside() == id)
     if now.is_met != was.is_met { expect is_spoken_to and said.contains("I'm {now.name}.") }
@@ -271,29 +261,31 @@ fn Referee.check_followers(edit self, before: App, input: Input, said: Str) {
 
 // Enter and x on the gig page either say what they did, or say why not and change nothing.
 fn Referee.check_booking(edit self, before: App, input: Input) {
-  game = @app.game
+  game = @window.app.game
   expect game.now == before.game.now and game.passengers == before.game.passengers
-  if @app.page is :gigs {
-    expect game == before.game and @app.messages == before.messages and @app.snag is not none
+  if @window.app.page is :gigs {
+    expect game == before.game
+      and @window.app.messages == before.messages
+      and @window.app.snag is not none
   } else if input == :key(:x) {
     expect game.booking is none and before.game.performance is none
     _ = @gig_events.add(:called_off)
   } else {
     expect game.booking?.offer.gig == before.choice and before.game.performance is none
     for id, passenger in game.passengers {
-      expect @app.messages[0].contains(passenger.name) == (game.promise_of(id) is not none)
+      expect @window.app.messages[0].contains(passenger.name) == (game.promise_of(id) is not none)
     }
 
     if before.game.booking is not none { _ = @gig_events.add(:rebooked) }
   }
 
-  @check_screen(@screen)
+  @check_screen()
   @last_input = input
 }
 
 // No wait runs past a gig. All who promised are there, and the screen says whether the fiddler is.
 fn Referee.check_gig(edit self, before: Game, said: Str) {
-  game = @app.game
+  game = @window.app.game
   ended = before.booking?.offer.gig.at == game.now
   is_there = ended and before.booking?.offer.gig.spot() == game.fiddler
   expect (game.booking is none) == (ended or before.booking is none)
@@ -313,7 +305,7 @@ fn Referee.check_gig(edit self, before: Game, said: Str) {
 
 // Returns the gig's row on the screen, or nothing if it has none.
 fn Referee.gig_row(self) -> Text {
-  @screen.lines().first_where(line => line.starts_with("Gig: ")) else ""
+  @window.screen.lines().first_where(line => line.starts_with("Gig: ")) else ""
 }
 
 // Reads the next move, and the last minute for it, from the screen.
@@ -321,19 +313,19 @@ fn Referee.move_shown(self) -> (Spot, Minute)? {
   row = @gig_row()
   to = try all_spots.first_where(spot => match spot {
     :platform(station) => row.contains("Get off at {station.title} by")
-    :carriage(carriage) if @app.game.fiddler is :platform(_) =>
+    :carriage(carriage) if @window.app.game.fiddler is :platform(_) =>
       row.contains("Board {carriage.letter()} by")
     :carriage(carriage) => row.contains("Walk through to {carriage.letter()} by")
   })
 
-  var last = @app.game.now
+  var last = @window.app.game.now
   while not row.contains(" by {clock(last)}") { last += 1 }
   (to, last)
 }
 
 // The way that's shown is one that a plain search finds to have the fewest moves.
 fn Referee.check_way(self) {
-  (game, row) = (@app.game, @gig_row())
+  (game, row) = (@window.app.game, @gig_row())
   expect row.is_empty() == (game.booking is none)
   gig = game.booking?.offer.gig else return
   fewest = plain_moves(game.timetable(), game.fiddler, game.now, gig)
@@ -350,7 +342,7 @@ fn Referee.check_way(self) {
 fn Referee.check_start(edit self, before: Game, input: Input, said: Str) {
   if said.ends_with("Press again to play anyway.") { _ = @events.add(:tune_warning) }
   is_overriding = input == @last_input and @last_answer.ends_with("Press again to play anyway.")
-  if before.performance is none and @app.game.performance is some(begun) {
+  if before.performance is none and @window.app.game.performance is some(begun) {
     expect input == :play(begun.tune) and said == ""
     @is_doomed = is_overriding and @last_answer.contains(" can stay ")
     @is_gig_risked = is_overriding and @last_answer.contains("The {begun.tune.short_title} would")
@@ -385,7 +377,7 @@ fn clash_with_gig(game: Game, tune: Tune) -> Text {
 
 // As a tune plays on, it only loses the gig or runs over it if the fiddler was told that it would.
 fn Referee.check_gig_in_tune(edit self, before: Game) {
-  game = @app.game
+  game = @window.app.game
   gig = before.booking?.offer.gig else return
   if before.performance is none or game.fiddler != before.fiddler { return }
 
@@ -401,7 +393,7 @@ fn Referee.check_gig_in_tune(edit self, before: Game) {
 
 // A tune ends as was promised, and earns what NOTES.md says.
 fn Referee.check_end(edit self, before: Game, said: Str) {
-  game = @app.game
+  game = @window.app.game
   has_ended = before.performance is not none and game.performance is none
   has_walked_out = has_ended and game.fiddler != before.fiddler
   has_counted = has_ended and not has_walked_out and not @is_doomed
@@ -443,23 +435,23 @@ fn knows(passenger: Passenger, tune: Tune) -> Bool {
     or (tune == :medley and is_musician and Set.of(passenger.tunes).size >= 5)
 }
 
-fn Referee.check_screen(self, screen: Str) {
-  (game, lines) = (@app.game, screen.lines())
+fn Referee.check_screen(self) {
+  (game, lines) = (@window.app.game, @window.screen.lines())
   tunes = Set.of(game.set_list.map(played => played.tune)).size
   expect lines[0].contains(clock(game.now)) and lines[0].ends_with("♪ {tunes}/7  {@coins} coins")
-  if @app.beside() is some(id) { expect game.is_here(id) }
-  if game.is_over() or @app.page is not :railway { return }
+  if @window.app.beside() is some(id) { expect game.is_here(id) }
+  if game.is_over() or @window.app.page is not :railway { return }
 
   @check_way()
 
   // Every message can be read, however it's wrapped.
-  words = @words()
-  for message in @app.messages { expect words.contains(message) }
-  if @app.warning() is some(warning) { expect words.contains(warning) }
+  words = @window.words()
+  for message in @window.app.messages { expect words.contains(message) }
+  if @window.app.warning() is some(warning) { expect words.contains(warning) }
 
   for id, passenger in game.passengers {
     row = lines[2 + scene.height..].first_where(line => is_row_of(line, passenger))
-    if @app.beside() == id and passenger.is_met { expect row?.starts_with("▸") == true }
+    if @window.app.beside() == id and passenger.is_met { expect row?.starts_with("▸") == true }
     if row is some(text) {
       expect passenger.is_met and game.is_here(id)
       check_row(text, passenger, game.spare(id))
@@ -487,7 +479,7 @@ fn check_row(row: Str, passenger: Passenger, spare: Int) {
   words.push("{journey.to.title} {clock(journey.due)}")
   words.push(if spare < 100 { "{spare}m" } else { "{spare / 60}h+" })
   if passenger.is_following { words.push("with you") }
-  expect row.trim_prefix("▸").words().list().join(" ") == words.join(" ")
+  expect words_of(row.trim_prefix("▸")) == words.join(" ")
 }
 
 fn random_inputs(edit rng: random.Rng) -> List<Input> {
@@ -517,7 +509,9 @@ test "a whole day of random keys keeps every promise on the screen" {
   set_time_limit(120s)
   day = each(1..=6)
   var referee = Referee.new(App.new(u32(day))), rng = random.new(day)
-  while not referee.app.game.is_over() { referee.give_all(random_inputs(edit rng) + [:pause]) }
+  while not referee.window.app.game.is_over() {
+    referee.give_all(random_inputs(edit rng) + [:pause])
+  }
 }
 
 // Recruits whoever is at hand, and plays what it can. It's often rash, and sometimes random.
@@ -556,7 +550,10 @@ fn is_worth_playing(game: Game, tune: Tune) -> Bool {
 
 fn keen_day(day: u32, take game: Game) -> Set<Event> {
   var referee = Referee.new(App.of(day, game)), rng = random.new(day)
-  while not referee.app.game.is_over() { referee.give_all(keen_inputs(referee.app, edit rng)) }
+  while not referee.window.app.game.is_over() {
+    referee.give_all(keen_inputs(referee.window.app, edit rng))
+  }
+
   referee.events
 }
 
@@ -596,21 +593,21 @@ fn key_toward(app: App, to: Spot) -> Press {
 fn Referee.book_any(edit self, edit rng: random.Rng) {
   arrows = List.filled_by(rng.below(6), _ => Input.key([Press.right, :up, :down][rng.below(3)]))
   @give_all([Input.key(:g)] + arrows + [Input.key(:enter)])
-  if @app.page is :gigs { @give(:key(:space)) }
+  if @window.app.page is :gigs { @give(:key(:space)) }
 }
 
 // Makes each move by the minute shown, and in between recruits, plays and waits as it likes.
 fn Referee.go_to_gig(edit self, edit rng: random.Rng) {
-  offer = @app.game.booking?.offer else return
+  offer = @window.app.game.booking?.offer else return
 
   // If a new booking was refused, the old gig may already be out of reach.
   if @gig_row().contains("no longer") { return }
-  while @app.game.booking is not none {
-    game = @app.game
+  while @window.app.game.booking is not none {
+    game = @window.app.game
     if @move_shown() is some((to, last))
         and game.can_go_to(to)
         and (game.now == last or rng.chance(0.2)) {
-      while @app.game.fiddler != to { @give(:key(key_toward(@app, to))) }
+      while @window.app.game.fiddler != to { @give(:key(key_toward(@window.app, to))) }
     } else {
       choices: List<Input> = [
         :key(:enter),
@@ -624,10 +621,10 @@ fn Referee.go_to_gig(edit self, edit rng: random.Rng) {
     }
   }
 
-  expect @app.game.fiddler == offer.gig.spot()
-  if @app.game.performance is none and rng.choice(offer.tunes) is some(tune) {
+  expect @window.app.game.fiddler == offer.gig.spot()
+  if @window.app.game.performance is none and rng.choice(offer.tunes) is some(tune) {
     @give(:play(tune))
-    expect @app.game.performance?.tune == tune and @last_answer == ""
+    expect @window.app.game.performance?.tune == tune and @last_answer == ""
     _ = @gig_events.add(:offer_played)
   }
 }
@@ -635,11 +632,11 @@ fn Referee.go_to_gig(edit self, edit rng: random.Rng) {
 // Books gigs all day. It goes to some of them, and otherwise carries on as the keen player does.
 fn gigging_day(day: u32) -> Set<GigEvent> {
   var referee = Referee.new(App.of(day, everyone_met(day))), rng = random.new(day)
-  while not referee.app.game.is_over() {
-    if referee.app.page is not :railway { referee.give(:key(:space)) }
+  while not referee.window.app.game.is_over() {
+    if referee.window.app.page is not :railway { referee.give(:key(:space)) }
     referee.book_any(edit rng)
     if rng.chance(0.5) { referee.go_to_gig(edit rng) }
-    for _ in 0..rng.below(60) { referee.give_all(keen_inputs(referee.app, edit rng)) }
+    for _ in 0..rng.below(60) { referee.give_all(keen_inputs(referee.window.app, edit rng)) }
     if rng.chance(0.3) { referee.give_all([:key(:g), :key(:x)]) }
   }
 
@@ -657,30 +654,32 @@ test "whoever promises comes, and a player who goes by the screen can play what 
 // Any tune plays on in between.
 fn Referee.try_step(edit self, edit rng: random.Rng) {
   arrow = Input.key([Press.left, :right, :up, :down][rng.below(4)])
-  start = @app.game.fiddler
+  start = @window.app.game.fiddler
   for _ in 0..carriage_seats + 1 {
-    if @app.game.fiddler == start and @app.warning() is none { @give_all([arrow]) }
+    if @window.app.game.fiddler == start and @window.app.warning() is none { @give_all([arrow]) }
   }
 
-  while @app.warning() is not none and rng.chance(0.7) {
-    if @app.is_playing() { @give_all(List.filled(rng.below(10), Input.pause)) }
+  while @window.app.warning() is not none and rng.chance(0.7) {
+    if @window.app.is_playing() { @give_all(List.filled(rng.below(10), Input.pause)) }
     @give_all([arrow])
   }
 }
 
 // Makes for a gig, but recruits, plays and wanders on the way, until it's there or can't be.
 fn Referee.stray_to_gig(edit self, edit rng: random.Rng) {
-  while @app.game.booking is not none and not @gig_row().contains("no longer") {
-    game = @app.game
+  while @window.app.game.booking is not none and not @gig_row().contains("no longer") {
+    game = @window.app.game
     tunes = Tune.all.filter(tune => game.missing_parts(tune).is_empty())
     if rng.chance(0.3) {
       @try_step(edit rng)
-    } else if @app.beside() is some(id) and is_recruit(game, id) and game.performance is none {
+    } else if @window.app.beside() is some(id)
+        and is_recruit(game, id)
+        and game.performance is none {
       @give(:key(:enter))
     } else if rng.chance(0.4) and rng.choice(tunes) is some(tune) {
       @give_all(List.filled(1 + rng.below(2), Input.play(tune)))
     } else if @move_shown() is some((to, _)) and game.can_go_to(to) and game.performance is none {
-      while @app.game.fiddler != to { @give(:key(key_toward(@app, to))) }
+      while @window.app.game.fiddler != to { @give(:key(key_toward(@window.app, to))) }
     } else {
       @give(:key(if rng.chance(0.5) { :space } else { :w }))
     }
@@ -689,7 +688,7 @@ fn Referee.stray_to_gig(edit self, edit rng: random.Rng) {
 
 fn rash_day(day: u32) -> Set<Rashness> {
   var referee = Referee.new(App.of(day, everyone_met(day))), rng = random.new(day)
-  while not referee.app.game.is_over() {
+  while not referee.window.app.game.is_over() {
     referee.book_any(edit rng)
     referee.stray_to_gig(edit rng)
     referee.give_all([:key(:space)])

@@ -1,22 +1,11 @@
-// A Session runs the view with no terminal.
 import ./app { medley_app, polka_app }
 import ./game { musician, staged }
 import ./passenger { Passenger }
+import ./testing/window { Window, down, left, right, up, words_of }
 import ./timetable { Minute, Station }
 
-const up = "\x1b[A"
-const down = "\x1b[B"
-
-fn render(edit session: ui.Session, edit app: App, size: (Int, Int) = (80, 24)) -> Text {
-  session.render((edit provider) => with ui.View = edit provider { show(edit app, size) }).text()
-}
-
 // Returns the text on the screen after these keys are typed on day 1, past its title page.
-fn screen_after(keys: Str) -> Text {
-  var app = App.new(1), session = ui.Session.new((80, 24))
-  session.send_keys("\r{keys}")
-  render(edit session, edit app)
-}
+fn screen_after(keys: Str) -> Text { Window.new(App.new(1), "\r{keys}").screen }
 
 test "the day opens on the platform, beside a train" {
   screen = screen_after("")
@@ -32,30 +21,26 @@ test "a joined train is drawn whole, and both trains are drawn at Midford" {
 }
 
 test "the scenery moves while the train does, and the clock waits for the player" {
-  var app = App.new(1), session = ui.Session.new((80, 24))
-  session.send_keys("\r{up}w")
-  before = render(edit session, edit app)
-  session.advance(1s)
-  expect render(edit session, edit app) != before and app.game.now == 5
+  var window = Window.new(App.new(1), "\r{up}w")
+  before = window.screen
+  window.idle(1s)
+  expect window.screen != before and window.app.game.now == 5
 }
 
 test "a screen of any size can be drawn" (columns: u8, rows: u8) {
-  size = (Int(columns), Int(rows))
-  var app = App.new(1), session = ui.Session.new(size)
-  session.send_keys(each("", "\r", "m", "n", "t", "g"))
-  expect render(edit session, edit app, size).contains("08:55") == (columns >= 80 and rows >= 24)
+  window = Window.new(App.new(1), each("", "\r", "m", "n", "t", "g"), (Int(columns), Int(rows)))
+  expect window.screen.contains("08:55") == (columns >= 80 and rows >= 24)
 }
 
 test "the list only gives a name, tunes and a destination after a meeting" {
-  var app = App.new(1), session = ui.Session.new((80, 24))
-  session.send_keys("\r{up}w")
-  before = render(edit session, edit app)
-  passenger = app.game.passengers[app.beside() else panic("nobody's aboard")]
+  var window = Window.new(App.new(1), "\r{up}w")
+  before = window.screen
+  passenger = window.app.game.passengers[window.app.beside() else panic("nobody's aboard")]
   :traveling(_, journey) = passenger.travel.whereabouts else panic("they're aboard")
   expect not before.contains(passenger.name)
 
-  session.send_keys("\r")
-  row = render(edit session, edit app).lines().first_where(line => line.starts_with("▸")) else ""
+  window.press("\r")
+  row = window.screen.lines().first_where(line => line.starts_with("▸")) else ""
   expect row.contains(passenger.name)
     and passenger.tunes.all(tune => row.contains(tune.short_title))
   expect row.contains(journey.to.title) and row.contains(clock(journey.due))
@@ -74,45 +59,42 @@ test "a follower stays for just as long as the list says" {
     (Station.eastwick, 61, 40, "40m"),
     (Station.eastwick, 120, 44, "44m"),
   )
-  var app = App.of(1, staged(20, :c, [musician(:c, to, Minute(due))]))
-  var session = ui.Session.new((80, 24))
-  expect can_stay(render(edit session, edit app)) == shown
+  var window = Window.new(App.of(1, staged(20, :c, [musician(:c, to, Minute(due))])))
+  expect can_stay(window.screen) == shown
 
-  session.send_keys("\x1b[D\r")
-  for left in reverse 0..=minutes {
-    expect can_stay(render(edit session, edit app)) == "{left}m with you"
-    session.send_keys(" ")
+  window.press("{left}\r")
+  for spare in reverse 0..=minutes {
+    expect can_stay(window.screen) == "{spare}m with you"
+    window.press(" ")
   }
 
-  expect render(edit session, edit app).contains("I must go") and not app.game.is_here(0)
+  expect window.screen.contains("I must go") and not window.app.game.is_here(0)
 }
 
 test "a tune is offered, plays by itself, and fills the hat" {
-  var app = polka_app(16, 31), session = ui.Session.new((80, 24))
-  expect render(edit session, edit app).contains("Press 1 for the Polka.")
-  session.send_keys("1")
+  var window = Window.new(polka_app(16, 31))
+  expect window.screen.contains("Press 1 for the Polka.")
+  window.press("1")
   for _ in 0..4 {
-    expect render(edit session, edit app).contains("♫ The Platform Polka")
-    session.advance(music_minute)
+    expect window.screen.contains("♫ The Platform Polka")
+    window.idle(music_minute)
   }
 
-  expect render(edit session, edit app).contains("♪ 1/7  11 coins") and app.game.now == 20
+  expect window.screen.contains("♪ 1/7  11 coins") and window.app.game.now == 20
 }
 
 test "the Medley is announced, offered on its key, and listed at the end of the day" {
-  var app = medley_app([]), session = ui.Session.new((80, 24))
-  expect not render(edit session, edit app).contains("7 for the Medley")
+  var window = Window.new(medley_app([]))
+  expect not window.screen.contains("7 for the Medley")
 
-  session.send_keys("1    ")
-  screen = render(edit session, edit app).words().list().join(" ")
+  window.press("1    ")
+  screen = window.words()
   expect screen.contains("Dev can now play the Medley.") and screen.contains("7 for the Medley.")
 
-  session.send_keys("7")
-  expect render(edit session, edit app)
-    .contains("♫ The Day Pass Medley {"░".repeat(24)} with Ada, Bea, Cal and Dev")
-  session.send_keys("w".repeat(100))
-  expect render(edit session, edit app)
-    .contains("✓ The Day Pass Medley   at 09:27, with Ada, Bea, Cal and Dev")
+  window.press("7")
+  expect window.screen.contains("♫ The Day Pass Medley {"░".repeat(24)} with Ada, Bea, Cal and Dev")
+  window.press("w".repeat(100))
+  expect window.screen.contains("✓ The Day Pass Medley   at 09:27, with Ada, Bea, Cal and Dev")
 }
 
 test "the map shows the trains and each carriage's stops, and takes no time" {
@@ -126,26 +108,22 @@ test "the map shows the trains and each carriage's stops, and takes no time" {
 test "the notebook has only the musicians who have been met" {
   expect screen_after("n").contains("Musicians you meet will keep in touch here.")
 
-  var app = polka_app(16, 31), session = ui.Session.new((80, 24))
-  session.send_keys("n")
-  row = render(edit session, edit app).lines()[3]
+  var window = Window.new(polka_app(16, 31), "n")
+  row = window.screen.lines()[3]
   expect row.words().list() == ["Ada", "guitar", "Polka", "Midford", "09:26", "in", "C"]
 
-  session.send_keys("nwwwn")
-  expect render(edit session, edit app).contains("in Midford for the day")
+  window.press("nwwwn")
+  expect window.screen.contains("in Midford for the day")
 }
 
 // Meets the musician by the door, waits until `time` and opens the notebook. Returns their row,
 // without the instrument and the tunes.
 fn notebook_row(day: u32, time: Str) -> Text {
-  var app = App.new(day), session = ui.Session.new((80, 24))
-  session.send_keys("\r{up}\r")
-  _ = render(edit session, edit app)
-  while clock(app.game.now) != time and not app.game.is_over() { app.wait() }
-
-  session.send_keys("n")
-  row = render(edit session, edit app).lines()[3]
-  "{row.words().list()[0]}: {row[roster.journey_column..].words().list().join(" ")}"
+  var window = Window.new(App.new(day), "\r{up}\r")
+  window.wait_until(time)
+  window.press("n")
+  row = window.screen.lines()[3]
+  "{row.words().list()[0]}: {words_of(row[roster.journey_column..])}"
 }
 
 test "a musician whose next journey can't be made today is in town for the day" {
@@ -175,19 +153,18 @@ test "a musician is back when the notebook says, even for the last train" {
 }
 
 test "the tune book shows who could play each part, and a tune can be started from it" {
-  var app = polka_app(16, 31), session = ui.Session.new((80, 24))
-  session.send_keys("t")
-  lines = render(edit session, edit app).lines().map(line => Text(line.trim()))
+  var window = Window.new(polka_app(16, 31), "t")
+  lines = window.screen.lines().map(line => Text(line.trim()))
   expect lines[3..7]
     == ["1  The Platform Polka  4 minutes", "Ada", "2  The Heron's Air  5 minutes", "???"]
 
-  session.send_keys("1")
-  expect render(edit session, edit app).contains("♫ The Platform Polka")
+  window.press("1")
+  expect window.screen.contains("♫ The Platform Polka")
 }
 
 test "the game opens with its instructions, and ? brings them back" {
-  var app = App.new(7), session = ui.Session.new((80, 24))
-  expect render(edit session, edit app).contains("THE BAND ON THE TRAIN   Day 7")
+  var window = Window.new(App.new(7))
+  expect window.screen.contains("THE BAND ON THE TRAIN   Day 7")
   expect not screen_after("").contains("THE BAND") and screen_after("?").contains("THE BAND")
 }
 
@@ -206,22 +183,19 @@ test "the instructions say that listeners stay, and none of them is cut off at 8
 }
 
 test "the day ends with the set list, and Enter begins the next" {
-  var app = polka_app(16, 31), session = ui.Session.new((80, 24))
-  session.send_keys("1" + "w".repeat(100))
-  screen = render(edit session, edit app)
+  var window = Window.new(polka_app(16, 31), "1" + "w".repeat(100))
+  screen = window.screen
   expect screen.contains("✓ The Platform Polka    at 09:15, with Ada")
   expect screen.contains("You gave 1 performance, taught 1 person and took 11 coins.")
 
-  session.send_keys("\r")
-  expect render(edit session, edit app).contains("08:55") and app.day == 2
+  window.press("\r")
+  expect window.screen.contains("08:55") and window.app.day == 2
 }
 
 test "quitting in the middle of a day takes two presses in a row" {
   (keys, quits) = each(("q", true), ("\r q", false), ("\r q q", false), ("\r qq", true))
-  var app = App.new(1), session = ui.Session.new((80, 24))
-  session.send_keys(keys)
-  _ = render(edit session, edit app)
-  expect session.has_quit() == quits
+  var window = Window.new(App.new(1), keys)
+  expect window.has_quit() == quits
 }
 
 test "a look at the map takes down a warning, since the next press no longer overrides it" {
@@ -230,23 +204,21 @@ test "a look at the map takes down a warning, since the next press no longer ove
 }
 
 test "the offer to walk out on a tune is taken down when the doors close" {
-  var app = polka_app(18, 31), session = ui.Session.new((80, 24))
-  session.send_keys("1{down}")
+  var window = Window.new(polka_app(18, 31), "1{down}")
   for _ in 0..2 {
-    expect render(edit session, edit app).contains("Press again to go anyway.")
-    session.advance(music_minute)
+    expect window.screen.contains("Press again to go anyway.")
+    window.idle(music_minute)
   }
 
-  expect not render(edit session, edit app).contains("again")
-  expect app.is_playing() and app.game.now == 20
+  expect not window.screen.contains("again")
+  expect window.app.is_playing() and window.app.game.now == 20
 }
 
 test "everyone on the railway can crowd into one carriage, and be reached" {
   crowd = List.filled(40, musician(:c, :eastwick, 61))
-  var app = App.of(1, staged(20, :c, crowd)), session = ui.Session.new((80, 24))
-  session.send_keys("\x1b[C".repeat(36))
-  screen = render(edit session, edit app)
-  expect app.seat == 39 and app.game.now == 20
+  var window = Window.new(App.of(1, staged(20, :c, crowd)), right.repeat(36))
+  screen = window.screen
+  expect window.app.seat == 39 and window.app.game.now == 20
   expect screen.contains("+32") and screen.contains("40 here") and screen.contains("▸ Ada")
 }
 
@@ -262,9 +234,8 @@ fn big_band(count: Size, take tunes: List<Tune>) -> List<Passenger> {
 
 test "fourteen followers who are left behind at once all say goodbye" {
   band = big_band(14, [])
-  var app = App.of(1, staged(34, :b, band)), session = ui.Session.new((80, 24))
-  session.send_keys(down + down)
-  screen = render(edit session, edit app).words().list().join(" ")
+  var window = Window.new(App.of(1, staged(34, :b, band)), down + down)
+  screen = window.words()
   for each in band {
     expect screen.contains("{each.name}: “I must go, to make Sandmouth by 09:56.”")
   }
@@ -274,15 +245,15 @@ test "however large the band, all that's said can be read, and so can the clock 
   (count, rows) = (each(0..=15), each(24, 27))
 
   // The fiddler leaves them by a door or a gangway, or teaches them all their fifth tune.
-  (now, keys) = each((34, "{down} {down}"), (44, "\x1b[C ".repeat(17)), (30, Text("1 w")))
+  (now, keys) = each((34, "{down} {down}"), (44, "{right} ".repeat(17)), (30, Text("1 w")))
   soloist = Passenger { ..musician(:b, :sandmouth, 61, :guitar, [:polka]), name: "Zoe" }
   band = big_band(count, [:air, :jig, :waltz, :reel]) + [soloist]
-  var app = App.of(1, staged(Minute(now), :b, band)), session = ui.Session.new((80, rows))
+  var window = Window.new(App.of(1, staged(Minute(now), :b, band)), size: (80, rows))
   for key in keys.words() {
-    session.send_keys(key)
-    screen = render(edit session, edit app, (80, rows))
-    words = screen.words().list().join(" ")
-    expect words.contains(app.messages.join(" ")) and words.contains(app.warning() else "")
-    expect words.starts_with(clock(app.game.now)) and words.ends_with("? help")
+    window.press(key)
+    words = window.words()
+    expect words.contains(window.app.messages.join(" "))
+      and words.contains(window.app.warning() else "")
+    expect words.starts_with(clock(window.app.game.now)) and words.ends_with("? help")
   }
 }
