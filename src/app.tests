@@ -1,7 +1,7 @@
-import ./game { musician, staged }
-import ./music { Instrument }
+import ./game { staged }
 import ./passenger { Passenger }
 import ./performance { Played }
+import ./testing/samples { medley_app, musician, polka_app }
 import ./timetable { Minute, closing }
 
 fn App.walk_to_next_carriage(edit self, direction: Direction) {
@@ -111,13 +111,6 @@ test "a follower who has been kept company at their own stop says so as they go"
   expect app.messages == ["Ada: “I must go. This is my stop.”"]
 }
 
-pub fn polka_app(now: Minute, due: Minute) -> App {
-  App.of(1, staged(now, :c, [
-    musician(:c, :midford, due, :guitar, [:polka]),
-    musician(:c, :eastwick, 61),
-  ]))
-}
-
 test "a tune plays through to applause" {
   var app = polka_app(16, 31)
   app.play(:polka)
@@ -212,18 +205,6 @@ test "a tune that lacks parts says which" {
   app.play(:jig)
   expect app.messages
     == ["You haven't met anyone here who can play the Jig on the whistle and the drum."]
-}
-
-// Ada, Bea, Cal and Dev play one instrument each. Dev, the drummer, has yet to hear the Polka.
-pub fn medley_app(take listeners: List<Passenger>) -> App {
-  names = ["Ada", "Bea", "Cal", "Dev"]
-  band = Instrument.all.map(instrument => {
-    var tunes: List<Tune> = [:air, :jig, :waltz, :reel]
-    if instrument != :drum { tunes.push(:polka) }
-    Passenger { ..musician(:c, :eastwick, 61, instrument, tunes), name: names[Int(instrument)] }
-  })
-
-  App.of(1, staged(16, :c, band + listeners))
 }
 
 fn App.play_through(edit self, tune: Tune) {

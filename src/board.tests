@@ -1,72 +1,30 @@
 // Books gigs by the keys, and reads back what the screen says.
 import ./app { App }
-import ./game { everyone_met, musician, staged }
+import ./game { everyone_met, staged }
 import ./gig { plain_moves }
 import ./music { Instrument }
 import ./passenger { Passenger }
 import ./roster
-import ./testing/window { Window, down, escape, left, right, up, words_of }
-
-// It's then 08:57 in C, beside Ali, a cellist who is due in Crow Jn by 11:46.
-fn opening() -> Window { Window.new(App.new(2), "\r{up}\r") }
+import ./testing/samples { band_names, musician, opening, trio, with_gig_in_f }
+import ./testing/window { Window, down, escape, left, right, up }
 
 fn Window.times(self) -> Text { @screen.lines()[times_row].words().list()[1..].join(" ") }
 
-// Returns the heading of the details, as in "F at 09:30, at Midford".
-fn Window.chosen(self) -> Text { @screen.lines()[details_row].trim() }
-
-// Goes to the top of this time's column, and returns the carriages that ↓ then passes.
-fn Window.column(edit self, time: Str) -> Text {
-  @press(left.repeat(7))
-  for _ in 0..7 {
-    if not @chosen().contains(time) { @press(right) }
-  }
-
-  @press(up.repeat(7))
-  var letters = ""
-  while @chosen().contains(time) and not letters.contains(@chosen()[..1]) {
-    letters.add(@chosen()[..1])
-    @press(down)
-  }
-
-  letters
-}
-
-fn Window.choose(edit self, letter: Str, time: Str) {
-  expect @column(time).contains(letter)
-  while not @chosen().starts_with(letter) { @press(up) }
-}
-
-fn Window.book(edit self, letter: Str, time: Str) {
-  @press("g")
-  @choose(letter, time)
-  @press("\r")
-}
-
-// Returns someone's row in the notebook.
-fn Window.note_on(edit self, name: Str) -> Text {
-  @press("n")
-  row = @screen.lines().first_where(line => line.contains(name)) else panic("they've been met")
-  words = words_of(row)
-  @press("n")
-  words
-}
-
 test "the page shows who can come to each gig, and what they could play" {
-  var window = opening()
-  window.press("{right}\r{right}\rg")
+  var window = trio()
+  window.press("g")
   expect window.times() == "09:00 09:15 09:30 09:45 10:00 10:15 10:30 10:45"
-  expect window.column("09:00") == "CD" and window.column("09:15") == "ABCD"
+  expect window.gig_column("09:00") == "CD" and window.gig_column("09:15") == "ABCD"
 
-  window.choose("B", "09:15")
+  window.choose_gig("B", "09:15")
   expect window.shows(
     "B at 09:15, at Alder Jn Can come: Joy (guitar), Ali (cello) and Ned (whistle) Could play: Polka★ and Air★"
   )
-  window.choose("B", "09:30")
+  window.choose_gig("B", "09:30")
   expect window.shows(
     "B at 09:30, at Midford Can come: Ali (cello) and Ned (whistle) Could play: Air★"
   )
-  window.choose("F", "09:30")
+  window.choose_gig("F", "09:30")
   expect window.shows("F at 09:30, at Midford Can come: Ali (cello) Could play: Air★")
   expect window.screen.lines()[times_row + 6].contains("[ 1★]") and window.time() == "08:59"
 }
@@ -89,8 +47,8 @@ test "someone in town can come to the gigs after their return" {
 
   var open = List<Text>()
   for time in window.times().words() {
-    for _ in 0..window.column(time).size {
-      if window.shows("Can come: Viv") { open.push(window.chosen()[..10].replace(" at ", "")) }
+    for _ in 0..window.gig_column(time).size {
+      if window.shows("Can come: Viv") { open.push(window.chosen_gig()[..10].replace(" at ", "")) }
       window.press(up)
     }
   }
@@ -127,7 +85,7 @@ test "the arrows lead to just the gigs that can be reached, and the page marks t
       plain_moves(game.timetable(), game.fiddler, game.now, Gig { carriage, at }) is not none
     })
 
-    expect window.column(clock(at)) == reachable.map(each => each.letter()).join("")
+    expect window.gig_column(clock(at)) == reachable.map(each => each.letter()).join("")
     for carriage in Carriage.all {
       cell = window.screen.lines()[times_row + 1 + Int(carriage)].char_list()[10 + 9 * index]
       expect (cell != '·') == reachable.has(carriage)
@@ -136,15 +94,14 @@ test "the arrows lead to just the gigs that can be reached, and the page marks t
 }
 
 test "booking names those who promise, takes no time, and is marked in the notebook" {
-  var window = opening()
-  window.press("{right}\r{right}\r")
+  var window = trio()
   window.book("B", "09:30")
   expect window.app.page is :railway and window.time() == "08:59"
   expect window.shows("Ali and Ned promise to be in B at 09:30.")
   expect window.note_on("Ned").starts_with("◆") and window.note_on("Joy").starts_with("Joy")
 
   window.press("g")
-  expect window.chosen() == "B at 09:30, at Midford"
+  expect window.chosen_gig() == "B at 09:30, at Midford"
   expect window.shows("Booked: B at 09:30, with Ali and Ned, who could play Air★.")
 
   window.press("g")
@@ -201,7 +158,7 @@ test "someone who promises from town still comes back when the notebook says" {
 
 test "a gig that nobody can come to is refused" {
   var window = Window.new(App.new(2), "\rg")
-  expect window.column("09:00") == "CD"
+  expect window.gig_column("09:00") == "CD"
   window.press("\r")
   expect window.shows("since nobody can come") and window.app.game.booking is none
   window.press("x")
@@ -221,22 +178,22 @@ test "the last gig is at 16:45" {
 }
 
 test "sixteen musicians fit on the page and in the notebook" {
-  names = "Abe Ada Ali Ann Bao Bea Ben Cal Col Dev Dot Eli Eve Fay Fen Flo".words().list()
-  band = List.filled_by(names.size, id => {
+  band = List.filled_by(band_names.size, id => {
     Passenger {
       ..musician(:c, :sandmouth, 200, Instrument.all[id % 4], copy Tune.all[..]),
-      name: names[id],
+      name: band_names[id],
     }
   })
 
   var window = Window.new(App.of(1, staged(20, :c, band)))
   window.book("B", "10:00")
-  expect window.shows("{names[..15].join(", ")} and Flo promise to be in B at 10:00.")
+  expect window.shows("{band_names[..15].join(", ")} and Flo promise to be in B at 10:00.")
   window.press("n")
   expect window.screen.count("◆") == 17 and window.shows("has promised to be in B at 10:00.")
 
   window.press("1g\r")
-  expect names.all(name => window.screen.count(name) == 2) and window.screen.count("Medley★") == 2
+  expect band_names.all(name => window.screen.count(name) == 2)
+    and window.screen.count("Medley★") == 2
   expect window.shows("Not in the middle of a tune. ←→↑↓ choose") and window.shows("q quit")
 }
 
@@ -252,8 +209,7 @@ fn Window.long_waits(edit self, time: Str) -> Text {
 }
 
 test "the railway page leads to the gig, where the tune that was offered begins" {
-  var window = opening()
-  window.book("F", "09:30")
+  var window = with_gig_in_f(opening())
   expect window.shows("Ali promises") and window.note_on("Ali").starts_with("◆")
   expect window.shows("Gig: F at 09:30, Midford. Get off at Midford by 09:28.")
   expect window.long_waits("09:28") == "09:00 09:10 09:15 09:25 09:28"
@@ -286,8 +242,7 @@ test "nothing stops the fiddler from missing the gig, and w stops at its minute 
 }
 
 test "booking again drops the old gig, and keeps a musician out of town for the new one" {
-  var window = opening()
-  window.book("F", "09:30")
+  var window = with_gig_in_f(opening())
   window.book("C", "10:00")
   while window.time() < "10:00" {
     expect window.shows("Gig: C at 10:00, Eastwick. You need only stay here.")
@@ -327,8 +282,7 @@ test "a follower's time, the warnings and the goodbye all count the promise, and
 }
 
 test "an invitation is accepted or refused in the gig's name" {
-  var window = opening()
-  window.book("F", "09:30")
+  var window = with_gig_in_f(opening())
   window.wait_until("09:27")
   window.press("\r")
   expect window.shows("“Lead on, as long as I can make the gig, and Crow Jn by 11:46.”")
@@ -352,30 +306,21 @@ test "the gig isn't blamed for a follower whose deadline alone would part them f
 }
 
 test "a warning that names sixteen, and their goodbyes, can all be read above the way to the gig" {
-  names = "Abe Ada Ali Ann Bao Bea Ben Cal Col Dev Dot Eli Eve Fay Fen Flo".words().list()
-  band = names.map(name => Passenger { ..musician(:b, :sandmouth, 200), name, is_following: true })
+  band =
+    band_names.map(name => Passenger { ..musician(:b, :sandmouth, 200), name, is_following: true })
   var window = Window.new(App.of(1, staged(34, :b, band)))
   window.book("B", "09:45")
   window.press(down)
   expect window.shows(
-    "You, {names[..15].join(", ")} and Flo would miss the gig from there. Press again to go anyway."
+    "You, {band_names[..15].join(", ")} and Flo would miss the gig from there. Press again to go anyway."
   )
   window.press(down)
-  expect names.all(name => window.shows("{name}: “I must go, to make the gig in B at 09:45.”"))
+  expect band_names.all(name => window.shows("{name}: “I must go, to make the gig in B at 09:45.”"))
   expect window.time() == "09:30" and window.shows("Gig: B at 09:45, Crow Jn. You can no longer")
 }
 
-// Ali has then promised to be in F at 09:30, which is in the other train at Midford.
-fn booking() -> Window {
-  var window = opening()
-  window.book("F", "09:30")
-  window
-}
-
-fn Window.is_in(self, carriage: Carriage) -> Bool { @app.game.fiddler == :carriage(carriage) }
-
 test "boarding by a door that would lose the gig takes a second press" {
-  var window = booking()
+  var window = with_gig_in_f(opening())
   window.wait_until("09:28")
   window.press(down + down)
   expect window.time() == "09:29" and window.app.game.fiddler == :platform(:midford)
@@ -390,7 +335,7 @@ test "boarding by a door that would lose the gig takes a second press" {
 }
 
 test "a step that only makes the way to the gig longer has no warning" {
-  var window = booking()
+  var window = with_gig_in_f(opening())
   window.wait_until("09:25")
   window.press(down + down)
   expect window.time() == "09:27" and window.is_in(:g) and not window.shows("again")
@@ -398,7 +343,7 @@ test "a step that only makes the way to the gig longer has no warning" {
 }
 
 test "a gig that's already out of reach holds up no step" {
-  var window = booking()
+  var window = with_gig_in_f(opening())
   window.wait_until("09:29")
   expect window.shows("You can no longer make it.")
   window.press(down)
@@ -406,7 +351,7 @@ test "a gig that's already out of reach holds up no step" {
 }
 
 test "one warning names the fiddler and a follower, and going anyway leaves the promise" {
-  var window = booking()
+  var window = with_gig_in_f(opening())
   window.press("\r")
   window.wait_until("09:28")
   window.press(left + left)
@@ -429,20 +374,13 @@ test "the fiddler comes first in a list of those who would miss the gig" {
   expect window.shows("You, Ali and Ned would miss the gig from there. Press again to go anyway.")
 }
 
-// The same, with Ned and Joy met afterward. Joy can play the Polka.
-fn trio() -> Window {
-  var window = booking()
-  window.press("{right}\r{right}\r")
-  window
-}
-
 // Returns the tunes' numbers that are lit above the list of people.
 fn Window.lit(self) -> Text {
   roster.draw(@app, 2).runs()[0].filter(run => run.style.reverse).map(run => run.text).join(" ")
 }
 
 test "a tune that ends at the last minute for the gig is suggested, and begins at once" {
-  var window = trio()
+  var window = with_gig_in_f(trio())
   window.wait_until("09:24")
   expect window.shows("Press 1 for the Polka.") and window.lit() == "1"
   window.press("1")
@@ -451,7 +389,7 @@ test "a tune that ends at the last minute for the gig is suggested, and begins a
 }
 
 test "a tune that would lose the gig isn't suggested, takes a second press, and then counts" {
-  var window = trio()
+  var window = with_gig_in_f(trio())
   window.wait_until("09:25")
   expect not window.shows("Press") and window.lit() == ""
   window.press("1")
@@ -463,7 +401,7 @@ test "a tune that would lose the gig isn't suggested, takes a second press, and 
 }
 
 test "one warning gives both a player who can't finish and the gig" {
-  var window = trio()
+  var window = with_gig_in_f(trio())
   window.wait_until("09:25")
   window.press("2")
   expect window.shows(
@@ -505,7 +443,7 @@ test "a gig that's already out of reach holds up no tune" {
 }
 
 test "a step is warned about again if the tune has played on until it would lose the gig" {
-  var window = trio()
+  var window = with_gig_in_f(trio())
   window.wait_until("09:25")
   window.press("11")
   window.wait_until("09:27")

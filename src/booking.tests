@@ -1,7 +1,8 @@
 import random
-import ./game { Game, counts_if_played_out, everyone_met, musician, staged }
+import ./game { Game, counts_if_played_out, everyone_met, staged, wait_until }
 import ./gig { gig_times }
 import ./music { Instrument }
+import ./testing/samples { musician }
 import ./timetable { Carriage, closing }
 import ./travel { Errand, Travel }
 import ./walking { Spot, all_spots }
@@ -98,25 +99,21 @@ test "the offers agree with a plain search, at any time of day" {
   }
 }
 
-fn Game.stay_until(edit self, minute: Minute) {
-  while @now < minute { @pass_minute(@fiddler) }
-}
-
 test "a musician who has promised rides past their stop, and follows the fiddler from the gig" {
   var game = staged(20, :c, [musician(:c, :midford, 100)])
   game.book(Gig { carriage: :c, at: 50 })
-  game.stay_until(49)
+  wait_until(edit game, 49)
   expect game.booking is not none and game.followers().is_empty()
-  game.stay_until(50)
+  wait_until(edit game, 50)
   expect game.booking is none and game.followers() == [0]
 }
 
 test "a musician changes trains for a gig that the fiddler misses, and then goes their own way" {
   var game = staged(20, :c, [musician(:c, :midford, 100)])
   game.book(Gig { carriage: :f, at: 35 })
-  game.stay_until(35)
+  wait_until(edit game, 35)
   expect game.passengers[0].is_at(:carriage(:f)) and not game.passengers[0].is_following
-  game.stay_until(100)
+  wait_until(edit game, 100)
   expect game.passengers[0].travel.whereabouts == :in_town(:midford)
 }
 
@@ -124,7 +121,7 @@ test "a promise limits an invitation, a follower and a tune, until it's called o
   var game = staged(30, :c, [musician(:c, :eastwick, 200, :guitar, [:polka])])
   game.book(Gig { carriage: :f, at: 35 })
   expect game.spare(0) == 3 and game.early_leaver(:polka) == 0
-  game.stay_until(33)
+  wait_until(edit game, 33)
   expect game.invite(0) fails :no_time
   expect game.can_come(0, :platform(:midford)) and not game.can_come(0, :carriage(:b))
 

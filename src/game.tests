@@ -1,46 +1,5 @@
+import ./testing/samples { musician, rider }
 import ./timetable { Carriage, Station }
-import ./travel { Journey, Travel }
-
-fn Game.wait_until(edit self, minute: Minute) {
-  while @now < minute { @pass_minute(@fiddler) }
-}
-
-test "someone knows every part of every tune but the medley" (day: u32) {
-  game = Game.new(day)
-  for tune in Tune.all.filter(tune => tune != :medley) {
-    for part in tune.parts() {
-      expect game.passengers.any(each => each.instrument == part and each.tunes.has(tune))
-    }
-  }
-}
-
-test "the fiddler stays with a carriage as its train joins and splits" {
-  var game = Game.new(1)
-  game.pass_minute(:carriage(:c))
-  game.wait_until(60)
-  expect game.fiddler == :carriage(:c)
-  expect game.fiddler.station(game.timetable(), 60) == game.timetable().bound_for(:c, 0)
-}
-
-test "the trains are busy all day" {
-  var game = Game.new(u32(each(1..=20)))
-  for hour in 0..8 {
-    game.wait_until(hour * 60 + 37)
-    expect game.passengers.count(each => each.travel.spot() is some(:carriage(_))) >= 10
-  }
-}
-
-test "everyone has arrived by the end of the day" (day: u32) {
-  var game = Game.new(day)
-  game.wait_until(closing)
-  expect game.is_over() and not game.can_go_to(game.fiddler)
-  for passenger in game.passengers {
-    expect match passenger.travel.whereabouts {
-      :traveling(spot, journey) => spot == :platform(journey.to)
-      :in_town(_) => true
-    }
-  }
-}
 
 // On day 1, A to D run as one train from minute 15. They stand at Midford from 30, and split at
 // Crow at 45, where A and B go on to Sandmouth, and C and D to Eastwick.
@@ -67,24 +26,50 @@ pub fn seasoned(day: u32) -> Game {
   game
 }
 
-fn rider(carriage: Carriage, to: Station, due: Minute) -> Passenger {
-  travel = Travel { whereabouts: :traveling(:carriage(carriage), Journey { to, due }) }
-  Passenger { name: "Ada", travel, is_met: true }
+pub fn wait_until(edit game: Game, minute: Minute) {
+  while game.now < minute { game.pass_minute(game.fiddler) }
 }
 
-pub fn musician(
-  carriage: Carriage,
-  to: Station,
-  due: Minute,
-  instrument: Instrument = :drum,
-  take tunes: List<Tune> = [],
-) -> Passenger {
-  Passenger { ..rider(carriage, to, due), instrument, tunes }
+test "someone knows every part of every tune but the medley" (day: u32) {
+  game = Game.new(day)
+  for tune in Tune.all.filter(tune => tune != :medley) {
+    for part in tune.parts() {
+      expect game.passengers.any(each => each.instrument == part and each.tunes.has(tune))
+    }
+  }
+}
+
+test "the fiddler stays with a carriage as its train joins and splits" {
+  var game = Game.new(1)
+  game.pass_minute(:carriage(:c))
+  wait_until(edit game, 60)
+  expect game.fiddler == :carriage(:c)
+  expect game.fiddler.station(game.timetable(), 60) == game.timetable().bound_for(:c, 0)
+}
+
+test "the trains are busy all day" {
+  var game = Game.new(u32(each(1..=20)))
+  for hour in 0..8 {
+    wait_until(edit game, hour * 60 + 37)
+    expect game.passengers.count(each => each.travel.spot() is some(:carriage(_))) >= 10
+  }
+}
+
+test "everyone has arrived by the end of the day" (day: u32) {
+  var game = Game.new(day)
+  wait_until(edit game, closing)
+  expect game.is_over() and not game.can_go_to(game.fiddler)
+  for passenger in game.passengers {
+    expect match passenger.travel.whereabouts {
+      :traveling(spot, journey) => spot == :platform(journey.to)
+      :in_town(_) => true
+    }
+  }
 }
 
 test "passengers stay with their own carriages when the train splits" {
   var game = staged(40, :b, [rider(:b, :sandmouth, 61), rider(:c, :eastwick, 61)])
-  game.wait_until(60)
+  wait_until(edit game, 60)
   expect game.passengers[0].is_at(:carriage(:b)) and game.passengers[1].is_at(:carriage(:c))
   expect game.passengers.map(each => each.travel.spot()?.station(game.timetable(), 60))
     == [some(Station.sandmouth), some(Station.eastwick)]
@@ -97,7 +82,7 @@ test "a follower rides the wrong half of a train only if the next hour's will do
   game.pass_minute(:carriage(:b))
   expect game.passengers[0].is_at(:carriage(:b))
 
-  game.wait_until(55)
+  wait_until(edit game, 55)
   expect game.passengers[0].is_following == (due == 121)
   expect game.passengers[0].is_at(:carriage(:b)) == (due == 121)
 }
@@ -129,9 +114,9 @@ test "a tune counts if its drummer can stay for the last note, and not if they'r
   due = each(33, 34)
   var game = staged(27, :c, jig_band(due))
   game.strike_up(:jig)
-  game.wait_until(32)
+  wait_until(edit game, 32)
   expect game.performance is not none and game.set_list.is_empty()
-  game.wait_until(33)
+  wait_until(edit game, 33)
   expect game.performance is none and game.set_list.size == if due == 34 { 1 } else { 0 }
 }
 
@@ -140,7 +125,7 @@ test "nobody takes over the part of a player who leaves" {
   var game = staged(27, :c, jig_band(33) + [stranger])
   game.strike_up(:jig)
   game.meet(2)
-  game.wait_until(33)
+  wait_until(edit game, 33)
   expect game.missing_parts(:jig).is_empty()
   expect game.performance is none and game.set_list.is_empty()
 }
@@ -151,14 +136,14 @@ test "a tune doesn't count if the fiddler walks out, even with the whole band" {
   game.invite(1)
   game.strike_up(:jig)
   game.pass_minute(:carriage(:d))
-  game.wait_until(25)
+  wait_until(edit game, 25)
   expect game.followers() == [0, 1] and game.set_list.is_empty()
 }
 
 test "a tune goes on through a split" {
   var game = staged(42, :c, [jig_band(100)[0], musician(:c, :eastwick, 61, :drum, [:jig])])
   game.strike_up(:jig)
-  game.wait_until(48)
+  wait_until(edit game, 48)
   expect game.set_list == [Played { tune: :jig, ended: 48, players: [0, 1], learners: [] }]
 }
 
@@ -189,7 +174,7 @@ test "only those who hear the whole tune learn it, and they can then play it" {
   var game =
     staged(27, :c, jig_band(34) + [stays, rider(:c, :midford, 31), rider(:d, :eastwick, 61)])
   game.strike_up(:jig)
-  game.wait_until(36)
+  wait_until(edit game, 36)
   expect game.set_list[0].learners == [2]
   expect game.passengers.map(each => each.knows(:jig)) == [true, true, true, false, false]
   expect game.player_for(:jig, :drum) == 2
@@ -200,7 +185,7 @@ test "a musician's fifth tune gives them the medley" {
   var game = staged(16, :c, jig_band(100) + [cellist])
   expect not game.passengers[2].knows(:medley)
   game.strike_up(:jig)
-  game.wait_until(22)
+  wait_until(edit game, 22)
   expect game.passengers[2].knows(:medley)
 }
 
@@ -209,7 +194,7 @@ test "a tune that's heard twice counts once toward the medley" {
   var game = staged(16, :c, jig_band(100) + [cellist])
   for _ in 0..2 {
     game.strike_up(:jig)
-    game.wait_until(game.now + 6)
+    wait_until(edit game, game.now + 6)
   }
 
   expect game.set_list.map(played => played.learners.size) == [1, 0]

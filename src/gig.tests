@@ -1,10 +1,6 @@
 import random
+import ./testing/samples { timetable_for }
 import ./timetable { clock }
-
-fn timetable_for(seed: u32) -> Timetable {
-  var rng = random.new(seed)
-  Timetable.new(edit rng)
-}
 
 fn times_at(now: Minute) -> Text { gig_times(now).map(time => clock(time)).join(" ") }
 

@@ -1,6 +1,7 @@
 // Shrinks and enlarges the terminal in the middle of play.
-import ./app { App, polka_app }
-import ./game { musician, staged }
+import ./app { App }
+import ./game { staged }
+import ./testing/samples { musician, polka_app }
 import ./testing/window { Window, down, left, right, up, words_of }
 import ./timetable { closing }
 

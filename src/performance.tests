@@ -1,9 +1,10 @@
 // Who stays to hear a tune, and who doesn't.
 import random
 import ./app { App }
-import ./game { Game, everyone_met, musician, staged }
+import ./game { Game, everyone_met, staged }
 import ./gig { Gig, gig_times }
 import ./music { Instrument }
+import ./testing/samples { musician, trio }
 import ./testing/window { Window, down, left, right, up }
 import ./travel { Journey, Travel }
 import ./walking { all_spots }
@@ -11,9 +12,6 @@ import ./walking { all_spots }
 fn Window.person(self, name: Str) -> Passenger {
   @app.game.passengers.first_where(each => each.name == name) else panic("nobody has that name")
 }
-
-// It's then 08:59 in C, with Ali, Ned and Joy, a guitarist who is going to Midford.
-fn trio() -> Window { Window.new(App.new(2), "\r{up}\r{right}\r{right}\r") }
 
 test "Joy stays aboard at Midford for the Air, and then goes without a goodbye" {
   var window = trio()

@@ -1,10 +1,5 @@
-import random
+import ./testing/samples { planner_for }
 import ./timetable { Carriage, Working }
-
-fn planner_for(seed: u32) -> Planner {
-  var rng = random.new(seed)
-  Planner.new(Timetable.new(edit rng))
-}
 
 test "the first train from Highfell reaches Midford at minute 30" {
   planner = planner_for(1)

@@ -1,7 +1,4 @@
-fn timetable_for(seed: u32) -> Timetable {
-  var rng = random.new(seed)
-  Timetable.new(edit rng)
-}
+import ./testing/samples { timetable_for }
 
 expect clock(0) == "08:55" and clock(standing_minutes) == "09:00" and clock(closing) == "17:00"
 expect is_standing(4) and not is_standing(5) and not is_standing(14) and is_standing(15)

@@ -1,10 +1,5 @@
-import random
+import ./testing/samples { planner_for }
 import ./timetable { Carriage }
-
-fn planner_for(seed: u8) -> Planner {
-  var rng = random.new(seed)
-  Planner.new(Timetable.new(edit rng))
-}
 
 // Carriage A stands at Midford from minute 30, and its doors close at 35.
 fn bound_for_midford(due: Minute) -> Travel {

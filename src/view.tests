@@ -1,6 +1,6 @@
-import ./app { medley_app, polka_app }
-import ./game { musician, staged }
+import ./game { staged }
 import ./passenger { Passenger }
+import ./testing/samples { band_names, medley_app, musician, polka_app }
 import ./testing/window { Window, down, left, right, up, words_of }
 import ./timetable { Minute, Station }
 
@@ -222,12 +222,9 @@ test "everyone on the railway can crowd into one carriage, and be reached" {
   expect screen.contains("+32") and screen.contains("40 here") and screen.contains("▸ Ada")
 }
 
-// A day has sixteen musicians.
-const band_names = "Abe Ada Ali Ann Bao Bea Ben Cal Col Dev Dot Eli Eve Fay Fen Flo"
-
 // Returns followers in carriage B, who have to stay on its train to be in Sandmouth in time.
 fn big_band(count: Size, take tunes: List<Tune>) -> List<Passenger> {
-  band_names.words().list().first_items(count).map(name => {
+  band_names.first_items(count).map(name => {
     Passenger { ..musician(:b, :sandmouth, 61, :guitar, tunes), name, is_following: true }
   })
 }

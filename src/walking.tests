@@ -1,9 +1,8 @@
-import random
+import ./testing/samples { timetable_for }
 
 // Every day begins with A and B at Highfell, and C and D at Saltby. They join at Alder at 15.
 fn steps_from(from: Spot, now: Minute) -> List<Spot> {
-  var rng = random.new(1)
-  timetable = Timetable.new(edit rng)
+  timetable = timetable_for(1)
   all_spots.filter(to => to != from and can_step(timetable, now, from, to))
 }
 
@@ -28,8 +27,7 @@ test "the ways out of a carriage are its neighbors in the train, and any platfor
   seed: u32,
   now: Minute,
 ) {
-  var rng = random.new(seed)
-  timetable = Timetable.new(edit rng)
+  timetable = timetable_for(seed)
   for own in Carriage.all {
     train = timetable.train(own, now)
     at = train.find(own) else panic("a carriage is in its own train")

@@ -1,9 +1,10 @@
 // Gives each kind of warning, lets other things happen, and then presses the same key again. The
 // second press has to do just what the screen was saying by then.
-import ./app { App, polka_app }
-import ./game { musician, staged }
+import ./app { App }
+import ./game { staged }
 import ./gig { Gig }
 import ./passenger { Passenger }
+import ./testing/samples { musician, polka_app }
 import ./testing/window { Window, down, escape, left, right, up }
 import ./timetable { Carriage, Minute }
 

@@ -1,6 +1,7 @@
 // The one way that tests play the game by its keys, and read its screen.
 import extra/term_ui as ui
 import ../app { App }
+import ../timetable { Carriage }
 import ../view
 
 pub const up = "\x1b[A"
@@ -68,6 +69,49 @@ pub fn Window.time(self) -> Text { @screen.lines()[0].trim()[..5] }
 pub fn Window.words(self) -> Text { words_of(@screen) }
 
 pub fn Window.shows(self, words: Str) -> Bool { @words().contains(words) }
+
+pub fn Window.is_in(self, carriage: Carriage) -> Bool { @app.game.fiddler == :carriage(carriage) }
+
+// Returns someone's row in the notebook.
+pub fn Window.note_on(edit self, name: Str) -> Text {
+  @press("n")
+  row = @screen.lines().first_where(line => line.contains(name)) else panic("they've been met")
+  words = words_of(row)
+  @press("n")
+  words
+}
+
+// Returns the heading of the details on the gig page, as in "F at 09:30, at Midford".
+pub fn Window.chosen_gig(self) -> Text { @screen.lines()[13].trim() }
+
+// Goes to the top of this time's column, and returns the carriages that ↓ then passes.
+pub fn Window.gig_column(edit self, time: Str) -> Text {
+  @press(left.repeat(7))
+  for _ in 0..7 {
+    if not @chosen_gig().contains(time) { @press(right) }
+  }
+
+  @press(up.repeat(7))
+  var letters = ""
+  while @chosen_gig().contains(time) and not letters.contains(@chosen_gig()[..1]) {
+    letters.add(@chosen_gig()[..1])
+    @press(down)
+  }
+
+  letters
+}
+
+pub fn Window.choose_gig(edit self, letter: Str, time: Str) {
+  expect @gig_column(time).contains(letter)
+  while not @chosen_gig().starts_with(letter) { @press(up) }
+}
+
+// Books a gig by the keys, starting from the railway.
+pub fn Window.book(edit self, letter: Str, time: Str) {
+  @press("g")
+  @choose_gig(letter, time)
+  @press("\r")
+}
 
 // Returns the text with a single space between its words.
 pub fn words_of(text: Str) -> Text { text.words().list().join(" ") }
