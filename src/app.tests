@@ -2,7 +2,6 @@ import ./game { staged }
 import ./passenger { Passenger }
 import ./performance { Played }
 import ./testing/samples { medley_app, musician, polka_app }
-import ./timetable { Minute, closing }
 
 fn App.walk_to_next_carriage(edit self, direction: Direction) {
   start = @game.now
@@ -79,18 +78,6 @@ test "Enter invites a musician, and then lets them go" {
   expect app.game.followers().is_empty() and app.game.now == 20
 }
 
-test "a move that would lose a follower takes a second press" {
-  var app = App.of(1, staged(34, :c, [musician(:c, :eastwick, 61)]))
-  app.walk_to(0)
-  app.talk()
-  app.use_door(:lower)
-  expect app.game.now == 34
-    and app.warning() == "Ada would be late from there. Press again to go anyway."
-  app.use_door(:lower)
-  expect app.game.fiddler == :platform(:midford) and app.game.passengers[0].is_at(:carriage(:c))
-  expect app.messages == ["Ada: “I must go, to make Eastwick by 09:56.”"]
-}
-
 test "a long wait stops while a follower who has to go is still here" {
   var app = App.of(1, staged(30, :c, [musician(:c, :midford, 33)]))
   app.walk_to(0)
@@ -118,86 +105,6 @@ test "a tune plays through to applause" {
   expect app.game.now == 20
   expect app.messages[0]
     == "Applause for the Polka! One listener has learned it, and the hat takes 11 coins."
-}
-
-test "a tune that can't be finished takes a second press, and falls apart" {
-  var app = polka_app(28, 31)
-  app.play(:polka)
-  expect not app.is_playing()
-  expect app.warning()
-    == "Ada can stay 2 minutes, and the Polka takes 4. Press again to play anyway."
-  app.play(:polka)
-  for _ in 0..10 { app.play_on() }
-  expect app.messages.has("The Platform Polka falls apart without Ada, and doesn't count.")
-}
-
-test "the warning names whichever player is a minute short, and isn't given otherwise" {
-  (short, due) = (each(0, 1), each(33, 34))
-  var band = [
-    musician(:c, :eastwick, 61, :whistle, [:jig]),
-    musician(:c, :eastwick, 61, :drum, [:jig]),
-  ]
-  band[short].name = "Bea"
-  band[short].travel = musician(:c, :midford, Minute(due)).travel
-  var app = App.of(1, staged(27, :c, copy band[..]))
-  app.play(:jig)
-  expect app.is_playing() == (due == 34)
-  if due == 33 {
-    expect app.warning()
-      == "Bea can stay 5 minutes, and the Jig takes 6. Press again to play anyway."
-    app.play(:jig)
-  }
-
-  for _ in 0..6 { app.play_on() }
-  expect app.game.set_list.size == if due == 34 { 1 } else { 0 }
-}
-
-test "the day's last tune leaves its player a minute to get off" {
-  now = Minute(closing - each(5, 4))
-  last_stop = Game.new(1).timetable().working(:c, closing).from
-  var app = App.of(1, staged(now, :c, [musician(:c, last_stop, closing, :guitar, [:polka])]))
-  app.play(:polka)
-  expect app.is_playing() == (now == closing - 5)
-
-  if not app.is_playing() { app.play(:polka) }
-  for _ in 0..4 { app.play_on() }
-  expect app.game.set_list.size == if now == closing - 5 { 1 } else { 0 }
-}
-
-test "walking out on a tune takes a second press" {
-  var app = polka_app(15, 31)
-  app.play(:polka)
-  app.use_door(:lower)
-  expect app.is_playing()
-    and app.warning() == "Walking out would end the tune. Press again to go anyway."
-  app.use_door(:lower)
-  expect app.messages == ["The Platform Polka falls apart without you, and doesn't count."]
-}
-
-test "a second press doesn't lose a follower whom the warning never named" {
-  var app = App.of(1, staged(30, :c, [musician(:c, :eastwick, 61, :guitar, [:polka])]))
-  app.walk_to(0)
-  app.talk()
-  app.play(:polka)
-  app.use_door(:lower)
-  expect app.warning() == "Walking out would end the tune. Press again to go anyway."
-
-  // The tune plays on by itself, until the doors are about to close.
-  for _ in 0..4 { app.play_on() }
-  app.use_door(:lower)
-  expect app.game.followers() == [0] and app.game.now == 34
-  expect app.warning() == "Ada would be late from there. Press again to go anyway."
-  app.use_door(:lower)
-  expect app.game.fiddler == :platform(:midford)
-}
-
-test "the second press still walks out on a tune that has played on for a minute" {
-  var app = polka_app(15, 31)
-  app.play(:polka)
-  app.use_door(:lower)
-  app.play_on()
-  app.use_door(:lower)
-  expect app.game.fiddler == :platform(:alder) and app.game.set_list.is_empty()
 }
 
 test "a tune that lacks parts says which" {

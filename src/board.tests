@@ -4,7 +4,6 @@ import ./game { everyone_met, staged }
 import ./gig { plain_moves }
 import ./music { Instrument }
 import ./passenger { Passenger }
-import ./roster
 import ./testing/samples { band_names, musician, opening, trio, with_gig_in_f }
 import ./testing/window { Window, down, escape, left, right, up }
 
@@ -290,21 +289,6 @@ test "an invitation is accepted or refused in the gig's name" {
   expect window.shows("Ali: “Sorry, I can't stop. I'd miss the gig in F at 09:30.”")
 }
 
-test "the gig isn't blamed for a follower whose deadline alone would part them from the fiddler" {
-  band = [("Ada", 61), ("Bea", 200)].map(((name, due)) => {
-    Passenger { ..musician(:c, :eastwick, Minute(due)), name, is_following: true }
-  })
-
-  var window = Window.new(App.of(1, staged(34, :c, band)))
-  window.book("C", "09:30")
-  expect window.shows("Ada and Bea promise")
-  window.press(down)
-  expect window.shows("Ada would be late from there. You and Bea would miss the gig from there.")
-  window.press(down)
-  expect window.shows("Ada: “I must go, to make Eastwick by 09:56.”")
-  expect window.shows("Bea: “I must go, to make the gig in C at 09:30.” You missed the gig")
-}
-
 test "a warning that names sixteen, and their goodbyes, can all be read above the way to the gig" {
   band =
     band_names.map(name => Passenger { ..musician(:b, :sandmouth, 200), name, is_following: true })
@@ -317,146 +301,4 @@ test "a warning that names sixteen, and their goodbyes, can all be read above th
   window.press(down)
   expect band_names.all(name => window.shows("{name}: “I must go, to make the gig in B at 09:45.”"))
   expect window.time() == "09:30" and window.shows("Gig: B at 09:45, Crow Jn. You can no longer")
-}
-
-test "boarding by a door that would lose the gig takes a second press" {
-  var window = with_gig_in_f(opening())
-  window.wait_until("09:28")
-  window.press(down + down)
-  expect window.time() == "09:29" and window.app.game.fiddler == :platform(:midford)
-  expect window.shows("You would miss the gig from there. Press again to go anyway.")
-
-  var heedless = copy window
-  heedless.press(down)
-  expect heedless.time() == "09:30" and heedless.is_in(:g) and heedless.shows("You missed the gig")
-
-  window.press(left + left + down)
-  expect window.is_in(:f) and window.shows("Ali has come as promised") and not window.shows("again")
-}
-
-test "a step that only makes the way to the gig longer has no warning" {
-  var window = with_gig_in_f(opening())
-  window.wait_until("09:25")
-  window.press(down + down)
-  expect window.time() == "09:27" and window.is_in(:g) and not window.shows("again")
-  expect window.shows("Walk through to F by 09:29.")
-}
-
-test "a gig that's already out of reach holds up no step" {
-  var window = with_gig_in_f(opening())
-  window.wait_until("09:29")
-  expect window.shows("You can no longer make it.")
-  window.press(down)
-  expect window.app.game.fiddler == :platform(:midford) and not window.shows("again")
-}
-
-test "one warning names the fiddler and a follower, and going anyway leaves the promise" {
-  var window = with_gig_in_f(opening())
-  window.press("\r")
-  window.wait_until("09:28")
-  window.press(left + left)
-  expect window.is_in(:c)
-  expect window.shows("You and Ali would miss the gig from there. Press again to go anyway.")
-  window.press(left)
-  expect window.is_in(:b) and window.shows("Gig: F at 09:30, Midford. You can no longer make it.")
-  window.wait_until("09:30")
-  expect window.note_on("Ali").ends_with("in F")
-}
-
-test "the fiddler comes first in a list of those who would miss the gig" {
-  var window = opening()
-  window.press("\r{right}\r\r")
-  window.book("B", "09:15")
-  window.wait_until("09:14")
-  window.press(down)
-  expect window.shows("Ned would be late from there. You and Ali would miss the gig from there.")
-  window.press(right.repeat(3))
-  expect window.shows("You, Ali and Ned would miss the gig from there. Press again to go anyway.")
-}
-
-// Returns the tunes' numbers that are lit above the list of people.
-fn Window.lit(self) -> Text {
-  roster.draw(@app, 2).runs()[0].filter(run => run.style.reverse).map(run => run.text).join(" ")
-}
-
-test "a tune that ends at the last minute for the gig is suggested, and begins at once" {
-  var window = with_gig_in_f(trio())
-  window.wait_until("09:24")
-  expect window.shows("Press 1 for the Polka.") and window.lit() == "1"
-  window.press("1")
-  window.wait_until("09:28")
-  expect window.shows("♪ 1/7") and window.shows("Get off at Midford by 09:28, which is now.")
-}
-
-test "a tune that would lose the gig isn't suggested, takes a second press, and then counts" {
-  var window = with_gig_in_f(trio())
-  window.wait_until("09:25")
-  expect not window.shows("Press") and window.lit() == ""
-  window.press("1")
-  expect window.shows("The Polka would make you miss the gig. Press again to play anyway.")
-  expect not window.app.is_playing()
-  window.press("1")
-  window.wait_until("09:29")
-  expect window.shows("♪ 1/7 14 coins") and window.shows("You can no longer make it.")
-}
-
-test "one warning gives both a player who can't finish and the gig" {
-  var window = with_gig_in_f(trio())
-  window.wait_until("09:25")
-  window.press("2")
-  expect window.shows(
-    "Ali can stay 3 minutes before leaving for the gig, and the Air takes 5."
-      + " The Air would make you miss the gig. Press again to play anyway."
-  )
-  window.press("2")
-  expect window.shows("♫ The Heron's Air")
-}
-
-test "in the gig's carriage, a tune takes a second press if it would run past the gig's minute" {
-  var window = opening()
-  window.book("C", "09:30")
-  window.wait_until("09:25")
-  var prompt = copy window
-  expect prompt.shows("Press 2 for the Air.")
-  prompt.press("2")
-  expect prompt.shows("♫ The Heron's Air")
-
-  window.wait_until("09:26")
-  expect not window.shows("Press") and window.lit() == ""
-  window.press("2")
-  expect window.shows("The Air would still be playing at the gig. Press again to play anyway.")
-  window.press("2")
-  window.wait_until("09:30")
-  expect window.shows("Ali has come as promised") and window.shows("♪ 0/7")
-  window.wait_until("09:31")
-  expect window.shows("♪ 1/7")
-}
-
-test "a gig that's already out of reach holds up no tune" {
-  ada = Passenger { ..musician(:c, :eastwick, 61, :guitar, [:polka]), is_met: false }
-  var window = Window.new(App.of(1, staged(33, :c, [ada, musician(:f, :saltby, 200)])))
-  window.book("F", "09:30")
-  window.press("{left}\r")
-  expect window.shows("You can no longer make it.") and window.shows("Press 1 for the Polka.")
-  window.press("1")
-  expect window.app.is_playing()
-}
-
-test "a step is warned about again if the tune has played on until it would lose the gig" {
-  var window = with_gig_in_f(trio())
-  window.wait_until("09:25")
-  window.press("11")
-  window.wait_until("09:27")
-  window.press(left.repeat(5))
-  expect window.shows("Walking out would end the tune. Press again to go anyway.")
-  window.idle(450ms)
-  expect window.time() == "09:28" and window.shows("Walking out would end the tune.")
-  expect not window.shows("Press again")
-  window.press(left)
-  expect window.is_in(:c)
-  expect window.shows(
-    "Walking out would end the tune. You would miss the gig from there. Press again to go anyway."
-  )
-  window.press(left)
-  expect window.is_in(:b)
 }

@@ -192,28 +192,6 @@ test "the day ends with the set list, and Enter begins the next" {
   expect window.screen.contains("08:55") and window.app.day == 2
 }
 
-test "quitting in the middle of a day takes two presses in a row" {
-  (keys, quits) = each(("q", true), ("\r q", false), ("\r q q", false), ("\r qq", true))
-  var window = Window.new(App.new(1), keys)
-  expect window.has_quit() == quits
-}
-
-test "a look at the map takes down a warning, since the next press no longer overrides it" {
-  expect screen_after("{up}q").contains("Press q again to give up the day.")
-  expect not screen_after("{up}qmm").contains("again")
-}
-
-test "the offer to walk out on a tune is taken down when the doors close" {
-  var window = Window.new(polka_app(18, 31), "1{down}")
-  for _ in 0..2 {
-    expect window.screen.contains("Press again to go anyway.")
-    window.idle(music_minute)
-  }
-
-  expect not window.screen.contains("again")
-  expect window.app.is_playing() and window.app.game.now == 20
-}
-
 test "everyone on the railway can crowd into one carriage, and be reached" {
   crowd = List.filled(40, musician(:c, :eastwick, 61))
   var window = Window.new(App.of(1, staged(20, :c, crowd)), right.repeat(36))

@@ -1,6 +1,7 @@
 // The one way that tests play the game by its keys, and read its screen.
 import extra/term_ui as ui
 import ../app { App }
+import ../roster
 import ../timetable { Carriage }
 import ../view
 
@@ -71,6 +72,11 @@ pub fn Window.words(self) -> Text { words_of(@screen) }
 pub fn Window.shows(self, words: Str) -> Bool { @words().contains(words) }
 
 pub fn Window.is_in(self, carriage: Carriage) -> Bool { @app.game.fiddler == :carriage(carriage) }
+
+// Returns the tunes' numbers that are lit above the list of people.
+pub fn Window.lit_numbers(self) -> Text {
+  roster.draw(@app, 2).runs()[0].filter(run => run.style.reverse).map(run => run.text).join(" ")
+}
 
 // Returns someone's row in the notebook.
 pub fn Window.note_on(edit self, name: Str) -> Text {
