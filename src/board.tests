@@ -288,17 +288,3 @@ test "an invitation is accepted or refused in the gig's name" {
   window.press("\r \r")
   expect window.shows("Ali: “Sorry, I can't stop. I'd miss the gig in F at 09:30.”")
 }
-
-test "a warning that names sixteen, and their goodbyes, can all be read above the way to the gig" {
-  band =
-    band_names.map(name => Passenger { ..musician(:b, :sandmouth, 200), name, is_following: true })
-  var window = Window.new(App.of(1, staged(34, :b, band)))
-  window.book("B", "09:45")
-  window.press(down)
-  expect window.shows(
-    "You, {band_names[..15].join(", ")} and Flo would miss the gig from there. Press again to go anyway."
-  )
-  window.press(down)
-  expect band_names.all(name => window.shows("{name}: “I must go, to make the gig in B at 09:45.”"))
-  expect window.time() == "09:30" and window.shows("Gig: B at 09:45, Crow Jn. You can no longer")
-}

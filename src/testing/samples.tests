@@ -57,6 +57,9 @@ pub fn medley_app(take listeners: List<Passenger>) -> App {
   App.of(1, staged(16, :c, band + listeners))
 }
 
+// Returns the text on the screen after these keys are typed on day 1, past its title page.
+pub fn screen_after(keys: Str) -> Text { Window.new(App.new(1), "\r{keys}").screen }
+
 // On day 2, it's then 08:57 in C, beside Ali, a cellist who is due in Crow Jn by 11:46.
 pub fn opening() -> Window { Window.new(App.new(2), "\r{up}\r") }
 
