@@ -1,3 +1,4 @@
+// Walking, talking, waiting and playing, and what's said in answer to each.
 import ./game { staged }
 import ./passenger { Passenger }
 import ./performance { Played }

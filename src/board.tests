@@ -1,10 +1,10 @@
-// Books gigs by the keys, and reads back what the screen says.
+// Choosing, booking and calling off a gig on its page.
 import ./app { App }
 import ./game { everyone_met, staged }
 import ./gig { plain_moves }
 import ./music { Instrument }
 import ./passenger { Passenger }
-import ./testing/samples { band_names, musician, opening, trio, with_gig_in_f }
+import ./testing/samples { band_names, musician, opening, trio }
 import ./testing/window { Window, down, escape, left, right, up }
 
 fn Window.times(self) -> Text { @screen.lines()[times_row].words().list()[1..].join(" ") }
@@ -143,18 +143,6 @@ test "a gig can't be booked or called off during a tune, and can be called off a
   expect window.shows("with you") and window.note_on("Ali") == "Ali cello Air Crow Jn 11:46 in C"
 }
 
-test "someone who promises from town still comes back when the notebook says" {
-  var window = Window.new(App.new(3), "\r{up}\r")
-  window.wait_until("09:42")
-  window.book("H", "11:15")
-  expect window.note_on("Viv").starts_with("◆")
-  expect window.note_on("Viv").ends_with("in Crow Jn until 11:03")
-  window.wait_until("11:03")
-  expect window.note_on("Viv").ends_with("Saltby 12:06 at Crow Jn")
-  window.wait_until("11:15")
-  expect window.note_on("Viv").ends_with("in H")
-}
-
 test "a gig that nobody can come to is refused" {
   var window = Window.new(App.new(2), "\rg")
   expect window.gig_column("09:00") == "CD"
@@ -194,97 +182,4 @@ test "sixteen musicians fit on the page and in the notebook" {
   expect band_names.all(name => window.screen.count(name) == 2)
     and window.screen.count("Medley★") == 2
   expect window.shows("Not in the middle of a tune. ←→↑↓ choose") and window.shows("q quit")
-}
-
-// Presses w until it's that time or later, and returns the times at which it stopped.
-fn Window.long_waits(edit self, time: Str) -> Text {
-  var stops = List<Text>()
-  while @time() < time {
-    @press("w")
-    stops.push(@time())
-  }
-
-  stops.join(" ")
-}
-
-test "the railway page leads to the gig, where the tune that was offered begins" {
-  var window = with_gig_in_f(opening())
-  expect window.shows("Ali promises") and window.note_on("Ali").starts_with("◆")
-  expect window.shows("Gig: F at 09:30, Midford. Get off at Midford by 09:28.")
-  expect window.long_waits("09:28") == "09:00 09:10 09:15 09:25 09:28"
-  expect window.shows("Get off at Midford by 09:28, which is now.")
-
-  window.press(down)
-  expect window.shows("Board F by 09:29")
-  while window.app.seat != 11 { window.press(left) }  // This is F's door.
-  window.press(down)
-  expect window.time() == "09:30" and window.app.game.fiddler == :carriage(:f)
-  expect window.shows("Ali has come as promised, and is following you.")
-  expect not window.screen.lower_ascii().contains("gig:")
-    and window.note_on("Ali").starts_with("Ali")
-
-  window.press("2")
-  expect window.shows("♫ The Heron's Air") and not window.shows("again")
-  window.wait_until("09:34")
-  expect window.shows("♪ 0/7")
-  window.press(" ")
-  expect window.shows("♪ 1/7")
-}
-
-test "nothing stops the fiddler from missing the gig, and w stops at its minute on a platform" {
-  var window = opening()
-  window.book("B", "09:15")
-  expect window.shows("Walk through to B by 09:14.")
-  window.press(down)
-  expect window.shows("Board C by 08:59.") and window.long_waits("09:15") == "08:59 09:15"
-  expect window.shows("You missed the gig in B at 09:15.") and not window.shows("Gig:")
-}
-
-test "booking again drops the old gig, and keeps a musician out of town for the new one" {
-  var window = with_gig_in_f(opening())
-  window.book("C", "10:00")
-  while window.time() < "10:00" {
-    expect window.shows("Gig: C at 10:00, Eastwick. You need only stay here.")
-    expect not window.shows("missed") and not window.note_on("Ali").contains("in Crow Jn")
-    window.press(" ")
-  }
-
-  expect window.shows("Ali has come") and window.note_on("Ali").ends_with("in C")
-  expect window.app.game.followers().map(id => window.app.game.passengers[id].name) == ["Ali"]
-
-  var unbooked = opening()
-  unbooked.wait_until("09:42")
-  expect unbooked.note_on("Ali").contains("in Crow Jn")
-}
-
-test "a follower's time, the warnings and the goodbye all count the promise, and say so" {
-  var window = opening()
-  window.press("\r")
-  expect window.shows("2h+ with you")
-  window.book("F", "09:30")
-  expect window.shows("31m with you")
-
-  window.wait_until("09:14")
-  window.press(down)
-  expect window.shows("You and Ali would miss the gig from there. Press again to go anyway.")
-  window.wait_until("09:24")
-  window.press("2")
-  expect window.shows("Ali can stay 4 minutes before leaving for the gig, and the Air takes 5.")
-  expect window.long_waits("09:28") == "09:25 09:28"
-  expect window.shows("Ali can't stay here any longer without missing the gig.")
-
-  window.press(" ")
-  expect window.shows("Ali: “I must go, to make the gig in F at 09:30.”")
-  expect window.time() == "09:29" and window.shows("You can no longer make it.")
-  window.press(" ")
-  expect window.shows("You missed the gig") and window.note_on("Ali").ends_with("in F")
-}
-
-test "an invitation is accepted or refused in the gig's name" {
-  var window = with_gig_in_f(opening())
-  window.wait_until("09:27")
-  window.press("\r")
-  expect window.shows("“Lead on, as long as I can make the gig, and Crow Jn by 11:46.”")
-  window.press("\r \r")
-  expect window.shows("Ali: “Sorry, I can't stop. I'd miss the gig in F at 09:30.”")
 }

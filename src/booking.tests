@@ -1,8 +1,11 @@
+// Who can come to a gig, and how their promise binds them.
 import random
+import ./app { App }
 import ./game { Game, counts_if_played_out, everyone_met, staged, wait_until }
 import ./gig { gig_times }
 import ./music { Instrument }
-import ./testing/samples { musician }
+import ./testing/samples { musician, opening, with_gig_in_f }
+import ./testing/window { Window, down, up }
 import ./timetable { Carriage, closing }
 import ./travel { Errand, Travel }
 import ./walking { Spot, all_spots }
@@ -157,4 +160,65 @@ test "a refusal changes nothing" {
   expect game.book(Gig { carriage: :d, at: 35 }) fails :mid_tune
   expect game.call_off() fails :mid_tune
   expect game.booking == before.booking
+}
+
+test "someone who promises from town still comes back when the notebook says" {
+  var window = Window.new(App.new(3), "\r{up}\r")
+  window.wait_until("09:42")
+  window.book("H", "11:15")
+  expect window.note_on("Viv").starts_with("◆")
+  expect window.note_on("Viv").ends_with("in Crow Jn until 11:03")
+  window.wait_until("11:03")
+  expect window.note_on("Viv").ends_with("Saltby 12:06 at Crow Jn")
+  window.wait_until("11:15")
+  expect window.note_on("Viv").ends_with("in H")
+}
+
+test "booking again drops the old gig, and keeps a musician out of town for the new one" {
+  var window = with_gig_in_f(opening())
+  window.book("C", "10:00")
+  while window.time() < "10:00" {
+    expect window.shows("Gig: C at 10:00, Eastwick. You need only stay here.")
+    expect not window.shows("missed") and not window.note_on("Ali").contains("in Crow Jn")
+    window.press(" ")
+  }
+
+  expect window.shows("Ali has come") and window.note_on("Ali").ends_with("in C")
+  expect window.app.game.followers().map(id => window.app.game.passengers[id].name) == ["Ali"]
+
+  var unbooked = opening()
+  unbooked.wait_until("09:42")
+  expect unbooked.note_on("Ali").contains("in Crow Jn")
+}
+
+test "a follower's time, the warnings and the goodbye all count the promise, and say so" {
+  var window = opening()
+  window.press("\r")
+  expect window.shows("2h+ with you")
+  window.book("F", "09:30")
+  expect window.shows("31m with you")
+
+  window.wait_until("09:14")
+  window.press(down)
+  expect window.shows("You and Ali would miss the gig from there. Press again to go anyway.")
+  window.wait_until("09:24")
+  window.press("2")
+  expect window.shows("Ali can stay 4 minutes before leaving for the gig, and the Air takes 5.")
+  expect window.long_waits("09:28") == "09:25 09:28"
+  expect window.shows("Ali can't stay here any longer without missing the gig.")
+
+  window.press(" ")
+  expect window.shows("Ali: “I must go, to make the gig in F at 09:30.”")
+  expect window.time() == "09:29" and window.shows("You can no longer make it.")
+  window.press(" ")
+  expect window.shows("You missed the gig") and window.note_on("Ali").ends_with("in F")
+}
+
+test "an invitation is accepted or refused in the gig's name" {
+  var window = with_gig_in_f(opening())
+  window.wait_until("09:27")
+  window.press("\r")
+  expect window.shows("“Lead on, as long as I can make the gig, and Crow Jn by 11:46.”")
+  window.press("\r \r")
+  expect window.shows("Ali: “Sorry, I can't stop. I'd miss the gig in F at 09:30.”")
 }

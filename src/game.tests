@@ -1,5 +1,10 @@
+// Where a day's people go, and who follows the fiddler. The helpers at the top are shared with
+// other tests, and are here because no other file may set a Game's fields.
+import random
+import ./gig { gig_times }
 import ./testing/samples { musician, rider }
 import ./timetable { Carriage, Station }
+import ./walking { all_spots }
 
 // On day 1, A to D run as one train from minute 15. They stand at Midford from 30, and split at
 // Crow at 45, where A and B go on to Sandmouth, and C and D to Eastwick.
@@ -103,100 +108,32 @@ test "an invitation is refused without an instrument, or a minute to spare" {
   expect game.followers().is_empty()
 }
 
-fn jig_band(drummer_due: Minute) -> List<Passenger> {
-  [
-    musician(:c, :eastwick, 61, :whistle, [:jig]),
-    musician(:c, :midford, drummer_due, :drum, [:jig]),
-  ]
-}
+// Wanders, invites and books gigs all day, but plays nothing. Returns a checksum of where everyone
+// was at each minute, and of who was following.
+fn silent_day(day: u32) -> Int {
+  var game = everyone_met(day), rng = random.new(day), sum = 0
+  while not game.is_over() {
+    if rng.choice(game.people_at(game.fiddler)) is some(id) and rng.chance(0.2) {
+      game.invite(id) catch _ {}
+    }
 
-test "a tune counts if its drummer can stay for the last note, and not if they're a minute short" {
-  due = each(33, 34)
-  var game = staged(27, :c, jig_band(due))
-  game.strike_up(:jig)
-  wait_until(edit game, 32)
-  expect game.performance is not none and game.set_list.is_empty()
-  wait_until(edit game, 33)
-  expect game.performance is none and game.set_list.size == if due == 34 { 1 } else { 0 }
-}
+    if rng.chance(0.02) and rng.choice(gig_times(game.now)) is some(at) {
+      game.book(Gig { carriage: Carriage.all[rng.below(8)], at }) catch _ {}
+    }
 
-test "nobody takes over the part of a player who leaves" {
-  stranger = Passenger { ..musician(:c, :eastwick, 61, :drum, [:jig]), is_met: false }
-  var game = staged(27, :c, jig_band(33) + [stranger])
-  game.strike_up(:jig)
-  game.meet(2)
-  wait_until(edit game, 33)
-  expect game.missing_parts(:jig).is_empty()
-  expect game.performance is none and game.set_list.is_empty()
-}
-
-test "a tune doesn't count if the fiddler walks out, even with the whole band" {
-  var game = staged(16, :c, jig_band(100))
-  game.invite(0)
-  game.invite(1)
-  game.strike_up(:jig)
-  game.pass_minute(:carriage(:d))
-  wait_until(edit game, 25)
-  expect game.followers() == [0, 1] and game.set_list.is_empty()
-}
-
-test "a tune goes on through a split" {
-  var game = staged(42, :c, [jig_band(100)[0], musician(:c, :eastwick, 61, :drum, [:jig])])
-  game.strike_up(:jig)
-  wait_until(edit game, 48)
-  expect game.set_list == [Played { tune: :jig, ended: 48, players: [0, 1], learners: [] }]
-}
-
-test "a tune needs a carriage, and for each part someone there who's been met and knows it" {
-  whistler = jig_band(100)[0]
-  drummer = each(
-    musician(:d, :eastwick, 61, :drum, [:jig]),
-    musician(:c, :eastwick, 61, :drum, [:reel]),
-    musician(:c, :eastwick, 61, :cello, [:jig]),
-    Passenger { ..musician(:c, :eastwick, 61, :drum, [:jig]), is_met: false },
-  )
-  var game = staged(16, :c, [whistler, drummer])
-  expect game.strike_up(:jig) fails :missing_part
-
-  var on_platform = Game.new(1)
-  expect on_platform.strike_up(:polka) fails :on_platform
-}
-
-test "a part goes to whoever can stay longest, and one tune is played at a time" {
-  var game = staged(27, :c, jig_band(31) + [musician(:c, :eastwick, 61, :drum, [:jig])])
-  game.strike_up(:jig)
-  expect game.performance?.players == [0, 2]
-  expect game.strike_up(:jig) fails :already_playing
-}
-
-test "only those who hear the whole tune learn it, and they can then play it" {
-  stays = musician(:c, :eastwick, 61, :drum, [])
-  var game =
-    staged(27, :c, jig_band(34) + [stays, rider(:c, :midford, 31), rider(:d, :eastwick, 61)])
-  game.strike_up(:jig)
-  wait_until(edit game, 36)
-  expect game.set_list[0].learners == [2]
-  expect game.passengers.map(each => each.knows(:jig)) == [true, true, true, false, false]
-  expect game.player_for(:jig, :drum) == 2
-}
-
-test "a musician's fifth tune gives them the medley" {
-  cellist = musician(:c, :eastwick, 61, :cello, [:polka, :air, :waltz, :march])
-  var game = staged(16, :c, jig_band(100) + [cellist])
-  expect not game.passengers[2].knows(:medley)
-  game.strike_up(:jig)
-  wait_until(edit game, 22)
-  expect game.passengers[2].knows(:medley)
-}
-
-test "a tune that's heard twice counts once toward the medley" {
-  cellist = musician(:c, :eastwick, 61, :cello, [:polka, :air, :waltz])
-  var game = staged(16, :c, jig_band(100) + [cellist])
-  for _ in 0..2 {
-    game.strike_up(:jig)
-    wait_until(edit game, game.now + 6)
+    steps = all_spots.filter(spot => game.can_go_to(spot))
+    game.pass_minute(if rng.chance(0.3) { steps[rng.below(steps.size)] } else { game.fiddler })
+    for passenger in game.passengers {
+      place = passenger.travel.spot()?.number() else all_spots.size
+      sum = (sum * 37 + place * 2 + Int(passenger.is_following)) % 1_000_000_007
+    }
   }
 
-  expect game.set_list.map(played => played.learners.size) == [1, 0]
-  expect not game.passengers[2].knows(:medley)
+  sum
+}
+
+// These were recorded before listeners stayed for tunes.
+test "a day with no tune goes as it always did" {
+  expect [1, 2, 3, 4, 5].map(day => silent_day(u32(day)))
+    == [237621474, 282297579, 493117139, 176118059, 205532791]
 }

@@ -1,5 +1,7 @@
+// When gigs are, and the way that the fiddler is shown to one.
 import random
-import ./testing/samples { timetable_for }
+import ./testing/samples { opening, timetable_for, with_gig_in_f }
+import ./testing/window { down, left }
 import ./timetable { clock }
 
 fn times_at(now: Minute) -> Text { gig_times(now).map(time => clock(time)).join(" ") }
@@ -84,4 +86,37 @@ test "making each move by the minute shown, however early, gets there in the few
   }
 
   expect spot == :carriage(carriage) and moves == fewest
+}
+
+test "the railway page leads to the gig, where the tune that was offered begins" {
+  var window = with_gig_in_f(opening())
+  expect window.shows("Ali promises") and window.note_on("Ali").starts_with("◆")
+  expect window.shows("Gig: F at 09:30, Midford. Get off at Midford by 09:28.")
+  expect window.long_waits("09:28") == "09:00 09:10 09:15 09:25 09:28"
+  expect window.shows("Get off at Midford by 09:28, which is now.")
+
+  window.press(down)
+  expect window.shows("Board F by 09:29")
+  while window.app.seat != 11 { window.press(left) }  // This is F's door.
+  window.press(down)
+  expect window.time() == "09:30" and window.app.game.fiddler == :carriage(:f)
+  expect window.shows("Ali has come as promised, and is following you.")
+  expect not window.screen.lower_ascii().contains("gig:")
+    and window.note_on("Ali").starts_with("Ali")
+
+  window.press("2")
+  expect window.shows("♫ The Heron's Air") and not window.shows("again")
+  window.wait_until("09:34")
+  expect window.shows("♪ 0/7")
+  window.press(" ")
+  expect window.shows("♪ 1/7")
+}
+
+test "nothing stops the fiddler from missing the gig, and w stops at its minute on a platform" {
+  var window = opening()
+  window.book("B", "09:15")
+  expect window.shows("Walk through to B by 09:14.")
+  window.press(down)
+  expect window.shows("Board C by 08:59.") and window.long_waits("09:15") == "08:59 09:15"
+  expect window.shows("You missed the gig in B at 09:15.") and not window.shows("Gig:")
 }

@@ -50,6 +50,17 @@ pub fn Window.wait_until(edit self, time: Str) {
   expect @time() == time
 }
 
+// Presses w until it's that time or later, and returns the times at which it stopped.
+pub fn Window.long_waits(edit self, time: Str) -> Text {
+  var stops = List<Text>()
+  while @time() < time {
+    @press("w")
+    stops.push(@time())
+  }
+
+  stops.join(" ")
+}
+
 pub fn Window.resize(edit self, size: (Int, Int)) {
   @resize_unnoticed(size)
   @render()
