@@ -2,7 +2,8 @@
 import ./game { staged }
 import ./passenger { Passenger }
 import ./performance { Played }
-import ./testing/samples { medley_app, musician, polka_app }
+import ./testing/samples { medley_app, musician, opening, polka_app }
+import ./testing/window { Window, right }
 
 fn App.walk_to_next_carriage(edit self, direction: Direction) {
   start = @game.now
@@ -50,6 +51,13 @@ test "a long wait on a platform ends when the next train comes in" {
   expect news.position(app.game) == "On the platform at Saltby, next train leaves 10:00"
 }
 
+test "on an empty stretch of platform, a tune and Enter are both refused, and take no time" {
+  var window = Window.new(App.new(2), "\r1")
+  expect window.shows("There's no busking on the platform. Find a carriage.")
+  window.press("\r")
+  expect window.shows("Walk up to someone first.") and window.time() == "08:55"
+}
+
 fn App.walk_to(edit self, id: Size) {
   seat = @seating.seat_of(id) else panic("they aren't here")
   while @seat != seat {
@@ -79,6 +87,15 @@ test "Enter invites a musician, and then lets them go" {
   expect app.game.followers().is_empty() and app.game.now == 20
 }
 
+test "a musician with no time left refuses an invitation, and gives their deadline" {
+  var window = opening()
+  window.press("{right}\r{right}\r\r")
+  window.wait_until("09:29")
+  expect window.shows("Joy guitar Polka Midford 09:31 0m with you")
+  window.press("\r\r")
+  expect window.shows("Joy: “Sorry, I can't stop. I need Midford by 09:31.”")
+}
+
 test "a long wait stops while a follower who has to go is still here" {
   var app = App.of(1, staged(30, :c, [musician(:c, :midford, 33)]))
   app.walk_to(0)
@@ -106,6 +123,20 @@ test "a tune plays through to applause" {
   expect app.game.now == 20
   expect app.messages[0]
     == "Applause for the Polka! One listener has learned it, and the hat takes 11 coins."
+}
+
+test "a tune isn't interrupted, its number stays lit, and it earns nothing from the same ears" {
+  var window = opening()
+  window.press("21")
+  expect window.shows("One tune at a time!") and window.lit_numbers() == "2"
+  window.press("\r")
+  expect window.shows("Not in the middle of a tune.")
+
+  window.wait_until("09:02")
+  window.press("2")
+  window.wait_until("09:07")
+  expect window.shows("Applause for the Air! Nobody new was listening, and the hat takes 0 coins.")
+  expect window.shows("♪ 1/7 14 coins")
 }
 
 test "a tune that lacks parts says which" {

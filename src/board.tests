@@ -28,6 +28,12 @@ test "the page shows who can come to each gig, and what they could play" {
   expect window.screen.lines()[times_row + 6].contains("[ 1★]") and window.time() == "08:59"
 }
 
+test "before anyone has been met, the page opens on the earliest gig, and offers nothing" {
+  window = Window.new(App.new(2), "\rg")
+  expect window.chosen_gig() == "C at 09:00, at Saltby"
+  expect window.shows("Can come: nobody in your notebook Could play: nothing")
+}
+
 test "a gig only has a star while it offers a tune that hasn't been played" {
   var window = opening()
   window.press("g")

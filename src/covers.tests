@@ -1,7 +1,7 @@
 // The instructions, and the last page of the day.
 import ./app { App }
 import ./testing/samples { polka_app, screen_after }
-import ./testing/window { Window }
+import ./testing/window { Window, up }
 
 test "the game opens with its instructions, and ? brings them back" {
   var window = Window.new(App.new(7))
@@ -31,4 +31,14 @@ test "the day ends with the set list, and Enter begins the next" {
 
   window.press("\r")
   expect window.screen.contains("08:55") and window.app.day == 2
+}
+
+test "a day with no tune ends on the way to the depot, with nothing in the hat" {
+  var window = Window.new(App.new(2), "\r{up}")
+  window.wait_until("16:55")
+  expect window.screen.starts_with(" 16:55  At Saltby, where the day ends")
+  expect window.is_in(:c) and window.shows("C to the depot")
+  window.wait_until("17:00")
+  expect window.shows("You gave 0 performances, taught 0 people and took 0 coins.")
+  expect window.shows("The fiddle never left its case, but the views were good.")
 }

@@ -1,8 +1,8 @@
 // What the keys do on the railway page, and how its messages are laid out.
 import ./game { staged }
 import ./passenger { Passenger }
-import ./testing/samples { band_names, medley_app, musician, polka_app, screen_after }
-import ./testing/window { Window, down, right }
+import ./testing/samples { band_names, medley_app, musician, opening, polka_app, screen_after }
+import ./testing/window { Window, down, left, right }
 import ./timetable { Minute }
 
 test "Space waits a minute" { expect screen_after("  ").contains("08:57") }
@@ -10,6 +10,30 @@ test "Space waits a minute" { expect screen_after("  ").contains("08:57") }
 test "a screen of any size can be drawn" (columns: u8, rows: u8) {
   window = Window.new(App.new(1), each("", "\r", "m", "n", "t", "g"), (Int(columns), Int(rows)))
   expect window.screen.contains("08:55") == (columns >= 80 and rows >= 24)
+}
+
+fn Window.key_row(self) -> Text { @screen.lines()[23] }
+
+test "the row of keys says whether Enter would invite a musician, or let them go" {
+  var window = opening()
+  expect window.key_row().contains("Enter invite")
+  window.press("\r")
+  expect window.key_row().contains("Enter let go")
+  window.press("\r")
+  expect window.shows("Ali: “See you down the line.”") and window.key_row().contains("Enter invite")
+  expect window.time() == "08:57"
+}
+
+test "Enter meets someone with no instrument, and after that only talks" {
+  var window = opening()
+  window.press(left)
+  expect window.shows("▸ A passenger") and window.key_row().contains("Enter meet")
+  window.press("\r")
+  expect window.shows("“I'm Dev. I have to be in Sandmouth by 12:01, for the cheese fair.”")
+  expect window.key_row().contains("Enter talk")
+  window.press("\r")
+  expect window.shows("Dev: “I can't play a note, but I'd love to listen.”")
+  expect window.time() == "08:58"
 }
 
 test "a tune is offered, plays by itself, and fills the hat" {
