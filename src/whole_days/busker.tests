@@ -1,9 +1,9 @@
 // A simple player, who shows that a day is worth playing. It never plans ahead or changes trains.
-import ./game { Game }
-import ./music { Tune }
-import ./score
-import ./timetable { Carriage }
-import ./walking { Spot }
+import ../game { Game }
+import ../music { Tune }
+import ../score
+import ../timetable { Carriage }
+import ../walking { Spot }
 
 // There's no telling whether a stranger has time to spare.
 fn is_recruit(game: Game, id: Size, spot: Spot) -> Bool {
