@@ -5,7 +5,7 @@ import ../game { Game, everyone_met, seasoned }
 import ../music { Tune }
 import ../seating { carriage_seats }
 import ../walking { Spot }
-import ./referee { Event, GigEvent, Input, Press, Rashness, Referee }
+import ./referee { Event, Input, Press, Referee, missing_events }
 
 // The random player
 
@@ -90,7 +90,7 @@ test "a keen player meets every warning and every way for a tune to end, and is 
   set_time_limit(120s)
   var events = Set<Event>()
   for day in 1..=3 { events.add_all(keen_day(u32(day), Game.new(u32(day)))) }
-  expect Event.all.all(event => event == :medley or events.has(event))
+  expect missing_events(:keen, events) == []
 }
 
 test "among seasoned musicians, a keen player gets as far as the Medley" {
@@ -98,7 +98,7 @@ test "among seasoned musicians, a keen player gets as far as the Medley" {
 
   // It seldom gathers all four instruments, but it does on these days.
   day = u32(each(9, 10))
-  expect keen_day(day, seasoned(day)).has(:medley)
+  expect missing_events(:seasoned, keen_day(day, seasoned(day))) == []
 }
 
 // The player who books gigs, and goes by the screen
@@ -156,12 +156,12 @@ fn Referee.go_to_gig(edit self, edit rng: random.Rng) {
   if @window.app.game.performance is none and rng.choice(offer.tunes) is some(tune) {
     @give(:play(tune))
     expect @window.app.game.performance?.tune == tune and @last_answer == ""
-    _ = @gig_events.add(:offer_played)
+    @note(:offer_played)
   }
 }
 
 // Books gigs all day. It goes to some of them, and otherwise carries on as the keen player does.
-fn gigging_day(day: u32) -> Set<GigEvent> {
+fn gigging_day(day: u32) -> Set<Event> {
   var referee = Referee.new(App.of(day, everyone_met(day))), rng = random.new(day)
   while not referee.window.app.game.is_over() {
     if referee.window.app.page is not :railway { referee.give(:key(:space)) }
@@ -171,14 +171,14 @@ fn gigging_day(day: u32) -> Set<GigEvent> {
     if rng.chance(0.3) { referee.give_all([:key(:g), :key(:x)]) }
   }
 
-  referee.gig_events
+  referee.events
 }
 
 test "whoever promises comes, and a player who goes by the screen can play what was offered" {
   set_time_limit(120s)
-  var events = Set<GigEvent>()
+  var events = Set<Event>()
   for day in 1..=3 { events.add_all(gigging_day(u32(day))) }
-  expect GigEvent.all.all(event => events.has(event))
+  expect missing_events(:gigging, events) == []
 }
 
 // The player who strays on the way to a gig
@@ -219,7 +219,7 @@ fn Referee.stray_to_gig(edit self, edit rng: random.Rng) {
   }
 }
 
-fn rash_day(day: u32) -> Set<Rashness> {
+fn straying_day(day: u32) -> Set<Event> {
   var referee = Referee.new(App.of(day, everyone_met(day))), rng = random.new(day)
   while not referee.window.app.game.is_over() {
     referee.book_any(edit rng)
@@ -227,14 +227,14 @@ fn rash_day(day: u32) -> Set<Rashness> {
     referee.give_all([:key(:space)])
   }
 
-  referee.rashness
+  referee.events
 }
 
 test "a player who strays on the way to a gig is told truly what each step and tune would cost" {
   set_time_limit(120s)
-  var rashness = Set<Rashness>()
+  var events = Set<Event>()
 
   // People seldom board between its two presses, but they do on day 40.
-  for day in [1, 2, 3, 40] { rashness.add_all(rash_day(u32(day))) }
-  expect Rashness.all.all(each => rashness.has(each))
+  for day in [1, 2, 3, 40] { events.add_all(straying_day(u32(day))) }
+  expect missing_events(:straying, events) == []
 }

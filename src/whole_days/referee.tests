@@ -28,27 +28,39 @@ pub table Press | text: Str {
 
 pub type Input = key(Press) | play(Tune) | pause
 
-// Things that a test can ask to have happened, so that it doesn't pass by doing nothing.
-pub type Event =
-  | applause
-  | fell_apart
-  | walked_out
-  | tune_warning
-  | left_behind
-  | goodbye
-  | own_stop
-  | medley
+// The tests in players.tests that ask for events.
+pub type Play = keen | seasoned | gigging | straying
 
-pub type GigEvent = kept | missed | called_off | rebooked | lost_follower | offer_played
+// Things that a test asks to have happened, so that it doesn't pass by doing nothing.
+pub table Event   | needed_by: Play {
+  applause        | :keen
+  fell_apart      | :keen
+  walked_out      | :keen
+  tune_warning    | :keen
+  left_behind     | :keen
+  goodbye         | :keen
+  own_stop        | :keen
+  medley          | :seasoned
+  gig_kept        | :gigging
+  gig_missed      | :gigging
+  called_off      | :gigging
+  rebooked        | :gigging
+  goodbye_for_gig | :gigging
+  offer_played    | :gigging
+  step_lost_gig   | :straying
+  tune_lost_gig   | :straying
+  tune_overran    | :straying
+  passed_newcomer | :straying
+  warned_again    | :straying
+}
 
-// What can come of pressing a key again after its warning.
-pub type Rashness = step_lost_gig | tune_lost_gig | tune_overran | passed_newcomer | warned_again
+pub fn missing_events(play: Play, seen: Set<Event>) -> List<Event> {
+  Event.all.filter(event => event.needed_by == play and not seen.has(event))
+}
 
 pub type Referee {
   pub readonly window: Window,
   pub readonly events: Set<Event> = Set(),
-  pub gig_events: Set<GigEvent> = Set(),
-  pub readonly rashness: Set<Rashness> = Set(),
   coins: Int = 0,
   // The last key, and what was said in answer to it.
   last_input: Input = :pause,
@@ -59,6 +71,8 @@ pub type Referee {
 }
 
 pub fn Referee.new(take app: App) -> Referee { Referee { window: Window.new(app) } }
+
+pub fn Referee.note(edit self, event: Event) { _ = @events.add(event) }
 
 // Stops at the end of the day, since Enter would then begin another.
 pub fn Referee.give_all(edit self, inputs: [Input]) {
@@ -135,11 +149,11 @@ fn Referee.check_arrow(edit self, before: App, input: Input, heeded: Str, said: 
 
   if heeded.contains("Press again to go anyway.") {
     expect has_gone
-    if is_anyone_ahead { _ = @rashness.add(:passed_newcomer) }
+    if is_anyone_ahead { @note(:passed_newcomer) }
   } else if heeded.contains("would end the tune.") or heeded.contains("from there.") {
     expect not has_gone and @window.app.seat == before.seat
     expect said.ends_with("Press again to go anyway.") and said != @last_answer
-    _ = @rashness.add(:warned_again)
+    @note(:warned_again)
   } else if is_anyone_ahead {
     expect not has_gone and @window.app.seat != before.seat and said == ""
   }
@@ -156,7 +170,7 @@ fn Referee.check_step(edit self, before: Game, heeded: Str) {
   is_named = ["You would miss", "You and ", "You, "].any(words => heeded.contains(words))
   expect is_lost == is_named
   expect is_lost == heeded.contains("would miss the gig from there. Press again to go anyway.")
-  if is_lost { _ = @rashness.add(:step_lost_gig) }
+  if is_lost { @note(:step_lost_gig) }
 }
 
 // Each arrow leads where it points, and nothing else moves the fiddler.
@@ -236,23 +250,23 @@ fn Referee.check_followers(edit self, before: App, input: Input, said: Str) {
       gig = before.game.promise_of(id)?.gig else panic("only a promise could have stopped them")
       where_and_when = "{gig.carriage.letter()} at {clock(gig.at)}"
       expect said.contains("{now.name}: “I must go, to make the gig in {where_and_when}")
-      _ = @gig_events.add(:lost_follower)
+      @note(:goodbye_for_gig)
     } else if now.travel.whereabouts is :traveling(_, journey) {
       deadline = "{journey.to.title} by {clock(journey.due)}"
       expect game.now <= journey.due and said.contains("{now.name}: “I must go, to make {deadline}")
     } else {
       expect not said.contains("{now.name}: “I must go, to make")
-      _ = @events.add(:own_stop)
+      @note(:own_stop)
     }
 
     if game.fiddler == before.game.fiddler {
       // Even a long wait only loses someone who had no time left when it began.
       expect before.game.spare(id) == 0
-      _ = @events.add(:goodbye)
+      @note(:goodbye)
     } else {
       cost = if is_for_gig { "would miss the gig" } else { "would be late" }
       expect @last_answer.contains(now.name) and @last_answer.contains("{cost} from there.")
-      _ = @events.add(:left_behind)
+      @note(:left_behind)
     }
   }
 }
@@ -267,14 +281,14 @@ fn Referee.check_booking(edit self, before: App, input: Input) {
       and @window.app.snag is not none
   } else if input == :key(:x) {
     expect game.booking is none and before.game.performance is none
-    _ = @gig_events.add(:called_off)
+    @note(:called_off)
   } else {
     expect game.booking?.offer.gig == before.choice and before.game.performance is none
     for id, passenger in game.passengers {
       expect @window.app.messages[0].contains(passenger.name) == (game.promise_of(id) is not none)
     }
 
-    if before.game.booking is not none { _ = @gig_events.add(:rebooked) }
+    if before.game.booking is not none { @note(:rebooked) }
   }
 
   @check_screen()
@@ -298,7 +312,7 @@ fn Referee.check_gig(edit self, before: Game, said: Str) {
     if is_there { expect said.contains(musician.name) }
   }
 
-  _ = @gig_events.add(if is_there { :kept } else { :missed })
+  @note(if is_there { :gig_kept } else { :gig_missed })
 }
 
 // Returns the gig's row on the screen, or nothing if it has none.
@@ -338,7 +352,7 @@ fn Referee.check_way(self) {
 
 // Only a tune's own key begins it, and a second press overrides a warning.
 fn Referee.check_start(edit self, before: Game, input: Input, said: Str) {
-  if said.ends_with("Press again to play anyway.") { _ = @events.add(:tune_warning) }
+  if said.ends_with("Press again to play anyway.") { @note(:tune_warning) }
   is_overriding = input == @last_input and @last_answer.ends_with("Press again to play anyway.")
   if before.performance is none and @window.app.game.performance is some(begun) {
     expect input == :play(begun.tune) and said == ""
@@ -382,10 +396,10 @@ fn Referee.check_gig_in_tune(edit self, before: Game) {
   if has_way_to_gig(before, game.fiddler, before.now)
       and not has_way_to_gig(before, game.fiddler, game.now) {
     expect @is_gig_risked
-    _ = @rashness.add(:tune_lost_gig)
+    @note(:tune_lost_gig)
   } else if game.now == gig.at and game.fiddler == gig.spot() and game.performance is not none {
     expect @is_gig_risked
-    _ = @rashness.add(:tune_overran)
+    @note(:tune_overran)
   }
 }
 
@@ -402,7 +416,7 @@ fn Referee.check_end(edit self, before: Game, said: Str) {
 
   if has_walked_out {
     expect @last_answer.contains("Walking out would end the tune.")
-    _ = @events.add(:walked_out)
+    @note(:walked_out)
   } else if has_counted and before.performance?.tune is some(tune) {
     learners = before.people_at(before.fiddler).count(id => {
       knows(game.passengers[id], tune) and not knows(before.passengers[id], tune)
@@ -412,9 +426,9 @@ fn Referee.check_end(edit self, before: Game, said: Str) {
     coins = tune.parts().size * (learners + if is_first { 10 } else { 0 })
     expect said.contains("the hat takes {coins} coin")
     @coins += coins
-    _ = @events.add(if tune == :medley { :medley } else { :applause })
+    @note(if tune == :medley { :medley } else { :applause })
   } else if has_ended {
-    _ = @events.add(:fell_apart)
+    @note(:fell_apart)
   }
 }
 
