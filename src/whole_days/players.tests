@@ -155,7 +155,7 @@ fn Referee.go_to_gig(edit self, edit rng: random.Rng) {
   expect @window.app.game.fiddler == offer.gig.spot()
   if @window.app.game.performance is none and rng.choice(offer.tunes) is some(tune) {
     @give(:play(tune))
-    expect @window.app.game.performance?.tune == tune and @last_answer == ""
+    expect @window.app.game.performance?.tune == tune and @previous_reply == ""
     @note(:offer_played)
   }
 }

@@ -62,9 +62,9 @@ pub type Referee {
   pub readonly window: Window,
   pub readonly events: Set<Event> = Set(),
   coins: Int = 0,
-  // The last key, and what was said in answer to it.
-  last_input: Input = :pause,
-  pub readonly last_answer: Text = "",
+  // The key before the one that's being checked, and the game's reply to it.
+  previous_input: Input = :pause,
+  pub readonly previous_reply: Text = "",
   // Whether the tune that's being played began in spite of a warning about a player, or the gig.
   is_doomed: Bool = false,
   is_gig_risked: Bool = false,
@@ -83,8 +83,10 @@ pub fn Referee.give_all(edit self, inputs: [Input]) {
 
 pub fn Referee.give(edit self, input: Input) {
   before = copy @window.app
-  shown = @move_shown()
-  heeded = if @is_same_key(input) { @window.words() } else { "" }
+  next_move = @move_shown()
+
+  // What the screen says as the same key is pressed again. For any other input, it's empty.
+  screen_at_repeat = if @is_same_key(input) { @window.words() } else { "" }
   match input {
     :key(press) => @window.press(press.text)
     :play(tune) => @window.press("{Int(tune) + 1}")
@@ -93,44 +95,48 @@ pub fn Referee.give(edit self, input: Input) {
 
   if before.page is :gigs and input is :key(:enter | :x) { return @check_booking(before, input) }
 
-  // Messages stay up through a pause or a change of page, so only the new ones count.
+  // The reply is the input's messages and its warning. Messages stay up through a pause or a change
+  // of page, so only the new ones count.
   is_page_key =
     input is :key(:m | :n | :t | :g | :help) or (before.page is not :railway and input is :key(_))
   messages = copy @window.app.messages[
     if input is :pause or is_page_key { before.messages.size } else { 0 }..
   ]
   warning = if input is :pause { "" } else { @window.app.warning() else "" }
-  said = messages.join(" ") + warning
+  reply = messages.join(" ") + warning
   if is_page_key {
-    expect @window.app.game.now == before.game.now and said == ""
+    expect @window.app.game.now == before.game.now and reply == ""
     expect @window.app.game == before.game
   } else {
-    check_move(before, @window.app, input, said)
-    @check_arrow(before, input, heeded, said)
-    @check_step(before.game, heeded)
-    @check_followers(before, input, said)
-    @check_start(before.game, input, said)
-    @check_end(before.game, said)
-    @check_gig_in_tune(before.game)
+    check_place_and_time(before, @window.app, input, reply)
+    @check_arrow_obeys_warning(before, input, screen_at_repeat, reply)
+    @check_gig_lost_by_step(before.game, screen_at_repeat)
+    @check_followers(before, input, reply)
+    @check_tune_start(before.game, input, reply)
+    @check_tune_end(before.game, reply)
+    @check_gig_lost_by_tune(before.game)
     check_medley_news(before.game, @window.app.game, messages)
-    @check_gig(before.game, said)
+    @check_gig_outcome(before.game, reply)
 
     // No wait runs past the last minute for a move.
-    if shown is some((_, last)) and before.game.now < last { expect @window.app.game.now <= last }
+    if next_move is some((_, last)) and before.game.now < last {
+      expect @window.app.game.now <= last
+    }
   }
 
   @check_screen()
   if input is not :pause {
-    @last_input = input
-    @last_answer = said
+    @previous_input = input
+    @previous_reply = reply
   }
 }
 
-// Says whether this is the last key again. In a carriage, ↑ and ↓ both lead to the one platform.
+// Says whether this is the previous key again. In a carriage, ↑ and ↓ both lead to the one
+// platform.
 fn Referee.is_same_key(self, input: Input) -> Bool {
-  are_doors = input is :key(:up | :down) and @last_input is :key(:up | :down)
+  are_doors = input is :key(:up | :down) and @previous_input is :key(:up | :down)
   input is not :pause
-    and (input == @last_input or (are_doors and @window.app.game.fiddler is :carriage(_)))
+    and (input == @previous_input or (are_doors and @window.app.game.fiddler is :carriage(_)))
 }
 
 // Says whether a plain search finds a way to the booked gig, from this spot at that minute.
@@ -140,44 +146,51 @@ fn has_way_to_gig(game: Game, from: Spot, at: Minute) -> Bool {
 
 // An arrow whose warning is on the screen goes just when that says it will, and otherwise warns of
 // a greater cost. With no such warning, it stops at the next person.
-fn Referee.check_arrow(edit self, before: App, input: Input, heeded: Str, said: Str) {
+fn Referee.check_arrow_obeys_warning(
+  edit self,
+  before: App,
+  input: Input,
+  screen_at_repeat: Str,
+  reply: Str,
+) {
   :key(:left | :right | :up | :down) = input else return
   has_gone = @window.app.game.fiddler != before.game.fiddler
   is_anyone_ahead = before.seating.taken(before.game.fiddler).any(((seat, _)) => {
     (input == :key(:left) and seat < before.seat) or (input == :key(:right) and seat > before.seat)
   })
 
-  if heeded.contains("Press again to go anyway.") {
+  if screen_at_repeat.contains("Press again to go anyway.") {
     expect has_gone
     if is_anyone_ahead { @note(:passed_newcomer) }
-  } else if heeded.contains("would end the tune.") or heeded.contains("from there.") {
+  } else if screen_at_repeat.contains("would end the tune.")
+      or screen_at_repeat.contains("from there.") {
     expect not has_gone and @window.app.seat == before.seat
-    expect said.ends_with("Press again to go anyway.") and said != @last_answer
+    expect reply.ends_with("Press again to go anyway.") and reply != @previous_reply
     @note(:warned_again)
   } else if is_anyone_ahead {
-    expect not has_gone and @window.app.seat != before.seat and said == ""
+    expect not has_gone and @window.app.seat != before.seat and reply == ""
   }
 }
 
-// A step loses the gig just when the screen said that it would. `heeded` is what the screen said
-// before a key was pressed again.
-fn Referee.check_step(edit self, before: Game, heeded: Str) {
+// A step loses the gig just when the screen said that it would.
+fn Referee.check_gig_lost_by_step(edit self, before: Game, screen_at_repeat: Str) {
   game = @window.app.game
   if game.fiddler == before.fiddler { return }
 
   is_lost = has_way_to_gig(before, before.fiddler, before.now)
     and not has_way_to_gig(before, game.fiddler, game.now)
-  is_named = ["You would miss", "You and ", "You, "].any(words => heeded.contains(words))
+  is_named = ["You would miss", "You and ", "You, "].any(words => screen_at_repeat.contains(words))
   expect is_lost == is_named
-  expect is_lost == heeded.contains("would miss the gig from there. Press again to go anyway.")
+  expect is_lost
+    == screen_at_repeat.contains("would miss the gig from there. Press again to go anyway.")
   if is_lost { @note(:step_lost_gig) }
 }
 
-// Each arrow leads where it points, and nothing else moves the fiddler.
-fn check_move(before: App, after: App, input: Input, said: Str) {
+// Each arrow leads where it points, nothing else moves the fiddler, and each key takes its time.
+fn check_place_and_time(before: App, after: App, input: Input, reply: Str) {
   (game, to) = (before.game, after.game.fiddler)
   (timetable, minutes) = (game.timetable(), after.game.now - game.now)
-  is_warned = said.ends_with("Press again to go anyway.")
+  is_warned = reply.ends_with("Press again to go anyway.")
   match input {
     :key(:left | :right) => {
       step = if input == :key(:right) { 1 } else { -1 }
@@ -188,7 +201,7 @@ fn check_move(before: App, after: App, input: Input, said: Str) {
         train = timetable.train(own, game.now)
         at = train.find(own) else panic("a carriage is in its own train")
         expect to == :carriage(if is_warned { own } else { train.get(at + step) else own })
-        expect (said == "This is the end of the train.") == (train.get(at + step) is none)
+        expect (reply == "This is the end of the train.") == (train.get(at + step) is none)
       } else {
         expect to == game.fiddler
       }
@@ -226,13 +239,13 @@ fn check_move(before: App, after: App, input: Input, said: Str) {
 }
 
 // Nobody joins unasked or leaves unannounced, and a move only loses those whom its warning named.
-fn Referee.check_followers(edit self, before: App, input: Input, said: Str) {
+fn Referee.check_followers(edit self, before: App, input: Input, reply: Str) {
   game = @window.app.game
   for id, was in before.game.passengers {
     (now, is_spoken_to) = (game.passengers[id], input == :key(:enter) and before.beside() == id)
-    if now.is_met != was.is_met { expect is_spoken_to and said.contains("I'm {now.name}.") }
+    if now.is_met != was.is_met { expect is_spoken_to and reply.contains("I'm {now.name}.") }
     has_joined = now.is_following and not was.is_following
-    has_agreed = said.contains("{now.name}: “Lead on")
+    has_agreed = reply.contains("{now.name}: “Lead on")
     has_come = before.game.promise_of(id)?.gig.at == game.now and game.is_here(id)
     expect has_joined == (has_agreed or (has_come and not was.is_following))
     if has_agreed { expect is_spoken_to and was.is_met }
@@ -240,7 +253,7 @@ fn Referee.check_followers(edit self, before: App, input: Input, said: Str) {
     is_let_go = is_spoken_to and was.is_following and before.game.performance is none
     if is_let_go { expect not now.is_following }
     has_left = was.is_following and not now.is_following and not is_let_go
-    expect has_left == said.contains("{now.name}: “I must go")
+    expect has_left == reply.contains("{now.name}: “I must go")
     if not has_left { continue }
 
     // A goodbye names the gig if their deadline would have let them come. Otherwise it only gives a
@@ -249,13 +262,14 @@ fn Referee.check_followers(edit self, before: App, input: Input, said: Str) {
     if is_for_gig {
       gig = before.game.promise_of(id)?.gig else panic("only a promise could have stopped them")
       where_and_when = "{gig.carriage.letter()} at {clock(gig.at)}"
-      expect said.contains("{now.name}: “I must go, to make the gig in {where_and_when}")
+      expect reply.contains("{now.name}: “I must go, to make the gig in {where_and_when}")
       @note(:goodbye_for_gig)
     } else if now.travel.whereabouts is :traveling(_, journey) {
       deadline = "{journey.to.title} by {clock(journey.due)}"
-      expect game.now <= journey.due and said.contains("{now.name}: “I must go, to make {deadline}")
+      expect game.now <= journey.due
+        and reply.contains("{now.name}: “I must go, to make {deadline}")
     } else {
-      expect not said.contains("{now.name}: “I must go, to make")
+      expect not reply.contains("{now.name}: “I must go, to make")
       @note(:own_stop)
     }
 
@@ -265,7 +279,7 @@ fn Referee.check_followers(edit self, before: App, input: Input, said: Str) {
       @note(:goodbye)
     } else {
       cost = if is_for_gig { "would miss the gig" } else { "would be late" }
-      expect @last_answer.contains(now.name) and @last_answer.contains("{cost} from there.")
+      expect @previous_reply.contains(now.name) and @previous_reply.contains("{cost} from there.")
       @note(:left_behind)
     }
   }
@@ -292,24 +306,24 @@ fn Referee.check_booking(edit self, before: App, input: Input) {
   }
 
   @check_screen()
-  @last_input = input
+  @previous_input = input
 }
 
 // No wait runs past a gig. All who promised are there, and the screen says whether the fiddler is.
-fn Referee.check_gig(edit self, before: Game, said: Str) {
+fn Referee.check_gig_outcome(edit self, before: Game, reply: Str) {
   game = @window.app.game
   ended = before.booking?.offer.gig.at == game.now
   is_there = ended and before.booking?.offer.gig.spot() == game.fiddler
   expect (game.booking is none) == (ended or before.booking is none)
-  expect said.contains("come as promised") == is_there
-  expect said.contains("You missed the gig") == (ended and not is_there)
+  expect reply.contains("come as promised") == is_there
+  expect reply.contains("You missed the gig") == (ended and not is_there)
   offer = before.booking?.offer else return
   if not ended { return }
 
   for id in offer.musicians {
     musician = game.passengers[id]
     expect musician.is_at(offer.gig.spot()) and musician.is_following == is_there
-    if is_there { expect said.contains(musician.name) }
+    if is_there { expect reply.contains(musician.name) }
   }
 
   @note(if is_there { :gig_kept } else { :gig_missed })
@@ -336,7 +350,7 @@ pub fn Referee.move_shown(self) -> (Spot, Minute)? {
 }
 
 // The way that's shown is one that a plain search finds to have the fewest moves.
-fn Referee.check_way(self) {
+fn Referee.check_way_to_gig(self) {
   (game, row) = (@window.app.game, @gig_row())
   expect row.is_empty() == (game.booking is none)
   gig = game.booking?.offer.gig else return
@@ -351,21 +365,23 @@ fn Referee.check_way(self) {
 }
 
 // Only a tune's own key begins it, and a second press overrides a warning.
-fn Referee.check_start(edit self, before: Game, input: Input, said: Str) {
-  if said.ends_with("Press again to play anyway.") { @note(:tune_warning) }
-  is_overriding = input == @last_input and @last_answer.ends_with("Press again to play anyway.")
+fn Referee.check_tune_start(edit self, before: Game, input: Input, reply: Str) {
+  if reply.ends_with("Press again to play anyway.") { @note(:tune_warning) }
+  is_overriding =
+    input == @previous_input and @previous_reply.ends_with("Press again to play anyway.")
   if before.performance is none and @window.app.game.performance is some(begun) {
-    expect input == :play(begun.tune) and said == ""
-    @is_doomed = is_overriding and @last_answer.contains(" can stay ")
-    @is_gig_risked = is_overriding and @last_answer.contains("The {begun.tune.short_title} would")
+    expect input == :play(begun.tune) and reply == ""
+    @is_doomed = is_overriding and @previous_reply.contains(" can stay ")
+    @is_gig_risked =
+      is_overriding and @previous_reply.contains("The {begun.tune.short_title} would")
     expect is_overriding == (@is_doomed or @is_gig_risked)
     expect @is_gig_risked == (clash_with_gig(before, begun.tune) != "")
   } else if input is :play(tune) {
-    expect said != "" and not is_overriding
-    if said.ends_with("Press again to play anyway.") {
+    expect reply != "" and not is_overriding
+    if reply.ends_with("Press again to play anyway.") {
       clash = clash_with_gig(before, tune)
-      expect said.ends_with("{clash}Press again to play anyway.")
-      expect said.contains(" would ") == (clash != "")
+      expect reply.ends_with("{clash}Press again to play anyway.")
+      expect reply.contains(" would ") == (clash != "")
     }
   }
 }
@@ -388,7 +404,7 @@ fn clash_with_gig(game: Game, tune: Tune) -> Text {
 }
 
 // As a tune plays on, it only loses the gig or runs over it if the fiddler was told that it would.
-fn Referee.check_gig_in_tune(edit self, before: Game) {
+fn Referee.check_gig_lost_by_tune(edit self, before: Game) {
   game = @window.app.game
   gig = before.booking?.offer.gig else return
   if before.performance is none or game.fiddler != before.fiddler { return }
@@ -404,18 +420,18 @@ fn Referee.check_gig_in_tune(edit self, before: Game) {
 }
 
 // A tune ends as was promised, and earns what NOTES.md says.
-fn Referee.check_end(edit self, before: Game, said: Str) {
+fn Referee.check_tune_end(edit self, before: Game, reply: Str) {
   game = @window.app.game
   has_ended = before.performance is not none and game.performance is none
   has_walked_out = has_ended and game.fiddler != before.fiddler
   has_counted = has_ended and not has_walked_out and not @is_doomed
   expect game.set_list.size == before.set_list.size + Int(has_counted)
-  expect said.contains("Applause") == has_counted
-  expect said.contains("falls apart") == (has_ended and not has_counted)
-  expect said.contains("without you") == has_walked_out
+  expect reply.contains("Applause") == has_counted
+  expect reply.contains("falls apart") == (has_ended and not has_counted)
+  expect reply.contains("without you") == has_walked_out
 
   if has_walked_out {
-    expect @last_answer.contains("Walking out would end the tune.")
+    expect @previous_reply.contains("Walking out would end the tune.")
     @note(:walked_out)
   } else if has_counted and before.performance?.tune is some(tune) {
     learners = before.people_at(before.fiddler).count(id => {
@@ -424,7 +440,7 @@ fn Referee.check_end(edit self, before: Game, said: Str) {
 
     is_first = not before.set_list.any(played => played.tune == tune)
     coins = tune.parts().size * (learners + if is_first { 10 } else { 0 })
-    expect said.contains("the hat takes {coins} coin")
+    expect reply.contains("the hat takes {coins} coin")
     @coins += coins
     @note(if tune == :medley { :medley } else { :applause })
   } else if has_ended {
@@ -454,7 +470,7 @@ fn Referee.check_screen(self) {
   if @window.app.beside() is some(id) { expect game.is_here(id) }
   if game.is_over() or @window.app.page is not :railway { return }
 
-  @check_way()
+  @check_way_to_gig()
 
   // Every message can be read, however it's wrapped.
   words = @window.words()
