@@ -6,6 +6,7 @@ import ../music { Tune }
 import ../seating { carriage_seats }
 import ../walking { Spot }
 import ./referee { Event, Input, Press, Referee, missing_events }
+import ./screen_checks { gig_row, move_shown }
 
 // The random player
 
@@ -132,10 +133,10 @@ fn Referee.go_to_gig(edit self, edit rng: random.Rng) {
   offer = @window.app.game.booking?.offer else return
 
   // If a new booking was refused, the old gig may already be out of reach.
-  if @gig_row().contains("no longer") { return }
+  if gig_row(@window).contains("no longer") { return }
   while @window.app.game.booking is not none {
     game = @window.app.game
-    if @move_shown() is some((to, last))
+    if move_shown(@window) is some((to, last))
         and game.can_go_to(to)
         and (game.now == last or rng.chance(0.2)) {
       while @window.app.game.fiddler != to { @give(:key(key_toward(@window.app, to))) }
@@ -200,7 +201,7 @@ fn Referee.try_step(edit self, edit rng: random.Rng) {
 
 // Makes for a gig, but recruits, plays and wanders on the way, until it's there or can't be.
 fn Referee.stray_to_gig(edit self, edit rng: random.Rng) {
-  while @window.app.game.booking is not none and not @gig_row().contains("no longer") {
+  while @window.app.game.booking is not none and not gig_row(@window).contains("no longer") {
     game = @window.app.game
     tunes = Tune.all.filter(tune => game.missing_parts(tune).is_empty())
     if rng.chance(0.3) {
@@ -211,7 +212,9 @@ fn Referee.stray_to_gig(edit self, edit rng: random.Rng) {
       @give(:key(:enter))
     } else if rng.chance(0.4) and rng.choice(tunes) is some(tune) {
       @give_all(List.filled(1 + rng.below(2), Input.play(tune)))
-    } else if @move_shown() is some((to, _)) and game.can_go_to(to) and game.performance is none {
+    } else if move_shown(@window) is some((to, _))
+        and game.can_go_to(to)
+        and game.performance is none {
       while @window.app.game.fiddler != to { @give(:key(key_toward(@window.app, to))) }
     } else {
       @give(:key(if rng.chance(0.5) { :space } else { :w }))

@@ -1,14 +1,13 @@
 // Presses a player's keys, and after each one checks what happened, and what the screen says of it.
 // The game's rules are proved, so this looks at the keys and the words, which aren't.
 import ../app { App }
-import ../game { Game, counts_if_played_out }
-import ../gig { plain_moves }
+import ../game { Game }
 import ../music { Tune }
-import ../passenger { Passenger }
-import ../scene
-import ../testing/window { Window, down, left, right, up, words_of }
-import ../timetable { Carriage, Minute, Track, clock }
-import ../walking { Spot, all_spots }
+import ../testing/window { Window, down, left, right, up }
+import ../timetable { Carriage, Track, clock }
+import ../walking { Spot }
+import ./models { clash_with_gig, has_way_to_gig, knows }
+import ./screen_checks { check_screen, move_shown }
 
 pub table Press | text: Str {
   up            | up
@@ -83,7 +82,7 @@ pub fn Referee.give_all(edit self, inputs: [Input]) {
 
 pub fn Referee.give(edit self, input: Input) {
   before = copy @window.app
-  next_move = @move_shown()
+  next_move = move_shown(@window)
 
   // What the screen says as the same key is pressed again. For any other input, it's empty.
   screen_at_repeat = if @is_same_key(input) { @window.words() } else { "" }
@@ -124,7 +123,7 @@ pub fn Referee.give(edit self, input: Input) {
     }
   }
 
-  @check_screen()
+  check_screen(@window, @coins)
   if input is not :pause {
     @previous_input = input
     @previous_reply = reply
@@ -137,11 +136,6 @@ fn Referee.is_same_key(self, input: Input) -> Bool {
   are_doors = input is :key(:up | :down) and @previous_input is :key(:up | :down)
   input is not :pause
     and (input == @previous_input or (are_doors and @window.app.game.fiddler is :carriage(_)))
-}
-
-// Says whether a plain search finds a way to the booked gig, from this spot at that minute.
-fn has_way_to_gig(game: Game, from: Spot, at: Minute) -> Bool {
-  game.booking?.offer.gig is some(gig) and plain_moves(game.timetable(), from, at, gig) is not none
 }
 
 // An arrow whose warning is on the screen goes just when that says it will, and otherwise warns of
@@ -305,7 +299,7 @@ fn Referee.check_booking(edit self, before: App, input: Input) {
     if before.game.booking is not none { @note(:rebooked) }
   }
 
-  @check_screen()
+  check_screen(@window, @coins)
   @previous_input = input
 }
 
@@ -329,41 +323,6 @@ fn Referee.check_gig_outcome(edit self, before: Game, reply: Str) {
   @note(if is_there { :gig_kept } else { :gig_missed })
 }
 
-// Returns the gig's row on the screen, or nothing if it has none.
-pub fn Referee.gig_row(self) -> Text {
-  @window.screen.lines().first_where(line => line.starts_with("Gig: ")) else ""
-}
-
-// Reads the next move, and the last minute for it, from the screen.
-pub fn Referee.move_shown(self) -> (Spot, Minute)? {
-  row = @gig_row()
-  to = try all_spots.first_where(spot => match spot {
-    :platform(station) => row.contains("Get off at {station.title} by")
-    :carriage(carriage) if @window.app.game.fiddler is :platform(_) =>
-      row.contains("Board {carriage.letter()} by")
-    :carriage(carriage) => row.contains("Walk through to {carriage.letter()} by")
-  })
-
-  var last = @window.app.game.now
-  while not row.contains(" by {clock(last)}") { last += 1 }
-  (to, last)
-}
-
-// The way that's shown is one that a plain search finds to have the fewest moves.
-fn Referee.check_way_to_gig(self) {
-  (game, row) = (@window.app.game, @gig_row())
-  expect row.is_empty() == (game.booking is none)
-  gig = game.booking?.offer.gig else return
-  fewest = plain_moves(game.timetable(), game.fiddler, game.now, gig)
-  expect row.starts_with("Gig: {gig.carriage.letter()} at {clock(gig.at)}")
-  expect row.contains("no longer") == (fewest is none)
-    and row.contains("only stay") == (fewest == 0)
-  if fewest is some(moves) and moves > 0 {
-    (to, last) = @move_shown() else panic("no move is shown")
-    expect plain_moves(game.timetable(), to, last + 1, gig) == moves - 1
-  }
-}
-
 // Only a tune's own key begins it, and a second press overrides a warning.
 fn Referee.check_tune_start(edit self, before: Game, input: Input, reply: Str) {
   if reply.ends_with("Press again to play anyway.") { @note(:tune_warning) }
@@ -384,23 +343,6 @@ fn Referee.check_tune_start(edit self, before: Game, input: Input, reply: Str) {
       expect reply.contains(" would ") == (clash != "")
     }
   }
-}
-
-// Returns what a warning has to say of the gig, if this tune were to begin now.
-fn clash_with_gig(game: Game, tune: Tune) -> Text {
-  gig = game.booking?.offer.gig else return ""
-  last_note = game.now + tune.minutes
-  if game.fiddler == gig.spot() {
-    if last_note > gig.at {
-      return "The {tune.short_title} would still be playing at the gig. "
-    }
-  } else if has_way_to_gig(game, game.fiddler, game.now) {
-    if last_note >= gig.at or not has_way_to_gig(game, game.fiddler, last_note) {
-      return "The {tune.short_title} would make you miss the gig. "
-    }
-  }
-
-  ""
 }
 
 // As a tune plays on, it only loses the gig or runs over it if the fiddler was told that it would.
@@ -455,57 +397,4 @@ fn check_medley_news(before: Game, after: Game, messages: [Text]) {
     is_new = knows(now, :medley) and not knows(before.passengers[id], :medley)
     expect news.contains(now.name) == (is_new and now.is_met and now.instrument is not none)
   }
-}
-
-fn knows(passenger: Passenger, tune: Tune) -> Bool {
-  is_musician = passenger.instrument is not none
-  passenger.tunes.has(tune)
-    or (tune == :medley and is_musician and Set.of(passenger.tunes).size >= 5)
-}
-
-fn Referee.check_screen(self) {
-  (game, lines) = (@window.app.game, @window.screen.lines())
-  tunes = Set.of(game.set_list.map(played => played.tune)).size
-  expect lines[0].contains(clock(game.now)) and lines[0].ends_with("♪ {tunes}/7  {@coins} coins")
-  if @window.app.beside() is some(id) { expect game.is_here(id) }
-  if game.is_over() or @window.app.page is not :railway { return }
-
-  @check_way_to_gig()
-
-  // Every message can be read, however it's wrapped.
-  words = @window.words()
-  for message in @window.app.messages { expect words.contains(message) }
-  if @window.app.warning() is some(warning) { expect words.contains(warning) }
-
-  for id, passenger in game.passengers {
-    row = lines[2 + scene.height..].first_where(line => is_row_of(line, passenger))
-    if @window.app.beside() == id and passenger.is_met { expect row?.starts_with("▸") == true }
-    if row is some(text) {
-      expect passenger.is_met and game.is_here(id)
-      check_row(text, passenger, game.spare(id))
-    }
-  }
-
-  // A tune is offered just when it's new, would count if it began now, and would spare the gig.
-  for tune in Tune.all {
-    is_new = not game.set_list.any(played => played.tune == tune)
-    is_offered = words.contains(" {Int(tune) + 1} for the {tune.short_title}")
-    would_count = is_new and (counts_if_played_out(game, tune) catch _ { false })
-    expect is_offered == (would_count and clash_with_gig(game, tune) == "")
-  }
-}
-
-fn is_row_of(line: Str, passenger: Passenger) -> Bool {
-  line.starts_with("  {passenger.name} ") or line.starts_with("▸ {passenger.name} ")
-}
-
-fn check_row(row: Str, passenger: Passenger, spare: Int) {
-  :traveling(_, journey) = passenger.travel.whereabouts else panic("they're here")
-  var words: List<Text> = [passenger.name]
-  if passenger.instrument is some(instrument) { words.push(instrument.name) }
-  words.append(Tune.all.filter(tune => knows(passenger, tune)).map(tune => Text(tune.short_title)))
-  words.push("{journey.to.title} {clock(journey.due)}")
-  words.push(if spare < 100 { "{spare}m" } else { "{spare / 60}h+" })
-  if passenger.is_following { words.push("with you") }
-  expect words_of(row.trim_prefix("▸")) == words.join(" ")
 }
