@@ -237,7 +237,8 @@ test "a player who strays on the way to a gig is told truly what each step and t
   set_time_limit(120s)
   var events = Set<Event>()
 
-  // People seldom board between its two presses, but they do on day 40.
-  for day in [1, 2, 3, 40] { events.add_all(straying_day(u32(day))) }
+  // People seldom board between its two presses, but they do on day 40. On day 28, a run of
+  // messages covers the list.
+  for day in [1, 2, 3, 28, 40] { events.add_all(straying_day(u32(day))) }
   expect missing_events(:straying, events) == []
 }

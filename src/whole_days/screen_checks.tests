@@ -1,5 +1,6 @@
 // Checks that one screen is true of the game behind it, whichever key led there.
-import ../game { counts_if_played_out }
+import extra/tui { Run }
+import ../game { Game, counts_if_played_out }
 import ../gig { plain_moves }
 import ../music { Tune }
 import ../passenger { Passenger }
@@ -8,6 +9,9 @@ import ../testing/window { Window, words_of }
 import ../timetable { Minute, clock }
 import ../walking { Spot, all_spots }
 import ./models { clash_with_gig, knows }
+
+// The top row, the picture and the list's heading come before it.
+const first_person_row = 2 + scene.height
 
 pub fn check_screen(window: Window, coins: Int) {
   (game, lines) = (window.app.game, window.screen.lines())
@@ -23,22 +27,48 @@ pub fn check_screen(window: Window, coins: Int) {
   for message in window.app.messages { expect words.contains(message) }
   if window.app.warning() is some(warning) { expect words.contains(warning) }
 
+  suggested = Tune.all.filter(tune => should_suggest(game, tune))
+  for tune in Tune.all {
+    expect words.contains(" {suggestion(tune)}") == suggested.has(tune)
+  }
+
   for id, passenger in game.passengers {
-    row = lines[2 + scene.height..].first_where(line => is_row_of(line, passenger))
-    if window.app.beside() == id and passenger.is_met { expect row?.starts_with("▸") == true }
+    row = lines[first_person_row..].first_where(line => is_row_of(line, passenger))
+    if window.app.beside() == id and passenger.is_met and not is_list_covered(window, suggested) {
+      expect row?.starts_with("▸") == true
+    }
+
     if row is some(text) {
       expect passenger.is_met and game.is_here(id)
       check_row(text, passenger, game.spare(id))
     }
   }
+}
 
-  // A tune is offered just when it's new, would count if it began now, and would spare the gig.
-  for tune in Tune.all {
-    is_new = not game.set_list.any(played => played.tune == tune)
-    is_offered = words.contains(" {Int(tune) + 1} for the {tune.short_title}")
-    would_count = is_new and (counts_if_played_out(game, tune) catch _ { false })
-    expect is_offered == (would_count and clash_with_gig(game, tune) == "")
+// A tune is suggested just when it's new, would count if it began now, and would spare the gig.
+fn should_suggest(game: Game, tune: Tune) -> Bool {
+  is_new = not game.set_list.any(played => played.tune == tune)
+  is_new
+    and (counts_if_played_out(game, tune) catch _ { false })
+    and clash_with_gig(game, tune) == ""
+}
+
+fn suggestion(tune: Tune) -> Text { "{Int(tune) + 1} for the {tune.short_title}" }
+
+// Says whether there's too much to say for the rows below the list's first person. It goes by the
+// words and not by the screen, so that it doesn't excuse a list that's covered with no need.
+fn is_list_covered(window: Window, suggested: [Tune]) -> Bool {
+  app = window.app
+  var sentences = app.messages
+  if app.warning() is some(warning) { sentences.insert(0, warning) }
+  if not suggested.is_empty() {
+    sentences.push("Press {suggested.map(tune => suggestion(tune)).join(", or ")}.")
   }
+
+  // The keys have a row, and so do a tune that's playing and a gig that's booked.
+  other_rows = 1 + Int(app.is_playing()) + Int(app.game.booking is not none)
+  message_rows = tui.wrap([Run { text: sentences.join(" ") }], scene.width).size
+  first_person_row + 1 + message_rows + other_rows > window.screen.lines().size
 }
 
 fn is_row_of(line: Str, passenger: Passenger) -> Bool {
