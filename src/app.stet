@@ -1,7 +1,7 @@
 // The state of the interface, and what the player can do to it.
 import ./board { Arrow }
 import ./cost { Cost }
-import ./game { Game, Snag }
+import ./game { Game, GigRefusal }
 import ./gig { Gig }
 import ./music { Tune }
 import ./news
@@ -30,7 +30,7 @@ pub type App {
   pub readonly page: Page = :railway,
   // The gig that's chosen while that page is open, and why the last key there was refused.
   pub readonly choice: Gig? = none,
-  pub readonly snag: Snag? = none,
+  pub readonly gig_refusal: GigRefusal? = none,
   // What the player was warned about at the last key.
   warned: Risk? = none,
 }
@@ -167,28 +167,28 @@ pub fn App.turn_to(edit self, page: Page) {
   @warned = none
   @page = if page == @page { :railway } else { page }
   @choice = if @page is :gigs { board.first_choice(@game) } else { none }
-  @snag = none
+  @gig_refusal = none
 }
 
 pub fn App.choose(edit self, arrow: Arrow) {
-  @snag = none
+  @gig_refusal = none
   chosen = @choice else return
   @choice = board.next_choice(@game, chosen, arrow) else chosen
 }
 
-fn App.refuse(edit self, reason: Snag) { @snag = reason }
+fn App.refuse_gig(edit self, reason: GigRefusal) { @gig_refusal = reason }
 
 // Books the chosen gig, and goes back to the railway.
 pub fn App.book(edit self) {
-  gig = @choice else return @refuse(:out_of_reach)
-  @game.book(gig) catch reason { return @refuse(reason) }
+  gig = @choice else return @refuse_gig(:out_of_reach)
+  @game.book(gig) catch reason { return @refuse_gig(reason) }
   booked = @game.booking else panic("it was just booked")
   @messages = [news.promises(@game, booked.offer)]
   @turn_to(:railway)
 }
 
 pub fn App.call_off(edit self) {
-  @game.call_off() catch reason { return @refuse(reason) }
+  @game.call_off() catch reason { return @refuse_gig(reason) }
   @messages = ["The gig is off, and everybody is free."]
   @turn_to(:railway)
 }
@@ -327,7 +327,7 @@ pub fn App.talk(edit self) {
     @say("{passenger.name}: “See you down the line.”")
     @game.dismiss(id)
   } else {
-    @game.invite(id) catch refusal { return @say(news.refusal(@game, id, refusal)) }
+    @game.invite(id) catch refusal { return @say(news.invite_refusal(@game, id, refusal)) }
     @say(news.agreement(@game, id))
   }
 }
@@ -347,7 +347,8 @@ pub fn App.play(edit self, tune: Tune) {
 
   // There's a warning for just those tunes, and any other press begins the tune.
   claim if (old @game).can_strike_up(tune) {
-    is_costly = (old @game).early_leaver(tune) is not none or (old @game).clash(tune) is not none
+    is_costly =
+      (old @game).early_leaver(tune) is not none or (old @game).gig_clash(tune) is not none
     if is_costly and old @warned != Risk.play(tune) {
       @warned == Risk.play(tune) and @game.performance is none and @warning() is not none
     } else {
@@ -366,7 +367,7 @@ pub fn App.play(edit self, tune: Tune) {
     return
   }
 
-  @game.strike_up(tune) catch reason { @say(news.obstacle(@game, tune, reason)) }
+  @game.strike_up(tune) catch reason { @say(news.tune_refusal(@game, tune, reason)) }
 }
 
 pub fn App.is_playing(self) -> Bool { @game.performance is not none and not @game.is_over() }

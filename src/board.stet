@@ -1,7 +1,7 @@
 // The page for choosing a gig. It has a row for each carriage, and a column for each time.
 import extra/tui { Frame, Run, Style }
 import ./booking { Offer }
-import ./game { Game, Snag }
+import ./game { Game, GigRefusal }
 import ./gig { Gig, gig_times }
 import ./music { Tune }
 import ./news
@@ -43,7 +43,7 @@ const times_row = 2
 const details_row = 13
 const margin = 2
 
-pub fn draw(edit frame: Frame, game: Game, choice: Gig?, snag: Snag?) {
+pub fn draw(edit frame: Frame, game: Game, choice: Gig?, refusal: GigRefusal?) {
   times = gig_times(game.now)
   var runs = List<Run>()
   if times.is_empty() {
@@ -60,8 +60,8 @@ pub fn draw(edit frame: Frame, game: Game, choice: Gig?, snag: Snag?) {
     runs.push(Run { text, style: Style { color: palette.gold } })
   }
 
-  if snag is some(reason) {
-    runs.push(Run { text: news.snag(reason), style: palette.warning })
+  if refusal is some(reason) {
+    runs.push(Run { text: news.gig_refusal(reason), style: palette.warning })
   }
 
   for index, row in tui.wrap(runs, frame.columns - 2 * margin) {

@@ -119,10 +119,18 @@ spec fn Game.has_same_followers(self, earlier: [Passenger], apart_from: Size?) -
   }
 }
 
-pub type Refusal = not_a_musician | no_time
-pub type Obstacle = on_platform | already_playing | missing_part
-pub type Snag = mid_tune | out_of_reach | nobody | no_gig
-pub type Clash = miss | overrun
+// Why `invite` fails.
+pub type InviteRefusal = not_a_musician | no_time
+
+// Why `strike_up` fails.
+pub type TuneRefusal = on_platform | already_playing | missing_part
+
+// Why `book` or `call_off` fails.
+pub type GigRefusal = mid_tune | out_of_reach | nobody | no_gig
+
+// What a tune would do to the booked gig: make the fiddler miss it, or still be playing in its
+// carriage at its minute. That brings a warning, and not a refusal.
+pub type GigClash = miss | overrun
 
 pub fn Game.new(day: u32) -> Game {
   var rng = random.new(day)
@@ -183,8 +191,8 @@ pub fn Game.invite(edit self, id: Size) {
   claim succeeds
     == ((old @passengers)[id].instrument is not none and (old self).can_come(id, @fiddler))
 
-  if @passengers[id].instrument is none { fail Refusal.not_a_musician }
-  if not @can_come(id, @fiddler) { fail Refusal.no_time }
+  if @passengers[id].instrument is none { fail InviteRefusal.not_a_musician }
+  if not @can_come(id, @fiddler) { fail InviteRefusal.no_time }
   @passengers[id].is_following = true
 }
 
@@ -305,12 +313,12 @@ pub fn Game.strike_up(edit self, tune: Tune) {
     @can_finish_tune() == ((old self).early_leaver(tune) is none)
   }
 
-  :carriage(carriage) = @fiddler else fail Obstacle.on_platform
-  if @performance is not none { fail Obstacle.already_playing }
+  :carriage(carriage) = @fiddler else fail TuneRefusal.on_platform
+  if @performance is not none { fail TuneRefusal.already_playing }
 
   var players = List<Size>()
   for part in tune.parts() {
-    players.push(@player_for(tune, part) else fail Obstacle.missing_part)
+    players.push(@player_for(tune, part) else fail TuneRefusal.missing_part)
   }
 
   audience = @people_at(@fiddler)
@@ -344,9 +352,9 @@ pub fn Game.book(edit self, gig: Gig) {
   claim if fails { @booking == old @booking }
   claim identical(self, Game { ..old self, booking: @booking })
 
-  if @performance is not none { fail Snag.mid_tune }
-  offer = @offer(gig) else fail Snag.out_of_reach
-  if offer.musicians.is_empty() { fail Snag.nobody }
+  if @performance is not none { fail GigRefusal.mid_tune }
+  offer = @offer(gig) else fail GigRefusal.out_of_reach
+  if offer.musicians.is_empty() { fail GigRefusal.nobody }
   @booking = Booking { offer, promise: Frozen.of(Directions.new(@planner.timetable, gig, @now)) }
 }
 
@@ -355,8 +363,8 @@ pub fn Game.call_off(edit self) {
   claim if succeeds { @booking is none } else { @booking == old @booking }
   claim identical(self, Game { ..old self, booking: @booking })
 
-  if @performance is not none { fail Snag.mid_tune }
-  if @booking is none { fail Snag.no_gig }
+  if @performance is not none { fail GigRefusal.mid_tune }
+  if @booking is none { fail GigRefusal.no_gig }
   @booking = none
 }
 
@@ -382,10 +390,10 @@ pub fn Game.cost_of(self, to: Spot) -> Cost {
 }
 
 // Returns what a tune would do to a gig that's within reach, if it began now and ran its length.
-pub fn Game.clash(self, tune: Tune) -> Clash? {
+pub fn Game.gig_clash(self, tune: Tune) -> GigClash? {
   claim (result is not none)
     == (@can_make_gig(@fiddler, @now) and not @can_make_gig(@fiddler, @now + tune.minutes))
-  claim (result == Clash.overrun)
+  claim (result == GigClash.overrun)
     == (@booking?.offer.gig is some(gig)
       and @fiddler == gig.spot()
       and @now + tune.minutes > gig.at)
@@ -401,7 +409,7 @@ pub fn Game.clash(self, tune: Tune) -> Clash? {
 
 // Says whether a tune that began now would lose a player, or clash with the gig.
 pub fn Game.is_risky(self, tune: Tune) -> Bool {
-  @early_leaver(tune) is not none or @clash(tune) is not none
+  @early_leaver(tune) is not none or @gig_clash(tune) is not none
 }
 
 pub spec fn Game.can_finish_tune(self) -> Bool {

@@ -1,7 +1,7 @@
 // Puts what happens into words.
 import ./booking { Offer }
 import ./cost { Cost }
-import ./game { Game, Obstacle, Refusal, Snag }
+import ./game { Game, TuneRefusal, InviteRefusal, GigRefusal }
 import ./gig { Gig }
 import ./music { Tune }
 import ./passenger { Passenger }
@@ -88,7 +88,7 @@ pub fn gig_news(before: Game, after: Game) -> Text? {
   "{names(after, offer.musicians)} {has} come as promised{ending}."
 }
 
-pub table snag(reason: Snag) -> Str {
+pub table gig_refusal(reason: GigRefusal) -> Str {
   :mid_tune     => "Not in the middle of a tune."
   :out_of_reach => "There's no gig to book."
   :nobody       => "That gig can't be booked, since nobody can come."
@@ -106,7 +106,7 @@ pub fn agreement(game: Game, id: Size) -> Text {
   "{passenger.name}: “Lead on, as long as I can make {gig}{deadline(passenger)}.”"
 }
 
-pub fn refusal(game: Game, id: Size, reason: Refusal) -> Text {
+pub fn invite_refusal(game: Game, id: Size, reason: InviteRefusal) -> Text {
   passenger = game.passengers[id]
   match reason {
     :not_a_musician => "{passenger.name}: “I can't play a note, but I'd love to listen.”"
@@ -150,7 +150,7 @@ pub fn last_call(game: Game, restless: [Size]) -> List<Text> {
   words
 }
 
-pub fn obstacle(game: Game, tune: Tune, reason: Obstacle) -> Text {
+pub fn tune_refusal(game: Game, tune: Tune, reason: TuneRefusal) -> Text {
   match reason {
     :on_platform => "There's no busking on the platform. Find a carriage."
     :already_playing => "One tune at a time!"
@@ -171,7 +171,7 @@ fn short_of_time(game: Game, tune: Tune, id: Size) -> Text {
 pub fn cost_of_tune(game: Game, tune: Tune) -> Text? {
   var words = ""
   if game.early_leaver(tune) is some(id) { words.add("{short_of_time(game, tune, id)} ") }
-  match game.clash(tune) {
+  match game.gig_clash(tune) {
     some(:miss) => words.add("The {tune.short_title} would make you miss the gig. ")
     some(:overrun) => words.add("The {tune.short_title} would still be playing at the gig. ")
     none => {}

@@ -116,7 +116,7 @@ fn draw(edit frame: Frame, app: App, beat: Int) {
     :map => map.draw(edit page, app.game)
     :musicians => notebook.draw_musicians(edit page, app.game)
     :tunes => notebook.draw_tunes(edit page, app.game)
-    :gigs => board.draw(edit page, app.game, app.choice, app.snag)
+    :gigs => board.draw(edit page, app.game, app.choice, app.gig_refusal)
   }
 
   page.put_row(0, page.rows - 1, key_help(app))

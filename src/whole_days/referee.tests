@@ -286,7 +286,7 @@ fn Referee.check_booking(edit self, before: App, input: Input) {
   if @window.app.page is :gigs {
     expect game == before.game
       and @window.app.messages == before.messages
-      and @window.app.snag is not none
+      and @window.app.gig_refusal is not none
   } else if input == :key(:x) {
     expect game.booking is none and before.game.performance is none
     @note(:called_off)
