@@ -1,11 +1,11 @@
 // The state of the interface, and what the player can do to it.
-import ./board { Arrow }
+import ./gig_page { Arrow }
 import ./cost { Cost }
 import ./game { Game, GigRefusal }
 import ./gig { Gig }
 import ./music { Tune }
 import ./news
-import ./seating { Seating, carriage_seats, door_seat, seat_count }
+import ./seating { Seating, carriage_seats, door_seat }
 import ./timetable { Carriage, Station, Track, Working, leg_minutes }
 import ./walking { Spot }
 
@@ -17,7 +17,7 @@ pub table Direction | step: Int {
 // Something costly, which takes a second press of its key. A move has the cost that was given.
 type Risk = move(Spot, Cost) | play(Tune) | quit
 
-pub type Page = railway | map | musicians | tunes | gigs | help
+pub type Page = railway | map | notebook | tunes | gigs | help
 
 pub type App {
   pub readonly day: u32,
@@ -166,14 +166,14 @@ fn App.begin_turn(edit self) -> Risk? {
 pub fn App.turn_to(edit self, page: Page) {
   @warned = none
   @page = if page == @page { :railway } else { page }
-  @choice = if @page is :gigs { board.first_choice(@game) } else { none }
+  @choice = if @page is :gigs { gig_page.first_choice(@game) } else { none }
   @gig_refusal = none
 }
 
 pub fn App.choose(edit self, arrow: Arrow) {
   @gig_refusal = none
   chosen = @choice else return
-  @choice = board.next_choice(@game, chosen, arrow) else chosen
+  @choice = gig_page.next_choice(@game, chosen, arrow) else chosen
 }
 
 fn App.refuse_gig(edit self, reason: GigRefusal) { @gig_refusal = reason }
@@ -387,7 +387,7 @@ pub fn App.wait(edit self) {
 // Waits until the fiddler's train stops or starts, or until one comes in to the platform. It also
 // stops a minute before a follower would have to go, at the last minute for a move toward the gig,
 // and at the gig's own, which always brings a message.
-pub fn App.wait_for_train(edit self) {
+pub fn App.wait_for_event(edit self) {
   @wait()
   while not @game.is_over() and not @is_worth_waking() {
     // The fiddler stays put, so there's no move to warn about.

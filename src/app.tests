@@ -29,7 +29,7 @@ test "there's no way onto an empty track, or off a moving train" {
   app.use_door(:lower)
   expect app.messages == ["There's no train on that side."]
   app.use_door(:upper)
-  app.wait_for_train()
+  app.wait_for_event()
   app.use_door(:lower)
   expect app.game.fiddler == :carriage(:c) and app.messages == ["The train is moving."]
 }
@@ -37,16 +37,16 @@ test "there's no way onto an empty track, or off a moving train" {
 test "a long wait aboard ends at each departure and arrival, with the guard's call" {
   var app = App.new(1)
   app.use_door(:upper)
-  app.wait_for_train()
+  app.wait_for_event()
   expect app.game.now == 5
     and app.messages == ["Next stop Alder Jn, where we join up with A and B."]
-  app.wait_for_train()
+  app.wait_for_event()
   expect app.game.now == 15 and app.messages == ["This is Alder Jn, where we join up with A and B."]
 }
 
 test "a long wait on a platform ends when the next train comes in" {
   var app = App.new(1)
-  app.wait_for_train()
+  app.wait_for_event()
   expect app.game.now == 60
   expect news.position(app.game) == "On the platform at Saltby, next train leaves 10:00"
 }
@@ -100,7 +100,7 @@ test "a long wait stops while a follower who has to go is still here" {
   var app = App.of(1, staged(30, :c, [musician(:c, :midford, 33)]))
   app.walk_to(0)
   app.talk()
-  app.wait_for_train()
+  app.wait_for_event()
   expect app.game.now == 32 and app.game.followers() == [0]
   expect app.messages == ["Ada can't stay here any longer."]
 }
@@ -110,7 +110,7 @@ test "a follower who has been kept company at their own stop says so as they go"
   app.walk_to(0)
   app.talk()
   app.use_door(:lower)
-  app.wait_for_train()
+  app.wait_for_event()
   app.wait()
   expect app.game.now == 34 and app.game.passengers[0].travel.whereabouts == :in_town(:midford)
   expect app.messages == ["Ada: “I must go. This is my stop.”"]

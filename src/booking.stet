@@ -5,7 +5,6 @@ import ./music { Instrument, Tune }
 import ./passenger { Passenger }
 import ./routes { Planner }
 import ./timetable { Minute }
-import ./travel { Promise }
 
 pub data Offer { gig: Gig, musicians: List<Size>, tunes: List<Tune> }
 
@@ -99,14 +98,15 @@ fn Offer.can_cast(
   true
 }
 
-// An offer that was taken up. All its musicians have made the promise.
-pub data Booking { offer: Offer, promise: Promise }
+// An offer that was taken up. Its musicians have promised to come, and they and the fiddler all go
+// by the same directions.
+pub data Booking { offer: Offer, directions: Frozen<Directions> }
 
 // Everyone who promised can still come, and every tune that was offered can still be played.
 pub spec fn Booking.holds(self, passengers: [Passenger], planner: Planner, now: Minute) -> Bool {
-  @promise.timetable == planner.timetable
-    and @promise.gig == @offer.gig
-    and @promise.since <= now < @offer.gig.at
+  @directions.timetable == planner.timetable
+    and @directions.gig == @offer.gig
+    and @directions.since <= now < @offer.gig.at
     and every id in @offer.musicians {
       id < passengers.size
         and passengers[id].is_met

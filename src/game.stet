@@ -206,13 +206,13 @@ pub fn Game.dismiss(edit self, id: Size) {
 pub fn Game.promise_of(self, id: Size) -> Promise? {
   claim result
     == if @booking is some(booked) and booked.offer.musicians.has(id) {
-      some(booked.promise)
+      some(booked.directions)
     } else {
       none
     }
 
   booked = try @booking
-  if booked.offer.musicians.has(id) { booked.promise } else { none }
+  if booked.offer.musicians.has(id) { booked.directions } else { none }
 }
 
 pub fn Game.can_come(self, id: Size, to: Spot) -> Bool {
@@ -230,7 +230,7 @@ pub fn Game.left_behind(self, to: Spot) -> List<Size> {
 }
 
 // Says whether it's only their promise that stops a passenger from coming.
-pub fn Game.is_held_by_gig(self, id: Size, to: Spot) -> Bool {
+pub fn Game.is_stopped_by_promise(self, id: Size, to: Spot) -> Bool {
   not @can_come(id, to) and @passengers[id].travel.can_afford(@planner, @now, to)
 }
 
@@ -280,7 +280,7 @@ pub fn Game.spare(self, id: Size) -> Int {
 }
 
 // Says whether a passenger could stay longer if they hadn't promised.
-pub fn Game.is_hurried_by_gig(self, id: Size) -> Bool {
+pub fn Game.is_hurried_by_promise(self, id: Size) -> Bool {
   require id < @passengers.size
   claim never panics
 
@@ -355,7 +355,7 @@ pub fn Game.book(edit self, gig: Gig) {
   if @performance is not none { fail GigRefusal.mid_tune }
   offer = @offer(gig) else fail GigRefusal.out_of_reach
   if offer.musicians.is_empty() { fail GigRefusal.nobody }
-  @booking = Booking { offer, promise: Frozen.of(Directions.new(@planner.timetable, gig, @now)) }
+  @booking = Booking { offer, directions: Frozen.of(Directions.new(@planner.timetable, gig, @now)) }
 }
 
 pub fn Game.call_off(edit self) {
@@ -369,7 +369,7 @@ pub fn Game.call_off(edit self) {
 }
 
 // Returns what the fiddler has to do next to be at the gig, if one is booked.
-pub fn Game.advice(self) -> Advice? { @booking?.promise.advice(@fiddler, @now) }
+pub fn Game.advice(self) -> Advice? { @booking?.directions.advice(@fiddler, @now) }
 
 // A gig is booked, and someone who is at this spot at that minute has a way to be there in time.
 pub spec fn Game.can_make_gig(self, spot: Spot, at: Int) -> Bool {
@@ -383,9 +383,9 @@ pub fn Game.cost_of(self, to: Spot) -> Cost {
   claim result.ends_tune == (@performance is not none) and result.left_behind == @left_behind(to)
   claim result.loses_gig == (@can_make_gig(@fiddler, @now) and not @can_make_gig(to, @now + 1))
 
-  loses_gig = @booking?.promise is some(ways)
-    and ways.lead_from(@fiddler, @now)
-    and not ways.lead_from(to, @now + 1)
+  loses_gig = @booking?.directions is some(directions)
+    and directions.lead_from(@fiddler, @now)
+    and not directions.lead_from(to, @now + 1)
   Cost { ends_tune: @performance is not none, left_behind: @left_behind(to), loses_gig }
 }
 
@@ -398,12 +398,12 @@ pub fn Game.gig_clash(self, tune: Tune) -> GigClash? {
       and @fiddler == gig.spot()
       and @now + tune.minutes > gig.at)
 
-  ways = try @booking?.promise
-  (gig, last_note) = (ways.gig, @now + tune.minutes)
-  proof can_wait_for_gig(ways.timetable, gig.spot(), @now, gig.at, gig)
-  proof can_wait_for_gig(ways.timetable, gig.spot(), min(last_note, gig.at), gig.at, gig)
-  if not ways.lead_from(@fiddler, @now) { return none }
-  if last_note <= gig.at and ways.lead_from(@fiddler, last_note) { return none }
+  directions = try @booking?.directions
+  (gig, last_note) = (directions.gig, @now + tune.minutes)
+  proof can_wait_for_gig(directions.timetable, gig.spot(), @now, gig.at, gig)
+  proof can_wait_for_gig(directions.timetable, gig.spot(), min(last_note, gig.at), gig.at, gig)
+  if not directions.lead_from(@fiddler, @now) { return none }
+  if last_note <= gig.at and directions.lead_from(@fiddler, last_note) { return none }
   if @fiddler == gig.spot() { :overrun } else { :miss }
 }
 
@@ -546,8 +546,8 @@ pub fn Game.pass_minute(edit self, to: Spot) {
   // Walking out ends a tune at once, so its players and listeners don't come along for it.
   var playing = if to == @fiddler { @performance } else { none }
   var passengers = List.filled_by(@passengers.size, id => {
-    is_held = playing is some(tune) and tune.holds(@passengers, id)
-    @passengers[id].after_minute(@planner, @now, to, is_held, @promise_of(id))
+    is_held_by_tune = playing is some(tune) and tune.holds(@passengers, id)
+    @passengers[id].after_minute(@planner, @now, to, is_held_by_tune, @promise_of(id))
   })
 
   prove if playing is some(tune) and @can_finish_tune() {

@@ -110,7 +110,7 @@ pub fn invite_refusal(game: Game, id: Size, reason: InviteRefusal) -> Text {
   passenger = game.passengers[id]
   match reason {
     :not_a_musician => "{passenger.name}: “I can't play a note, but I'd love to listen.”"
-    :no_time if game.is_held_by_gig(id, game.fiddler) =>
+    :no_time if game.is_stopped_by_promise(id, game.fiddler) =>
       "{passenger.name}: “Sorry, I can't stop. I'd miss {the_gig(game)}.”"
     :no_time => "{passenger.name}: “Sorry, I can't stop. I need {deadline(passenger)}.”"
   }
@@ -121,7 +121,7 @@ pub fn farewells(before: Game, after: Game) -> List<Text> {
   before.followers().filter(id => not after.passengers[id].is_following).map(id => {
     passenger = after.passengers[id]
     match passenger.travel.whereabouts {
-      _ if before.is_held_by_gig(id, after.fiddler) =>
+      _ if before.is_stopped_by_promise(id, after.fiddler) =>
         "{passenger.name}: “I must go, to make {the_gig(before)}.”"
       :traveling(_, _) => "{passenger.name}: “I must go, to make {deadline(passenger)}.”"
       :in_town(_) => "{passenger.name}: “I must go. This is my stop.”"
@@ -132,19 +132,22 @@ pub fn farewells(before: Game, after: Game) -> List<Text> {
 // Splits those who can't come to a spot into those who'd be late, and those who'd only miss the
 // gig.
 fn by_cause(game: Game, ids: [Size], to: Spot) -> (List<Size>, List<Size>) {
-  (ids.filter(id => not game.is_held_by_gig(id, to)), ids.filter(id => game.is_held_by_gig(id, to)))
+  (
+    ids.filter(id => not game.is_stopped_by_promise(id, to)),
+    ids.filter(id => game.is_stopped_by_promise(id, to)),
+  )
 }
 
 // Warns that these followers will leave in the next minute if the fiddler stays.
 pub fn last_call(game: Game, restless: [Size]) -> List<Text> {
-  (late, held) = by_cause(game, restless, game.fiddler)
+  (late, promised) = by_cause(game, restless, game.fiddler)
   var words = List<Text>()
   if not late.is_empty() {
     words.push("{names(game, late)} can't stay here any longer.")
   }
 
-  if not held.is_empty() {
-    words.push("{names(game, held)} can't stay here any longer without missing the gig.")
+  if not promised.is_empty() {
+    words.push("{names(game, promised)} can't stay here any longer without missing the gig.")
   }
 
   words
@@ -163,7 +166,7 @@ pub fn tune_refusal(game: Game, tune: Tune, reason: TuneRefusal) -> Text {
 
 fn short_of_time(game: Game, tune: Tune, id: Size) -> Text {
   spare = game.spare(id).with_noun("minute", "minutes")
-  cause = if game.is_hurried_by_gig(id) { " before leaving for the gig" } else { "" }
+  cause = if game.is_hurried_by_promise(id) { " before leaving for the gig" } else { "" }
   "{game.passengers[id].name} can stay {spare}{cause}, and the {tune.short_title} takes {tune.minutes}."
 }
 
@@ -189,10 +192,10 @@ pub fn cost_of_move(game: Game, to: Spot, told: Cost) -> Text? {
 
   var words = ""
   if cost.ends_tune { words.add("Walking out would end the tune. ") }
-  (late, held) = by_cause(game, cost.left_behind, to)
+  (late, promised) = by_cause(game, cost.left_behind, to)
   if not late.is_empty() { words.add("{names(game, late)} would be late from there. ") }
 
-  var missing = held.map(id => game.passengers[id].name)
+  var missing = promised.map(id => game.passengers[id].name)
   if cost.loses_gig { missing.insert(0, "You") }
   if not missing.is_empty() {
     words.add("{listed(missing)} would miss the gig from there. ")

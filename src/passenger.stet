@@ -53,13 +53,13 @@ pub fn Passenger.after_minute(
   planner: Planner,
   now: Minute,
   fiddler: Spot,
-  is_held: Bool,
+  is_held_by_tune: Bool,
   promise: Promise?,
 ) -> Passenger {
   proved require now < closing and @travel.is_on_course(planner.timetable, now)
   proved require @travel.can_keep(promise, planner, now)
 
-  asked = if @is_following or is_held { some(fiddler) } else { none }
+  asked = if @is_following or is_held_by_tune { some(fiddler) } else { none }
   travel = @travel.after_minute(planner, now, asked, promise)
   is_joining = promise?.gig.at == now + 1 and travel.can_afford(planner, now + 1, fiddler)
   is_following = (@is_following or is_joining) and travel.spot() == fiddler

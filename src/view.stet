@@ -2,7 +2,7 @@
 import extra/term_ui as ui
 import extra/tui { Frame, Key, Run, Style }
 import ./app { App, Page }
-import ./board
+import ./gig_page
 import ./covers
 import ./map
 import ./music { Tune }
@@ -23,7 +23,7 @@ const music_minute = 450ms
 const page_shortcuts: [(Char, Page); 5] = [
   ('t', :tunes),
   ('m', :map),
-  ('n', :musicians),
+  ('n', :notebook),
   ('g', :gigs),
   ('?', :help),
 ]
@@ -91,7 +91,7 @@ fn play_keys(edit app: App) {
   if ui.is_pressed(:down) { app.use_door(:lower) }
   if ui.is_pressed(:enter) { app.talk() }
   if ui.is_pressed(:char(' ')) { app.wait() }
-  if ui.is_pressed(:char('w')) { app.wait_for_train() }
+  if ui.is_pressed(:char('w')) { app.wait_for_event() }
   if app.is_playing() and ui.every("music", music_minute) { app.play_on() }
 }
 
@@ -114,9 +114,9 @@ fn draw(edit frame: Frame, app: App, beat: Int) {
       draw_below_scene(edit page, app)
     }
     :map => map.draw(edit page, app.game)
-    :musicians => notebook.draw_musicians(edit page, app.game)
+    :notebook => notebook.draw_musicians(edit page, app.game)
     :tunes => notebook.draw_tunes(edit page, app.game)
-    :gigs => board.draw(edit page, app.game, app.choice, app.gig_refusal)
+    :gigs => gig_page.draw(edit page, app.game, app.choice, app.gig_refusal)
   }
 
   page.put_row(0, page.rows - 1, key_help(app))
