@@ -360,9 +360,7 @@ pub fn App.play(edit self, tune: Tune) {
 
   warned = @begin_turn()
   @page = :railway
-  can_start =
-    @game.fiddler is :carriage(_) and not @is_playing() and @game.missing_parts(tune).is_empty()
-  if can_start and @game.is_risky(tune) and warned != Risk.play(tune) {
+  if @game.can_begin(tune) and @game.is_risky(tune) and warned != Risk.play(tune) {
     @warned = Risk.play(tune)
     return
   }

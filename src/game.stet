@@ -293,6 +293,22 @@ pub spec fn Game.can_strike_up(self, tune: Tune) -> Bool {
   }
 }
 
+// Says whether the fiddler is aboard, and has met someone there for each of the tune's parts.
+fn Game.has_band_here(self, tune: Tune) -> Bool {
+  @fiddler is :carriage(_) and @missing_parts(tune).is_empty()
+}
+
+// Says whether `strike_up` would begin the tune.
+pub fn Game.can_begin(self, tune: Tune) -> Bool {
+  claim result == @can_strike_up(tune)
+
+  @performance is none and @has_band_here(tune)
+}
+
+// Says whether a band is here that could play the tune with no warning. That can be so while a tune
+// is playing, which keeps the numbers above the list lit through it.
+pub fn Game.is_ready(self, tune: Tune) -> Bool { @has_band_here(tune) and not @is_risky(tune) }
+
 pub fn Game.strike_up(edit self, tune: Tune) {
   claim succeeds == (old self).can_strike_up(tune)
   claim if fails { @performance == old @performance }

@@ -42,13 +42,9 @@ pub fn draw(app: App, rows: Size) -> Frame {
 pub fn draw_tune_keys(edit frame: Frame, row: Int, game: Game) {
   for tune in Tune.all {
     mark = if score.has_played(game.set_list, tune) { "✓" } else { "" }
-    style = if is_ready(game, tune) { Style { color: palette.gold, reverse: true } } else { faint }
+    style = if game.is_ready(tune) { Style { color: palette.gold, reverse: true } } else { faint }
     frame.put(tune_column(tune), row, "{tune.key()}{mark}", style)
   }
-}
-
-pub fn is_ready(game: Game, tune: Tune) -> Bool {
-  game.fiddler is :carriage(_) and game.missing_parts(tune).is_empty() and not game.is_risky(tune)
 }
 
 fn tune_column(tune: Tune) -> Int {

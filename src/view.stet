@@ -217,9 +217,7 @@ fn message_runs(app: App) -> List<Run> {
     ]
   }
 
-  fresh = Tune.all.filter(
-    tune => not score.has_played(game.set_list, tune) and roster.is_ready(game, tune)
-  )
+  fresh = Tune.all.filter(tune => not score.has_played(game.set_list, tune) and game.is_ready(tune))
   hints = fresh.map(tune => "{tune.key()} for the {tune.short_title}")
   if hints.is_empty() {
     [said]
