@@ -1,6 +1,5 @@
 // The state of the interface, and what the player can do to it.
 import ./gig_page { Arrow }
-import ./cost { Cost }
 import ./game { Game, GigRefusal }
 import ./gig { Gig }
 import ./music { Tune }
@@ -8,14 +7,12 @@ import ./news
 import ./seating { Seating, carriage_seats, door_seat }
 import ./timetable { Carriage, Station, Track, Working, leg_minutes }
 import ./walking { Spot }
+import ./warnings { Warning }
 
 pub table Direction | step: Int {
   west              | -1
   east              | 1
 }
-
-// Something costly, which takes a second press of its key. A move has the cost that was given.
-type Risk = move(Spot, Cost) | play(Tune) | quit
 
 pub type Page = railway | map | notebook | tunes | gigs | help
 
@@ -31,13 +28,13 @@ pub type App {
   // The gig that's chosen while that page is open, and why the last key there was refused.
   pub readonly choice: Gig? = none,
   pub readonly gig_refusal: GigRefusal? = none,
-  // What the player was warned about at the last key.
-  warned: Risk? = none,
+  // What the player was warned about at the last key, which may have lapsed since.
+  warned: Warning? = none,
 }
   // A warning about a tune is never out of date, since it's forgotten before the clock moves. The
   // two helpers that are left out only run within the other methods.
   claim if @warned is some(:play(_)) { @game.performance is none }
-  claim every method except [pass_minute, try_move] {
+  claim every method except [pass_minute, try_step] {
     if @warned is some(:play(_)) { @game.now == old @game.now }
   }
 
@@ -47,13 +44,13 @@ pub type App {
       and (if old @game.performance is none { @game.performance is none })
   }
 
-  claim every method except [pass_minute, try_move] {
+  claim every method except [pass_minute, try_step] {
     if @game.fiddler != old @game.fiddler { was_warned(old @game, @game, old @warned) }
   }
 
-// A move ends no tune, and loses no gig and no follower, unless a warning of that move said so.
-spec fn was_warned(before: Game, after: Game, warned: Risk?) -> Bool {
-  told = if warned is some(:move(to, cost)) and to == after.fiddler { some(cost) } else { none }
+// A step ends no tune, and loses no gig and no follower, unless a warning of that step said so.
+spec fn was_warned(before: Game, after: Game, warned: Warning?) -> Bool {
+  told = if warned is some(:step(to, cost)) and to == after.fiddler { some(cost) } else { none }
   is_gig_lost = before.can_make_gig(before.fiddler, before.now)
     and not before.can_make_gig(after.fiddler, before.now + 1)
   (before.performance is none or told?.ends_tune == true)
@@ -69,7 +66,7 @@ spec fn was_warned(before: Game, after: Game, warned: Risk?) -> Bool {
 // The player has been warned of this step, and it still costs something, but no more than was said.
 spec fn App.offers_step(self, to: Spot) -> Bool {
   cost = @game.cost_of(to)
-  @warned is some(:move(spot, told))
+  @warned is some(:step(spot, told))
     and spot == to
     and @game.can_go_to(to)
     and (cost.ends_tune or cost.loses_gig or cost.left_behind.size > 0)
@@ -90,33 +87,22 @@ pub fn App.of(day: u32, take game: Game) -> App {
 
 fn App.say(edit self, message: Str) { @messages.push(message) }
 
-// Returns the words of the last key's warning, as far as they still hold.
-pub fn App.warning(self) -> Text? {
-  match try @warned {
-    :quit => @quit_warning()
-    :play(tune) => news.cost_of_tune(@game, tune)
-    :move(to, told) => {
-      // A tune may have played on since, while doors closed, followers left and promises ended.
-      if not @game.can_go_to(to) { return none }
-      news.cost_of_move(@game, to, told)
-    }
+// Returns the warning that's on the screen, which is the last key's for as long as it holds.
+fn App.shown_warning(self) -> Warning? {
+  claim every to: Spot {
+    if @offers_step(to) { result == @warned }
   }
+
+  warned = try @warned
+  if warned.still_holds(@game) { warned } else { none }
 }
 
-// Says whether the screen has a warning about this step.
-fn App.is_warning_of(self, to: Spot) -> Bool {
-  claim if @offers_step(to) { result }
+// Returns that warning in words.
+pub fn App.warning(self) -> Text? { news.warning(@game, try @shown_warning()) }
 
-  @warned is some(:move(spot, _)) and spot == to and @warning() is not none
-}
-
-// Returns the warning about quitting, if it holds. It lapses if a tune plays on to the day's end.
+// Returns the words only if they're about quitting, since a small terminal shows no others.
 pub fn App.quit_warning(self) -> Text? {
-  if @warned == Risk.quit and not @game.is_over() {
-    "Press q again to give up the day."
-  } else {
-    none
-  }
+  if @shown_warning() == Warning.quit { news.giving_up } else { none }
 }
 
 fn App.working(self, carriage: Carriage) -> Working {
@@ -156,10 +142,12 @@ fn App.pass_minute(edit self, to: Spot) {
   if news.announcement(@game) is some(message) { @say(message) }
 }
 
-// Forgets what the last key did, and returns what it warned about.
-fn App.begin_turn(edit self) -> Risk? {
+// Forgets what the last key did, and returns the warning that was on the screen.
+fn App.begin_turn(edit self) -> Warning? {
+  shown = @shown_warning()
   @messages.clear()
-  @warned.take()
+  @warned = none
+  shown
 }
 
 // Opens a page, or goes back to the railway if it's already open.
@@ -193,15 +181,16 @@ pub fn App.call_off(edit self) {
   @turn_to(:railway)
 }
 
-// Says whether to quit now. A day isn't saved, so leaving in the middle takes a second press.
+// Says whether to quit now. In the middle of a day, that takes a second press.
 pub fn App.confirm_quit(edit self) -> Bool {
   claim @game == old @game and @day == old @day and @seat == old @seat
   claim result == (@game.now == 0 or @game.is_over() or (old self).quit_warning() is not none)
   claim result or @quit_warning() is not none
 
-  if @begin_turn() == Risk.quit or @game.now == 0 or @game.is_over() { return true }
+  shown = @begin_turn()
+  @warned = warnings.before_quit(@game, shown)
+  if @warned is none { return true }
   @page = :railway
-  @warned = Risk.quit
   false
 }
 
@@ -210,12 +199,12 @@ pub fn App.next_day(self) -> App { App.of(@day +% 1, Game.new(@day +% 1)) }
 
 // Walks to another spot, unless that would lose a tune, a follower or the gig, and the player
 // hasn't been told.
-fn App.try_move(edit self, to: Spot, warned: Risk?) -> Bool {
+fn App.try_step(edit self, to: Spot, shown: Warning?) -> Bool {
   proved require @game.can_go_to(to)
   claim if result { @game.fiddler == to } else { @game.fiddler == old @game.fiddler }
-  claim if result { was_warned(old @game, @game, warned) }
+  claim if result { was_warned(old @game, @game, shown) }
 
-  // A move is never held up without a word, or if it costs nothing.
+  // A step is never held up without a word, or if it costs nothing.
   claim result or @warning() is not none
   claim result
     or (old self).is_playing()
@@ -225,18 +214,8 @@ fn App.try_move(edit self, to: Spot, warned: Risk?) -> Bool {
       before.is_following and not (old @game).can_come(id, to)
     }
 
-  cost = @game.cost_of(to)
-  prove every id, passenger in @game.passengers {
-    if passenger.is_following and not @game.can_come(id, to) { cost.left_behind.has(id) }
-  }
-
-  // A tune plays on between the two presses, so by now the move may cost more than was said.
-  is_told = warned is some(:move(spot, told)) and spot == to and cost.is_within(told)
-  if not cost.is_free() and not is_told {
-    @warned = Risk.move(to, cost)
-    return false
-  }
-
+  @warned = warnings.before_step(@game, to, shown)
+  if @warned is not none { return false }
   @pass_minute(to)
   true
 }
@@ -260,9 +239,9 @@ pub fn App.walk(edit self, direction: Direction) {
     @game.fiddler == :carriage(next)
   }
 
+  shown = @begin_turn()
   neighbor = @neighbor(direction)
-  is_second_press = neighbor is some(next) and @is_warning_of(:carriage(next))
-  warned = @begin_turn()
+  is_second_press = neighbor is some(next) and shown is some(:step(to, _)) and to == :carriage(next)
   ahead = @stops(direction).first_where(seat => (seat - @seat) * direction.step > 0)
   if ahead is some(seat) and not is_second_press {
     @seat = seat
@@ -270,7 +249,7 @@ pub fn App.walk(edit self, direction: Direction) {
   }
 
   if neighbor is some(next) {
-    if not @try_move(:carriage(next), warned) { return }
+    if not @try_step(:carriage(next), shown) { return }
     @seat = @stops(direction).first() else door_seat
   } else if @game.fiddler is :carriage(_) {
     @say("This is the end of the train.")
@@ -292,12 +271,12 @@ pub fn App.use_door(edit self, track: Track) {
     }
   }
 
-  warned = @begin_turn()
+  shown = @begin_turn()
   match @game.fiddler {
     :carriage(own) => {
       working = @working(own)
       if not @game.can_go_to(:platform(working.from)) { return @say("The train is moving.") }
-      if not @try_move(:platform(working.from), warned) { return }
+      if not @try_step(:platform(working.from), shown) { return }
       @seat = working.slot * carriage_seats + door_seat
     }
     :platform(_) => {
@@ -305,7 +284,7 @@ pub fn App.use_door(edit self, track: Track) {
         .filter(each => @working(each).track == track)
         .min_by(each => (@working(each).slot - @seat / carriage_seats).abs())
       carriage = nearest else return @say("There's no train on that side.")
-      if not @try_move(:carriage(carriage), warned) { return }
+      if not @try_step(:carriage(carriage), shown) { return }
       @seat = @stops(:east).min_by(seat => (seat - door_seat).abs()) else door_seat
     }
   }
@@ -335,22 +314,22 @@ pub fn App.talk(edit self) {
 pub fn App.play(edit self, tune: Tune) {
   // At a first press, a tune only begins if it can be finished.
   claim if old @game.performance is none and @game.performance is not none {
-    @game.can_finish_tune() or old @warned == Risk.play(tune)
+    @game.can_finish_tune() or old @warned == Warning.play(tune)
   }
 
   // Nor does it put the gig out of reach, or run past its minute.
   claim if old @game.performance is none and @game.performance is some(begun) {
     not @game.can_make_gig(@game.fiddler, @game.now)
       or @game.can_make_gig(@game.fiddler, begun.ends())
-      or old @warned == Risk.play(tune)
+      or old @warned == Warning.play(tune)
   }
 
   // There's a warning for just those tunes, and any other press begins the tune.
   claim if (old @game).can_strike_up(tune) {
     is_costly =
       (old @game).early_leaver(tune) is not none or (old @game).gig_clash(tune) is not none
-    if is_costly and old @warned != Risk.play(tune) {
-      @warned == Risk.play(tune) and @game.performance is none and @warning() is not none
+    if is_costly and old @warned != Warning.play(tune) {
+      @warned == Warning.play(tune) and @game.performance is none and @warning() is not none
     } else {
       @warned is none and @game.performance?.tune == tune
     }
@@ -358,13 +337,10 @@ pub fn App.play(edit self, tune: Tune) {
     @warned is none
   }
 
-  warned = @begin_turn()
+  shown = @begin_turn()
   @page = :railway
-  if @game.can_begin(tune) and @game.is_risky(tune) and warned != Risk.play(tune) {
-    @warned = Risk.play(tune)
-    return
-  }
-
+  @warned = warnings.before_tune(@game, tune, shown)
+  if @warned is not none { return }
   @game.strike_up(tune) catch reason { @say(news.tune_refusal(@game, tune, reason)) }
 }
 

@@ -10,6 +10,7 @@ import ./timetable {
   Carriage, Station, clock, closing, is_standing, leg_minutes, leg_start, standing_minutes,
 }
 import ./walking { Spot }
+import ./warnings { Warning }
 
 // Joins the words as in "A, B and C".
 pub fn listed(words: [Text]) -> Text {
@@ -170,8 +171,28 @@ fn short_of_time(game: Game, tune: Tune, id: Size) -> Text {
   "{game.passengers[id].name} can stay {spare}{cause}, and the {tune.short_title} takes {tune.minutes}."
 }
 
-// Warns of what a tune would cost if it began now. One that's free has no warning.
-pub fn cost_of_tune(game: Game, tune: Tune) -> Text? {
+pub const giving_up = "Press q again to give up the day."
+
+// Gives a warning that still holds.
+pub fn warning(game: Game, shown: Warning) -> Text {
+  match shown {
+    :step(to, told) => {
+      costs = cost_of_step(game, to, game.cost_of(to).shared_with(told))
+
+      // If the step has come to cost more than was told, the next press will only warn again.
+      would_go = warnings.before_step(game, to, shown) is none
+      if would_go { costs + "Press again to go anyway." } else { costs.trim_end() }
+    }
+    :play(tune) => cost_of_tune(game, tune) + "Press again to play anyway."
+    :quit => giving_up
+  }
+}
+
+// Says what a tune would cost if it began now.
+fn cost_of_tune(game: Game, tune: Tune) -> Text {
+  // No tune is held up without a reason being given.
+  claim result.is_empty() == (game.early_leaver(tune) is none and game.gig_clash(tune) is none)
+
   var words = ""
   if game.early_leaver(tune) is some(id) { words.add("{short_of_time(game, tune, id)} ") }
   match game.gig_clash(tune) {
@@ -180,16 +201,10 @@ pub fn cost_of_tune(game: Game, tune: Tune) -> Text? {
     none => {}
   }
 
-  if words.is_empty() { none } else { words + "Press again to play anyway." }
+  words
 }
 
-// Warns of as much of `told` as a move would still cost, if any. If it has come to cost more than
-// that, the next press will only warn again, so the words don't say that it goes.
-pub fn cost_of_move(game: Game, to: Spot, told: Cost) -> Text? {
-  whole = game.cost_of(to)
-  cost = whole.shared_with(told)
-  if cost.is_free() { return none }
-
+fn cost_of_step(game: Game, to: Spot, cost: Cost) -> Text {
   var words = ""
   if cost.ends_tune { words.add("Walking out would end the tune. ") }
   (late, promised) = by_cause(game, cost.left_behind, to)
@@ -201,7 +216,7 @@ pub fn cost_of_move(game: Game, to: Spot, told: Cost) -> Text? {
     words.add("{listed(missing)} would miss the gig from there. ")
   }
 
-  if whole.is_within(told) { words + "Press again to go anyway." } else { words.trim_end() }
+  words
 }
 
 // Says how a tune ended, if one did in the last minute.
