@@ -12,6 +12,8 @@ import ./timetable { Minute, Timetable, closing }
 import ./travel { Promise, allows, allows_sooner, is_fair_minute, keeps_word, loses_no_time }
 import ./walking { Spot, can_step }
 
+part game/proofs
+
 pub type Game {
   pub readonly planner: Frozen<Planner>,
   pub readonly passengers: List<Passenger>,
@@ -137,13 +139,6 @@ pub fn Game.new(day: u32) -> Game {
   planner = Planner.new(Timetable.new(edit rng))
   passengers = cast.passengers(planner, edit rng)
   Game { planner: Frozen.of(planner), passengers, fiddler: :platform(cast.first_station) }
-}
-
-pub proof fn nobody_is_late(game: Game, passenger: Passenger) {
-  require game.passengers.has(passenger)
-  claim if passenger.travel.whereabouts is :traveling(spot, journey) {
-    game.now <= journey.due and if game.now == journey.due { spot == :platform(journey.to) }
-  }
 }
 
 pub fn Game.timetable(self) -> read Timetable { @planner.timetable }
@@ -434,14 +429,6 @@ pub spec fn Game.can_finish_tune(self) -> Bool {
     and every id in tune.players { allows(@promise_of(id), @fiddler, tune.ends()) }
 }
 
-// The passenger could stay with the fiddler until then, and still keep any promise and be on time.
-spec fn Game.can_stay_until(self, id: Size, until: Int) -> Bool {
-  id < @passengers.size
-    and 0 <= until <= closing
-    and @passengers[id].travel.is_on_course(@planner.timetable, until)
-    and allows(@promise_of(id), @fiddler, until)
-}
-
 // The same players are playing the same tune, to those of its audience who haven't left.
 spec fn Game.is_going_on(self, tune: Performance) -> Bool {
   @performance is some(going_on)
@@ -592,91 +579,4 @@ pub fn Game.pass_minute(edit self, to: Spot) {
   @fiddler = to
   @now += 1
   if @booking?.offer.gig.at == @now { @booking = none }
-}
-
-// This is only here for its claim, which follows a tune from its first note to its end: if the
-// fiddler stays, it counts exactly when `early_leaver` found nobody.
-pub fn counts_if_played_out(take game: Game, tune: Tune) -> Bool {
-  claim if succeeds { result == ((old game).early_leaver(tune) is none) }
-
-  count = game.set_list.size
-  game.strike_up(tune)
-  spec is_promised = game.can_finish_tune()
-  while game.performance is not none and not game.is_over() {
-    invariant is_promised == (game.can_finish_tune() or game.set_list.size > count)
-    decreases closing - game.now
-
-    game.pass_minute(game.fiddler)
-  }
-
-  game.set_list.size > count
-}
-
-proof fn can_stay_a_minute(game: Game, id: Size, until: Minute) {
-  require game.is_here(id) and game.now < until and game.can_stay_until(id, until)
-  claim game.can_come(id, game.fiddler)
-
-  if game.passengers[id].travel.whereabouts is :traveling(spot, journey) {
-    can_wait_for_way(game.planner.timetable, spot, game.now + 1, until, journey.to, journey.due)
-    allows_sooner(game.promise_of(id), spot, game.now + 1, until)
-  }
-}
-
-// This too is only here for its claim, which follows a listener in the same way. Someone who is
-// there at the first note, and can stay for as long as the tune takes, learns it if it counts.
-pub fn teaches_if_played_out(take game: Game, tune: Tune, id: Size) -> Bool {
-  require game.is_here(id)
-    and not game.passengers[id].knows(tune)
-    and game.spare(id) >= tune.minutes
-  claim if succeeds { result }
-
-  count = game.set_list.size
-  game.strike_up(tune)
-  while game.performance is some(playing) and not game.is_over() {
-    invariant if game.performance is some(going_on) {
-      going_on.tune == tune and game.set_list.size == count
-    }
-
-    invariant if game.performance is some(going_on) { going_on.audience.has(id) }
-    invariant if game.performance is not none { not game.passengers[id].knows(tune) }
-    invariant if game.performance is some(going_on) { game.can_stay_until(id, going_on.ends()) }
-    decreases closing - game.now
-
-    proof can_stay_a_minute(game, id, playing.ends())
-    game.pass_minute(game.fiddler)
-    prove game.is_here(id)
-  }
-
-  game.set_list.size == count or game.passengers[id].tunes.has(tune)
-}
-
-proof fn band_is_ready(game: Game, offer: Offer, tune: Tune) {
-  require game.now == offer.gig.at and game.fiddler == offer.gig.spot() and game.booking is none
-  require offer.has_band_for(tune, game.passengers, game.planner, game.now)
-  require every id in offer.musicians { id < game.passengers.size and game.passengers[id].is_met }
-  claim every part in tune.parts() {
-    any id in 0..game.passengers.size {
-      game.can_play(id, tune, part) and game.spare(id) >= tune.minutes
-    }
-  }
-}
-
-// This too is only here for its claim. A fiddler who is at the gig as its minute comes can begin
-// any tune that was offered, unless one is playing, and no player will have to leave before its
-// end.
-pub fn offered_tune_is_ready(take game: Game, tune: Tune) -> Bool {
-  require game.booking is some(booked)
-    and booked.offer.tunes.has(tune)
-    and booked.offer.gig.at == game.now + 1
-    and game.can_go_to(booked.offer.gig.spot())
-  claim succeeds and result
-
-  offer = copy game.booking?.offer else panic("a gig is booked")
-  game.pass_minute(offer.gig.spot())
-  if game.performance is not none { return true }
-
-  proof band_is_ready(game, offer, tune)
-  has_time = game.early_leaver(tune) is none
-  game.strike_up(tune)
-  has_time
 }
