@@ -55,8 +55,14 @@ pub fn Performance.carried_on(self, passengers: [Passenger], fiddler: Spot) -> P
   Performance { ..self, audience: @audience.filter(id => is_at(passengers, id, fiddler)) }
 }
 
-// Returns the passengers once the audience has learned the tune.
-pub fn Performance.taught_to(self, passengers: [Passenger]) -> List<Passenger> {
+// Teaches the tune to its audience at the last note, and returns its entry for the set list.
+pub fn Performance.finish(self, edit passengers: List<Passenger>, now: Minute) -> Played {
+  learners = @audience.filter(id => not passengers[id].knows(@tune))
+  passengers = @taught_to(passengers)
+  Played { tune: @tune, ended: now, players: @players, learners }
+}
+
+fn Performance.taught_to(self, passengers: [Passenger]) -> List<Passenger> {
   List.filled_by(passengers.size, id => {
     if @audience.has(id) { passengers[id].having_heard(@tune) } else { passengers[id] }
   })

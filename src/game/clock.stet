@@ -90,6 +90,8 @@ pub fn Game.pass_minute(edit self, to: Spot) {
       }
   }
 
+  proof players_can_stay(self)
+
   // Walking out ends a tune at once, so its players and listeners don't come along for it.
   var playing = if to == @fiddler { @performance } else { none }
   var passengers = List.filled_by(@passengers.size, id => {
@@ -97,24 +99,9 @@ pub fn Game.pass_minute(edit self, to: Spot) {
     @passengers[id].after_minute(@planner, @now, to, is_held_by_tune, @promise_of(id))
   })
 
-  prove if playing is some(tune) and @can_finish_tune() {
-    every id in tune.players { passengers[id].is_at(to) }
-  } by {
-    if playing is some(tune) {
-      prove every id in tune.players { passengers[id].is_at(to) } by {
-        if @passengers[id].travel.whereabouts is :traveling(spot, journey) {
-          can_wait_for_way(@planner.timetable, spot, @now + 1, tune.ends(), journey.to, journey.due)
-          allows_sooner(@promise_of(id), spot, @now + 1, tune.ends())
-        }
-      }
-    }
-  }
-
   playing = playing?.carried_on(passengers, to)
   if playing is some(tune) and @now + 1 == tune.ends() {
-    learners = tune.audience.filter(id => not passengers[id].knows(tune.tune))
-    @set_list.push(Played { tune: tune.tune, ended: @now + 1, players: tune.players, learners })
-    passengers = tune.taught_to(passengers)
+    @set_list.push(tune.finish(edit passengers, @now + 1))
     playing = none
   }
 

@@ -45,6 +45,19 @@ proof fn can_stay_a_minute(game: Game, id: Size, until: Minute) {
   }
 }
 
+// While a tune can be finished, none of its players has to leave in the next minute.
+proof fn players_can_stay(game: Game) {
+  claim if game.performance is some(tune) and game.can_finish_tune() {
+    every id in tune.players { game.can_come(id, game.fiddler) }
+  }
+
+  if game.performance is some(tune) and game.can_finish_tune() {
+    prove every id in tune.players { game.can_come(id, game.fiddler) } by {
+      can_stay_a_minute(game, id, tune.ends())
+    }
+  }
+}
+
 // Someone who is there at the first note, and can stay for as long as the tune takes, learns it if
 // it counts.
 pub fn teaches_if_played_out(take game: Game, tune: Tune, id: Size) -> Bool {
