@@ -18,8 +18,8 @@
    calling the gig off or booking again.
 9. **If I make each move by the minute shown, I'm at the gig too.** Unless a tune is already
    playing, any tune that the page offered when I booked then begins with no warning.
-10. **Only booking a gig, or calling one off, changes the day.** Looking at the gig page doesn't,
-    and nor does a refusal.
+10. **Choosing a gig only changes the day when I book it or call it off.** Looking at the page
+    doesn't, and nor does a refusal.
 11. **A step or a tune never costs me a gig that I could have reached,** unless I was warned of that
     and pressed again. What a warning says of the gig is true, counting a tune at its full length.
 12. **A second press only acts on a warning that's on the screen,** and does just what that says,
@@ -79,9 +79,9 @@ These are the ones that neither SPEC.md nor README.md gives.
   again, with all the costs.
 - A step that would lose the gig says "You would miss the gig from there." Followers who would miss
   it too are named after "You".
-- A tune that would leave the gig out of reach, or missed, says "The Polka would make you miss the
-  gig." In the gig's carriage, it says "The Air would still be playing at the gig." Those words
-  follow any about a player who can't finish.
+- A tune that would lose a gig that's within reach says "The Polka would make you miss the gig." In
+  the gig's carriage, one that would end after its minute says "The Air would still be playing at
+  the gig." Those words follow any about a player who can't finish.
 - A tune that would bring a warning isn't suggested, and its number isn't lit. Once begun, it counts
   like any other.
 
