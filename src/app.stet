@@ -144,6 +144,8 @@ fn App.pass_minute(edit self, to: Spot) {
 
 // Forgets what the last key did, and returns the warning that was on the screen.
 fn App.begin_turn(edit self) -> Warning? {
+  claim result is none or result == old @warned
+
   shown = @shown_warning()
   @messages.clear()
   @warned = none
